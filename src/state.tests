@@ -1,0 +1,16 @@
+// These tests break each rule in `State.rules` on purpose. The routes never do, so nothing else
+// would notice if a rule were weakened or removed.
+
+fn is_allowed(user_id: Str, role: Int, make_edit: fn(edit State)) -> Bool {
+  before = State {}
+  var after = copy before, tx = saved_state.fake_tx(user_id, Moment.epoch(), role)
+  make_edit(edit after)
+  saved_state.run_rules(before, after, edit tx)
+  tx.broken_rule is none
+}
+
+test "only counselors change the catalog" {
+  role = each(0, counselor_role, admin_role)
+  skill = catalog.Skill { name: "Welding" }
+  expect is_allowed("ann", role, state => state.catalog.put_skill("welding", skill)) == (role > 0)
+}
