@@ -1,12 +1,15 @@
-// Signing up, logging in and leaving.
+// Signing up, logging in, leaving, and appointing counselors.
+import error
 import server/account
 import server/http { Anyone, NoLimit, Request, Response, SignedIn }
 import server/members
-import server/verbs { Verbs }
-import /src/state { database }
+import server/verbs { HasRole, Verbs }
+import /src/state { admin_role, counselor_role, database }
 
 pub fn add_routes(edit router: http.Router<Text>) {
   router.write("POST /logout", log_out)
+  router.write("PUT /counselors/:name", appoint)
+  router.write("DELETE /counselors/:name", dismiss)
 
   // These hash a password, so they get a longer time limit.
   router.with(members.slow, group => {
@@ -33,4 +36,26 @@ fn log_out(caller: SignedIn<Text>, request: Request) -> Response {
 fn leave(caller: SignedIn<Text>, request: Request) -> Response {
   password = account.password_if_sent(request)
   members.delete_account(request, caller, password, database, password_grace: 600s)
+}
+
+type Admin = HasRole<Text, admin_role>
+
+fn appoint(admin: Admin, request: Request, name: Str) -> Response {
+  set_role(admin, request, name, counselor_role)
+}
+
+fn dismiss(admin: Admin, request: Request, name: Str) -> Response {
+  set_role(admin, request, name, 0)
+}
+
+fn set_role(admin: Admin, request: Request, name: Str, role: Int) -> Response {
+  database.write(request, admin.caller, (_, tx) => {
+    member = error.found(tx.members.any_by_name(name))
+    if member.role >= admin_role {
+      fail error.forbidden("an admin's role can't be changed", code: "outranked")
+    }
+
+    members.set_role(edit tx, member.id, role, members.allowed_by_app(), database)
+    http.empty(204)
+  })
 }

@@ -1,0 +1,35 @@
+import server/scenarios { day, wait }
+import /src/scenes { logged_in, signed_up, with_server }
+
+with scenarios
+
+test "a counselor may edit the catalog from their appointment to their dismissal" {
+  with_server(() => {
+    (admin, cal, skill) = (logged_in("admin"), signed_up("cal"), `{"name":"Welding"}`)
+    expect cal.put("/catalog/skills/welding", skill).status() == 403
+    expect admin.put("/counselors/cal", "").status() == 204
+    expect cal.put("/catalog/skills/welding", skill).status() == 200
+    expect admin.delete("/counselors/cal").status() == 204
+    expect cal.put("/catalog/skills/welding", skill).status() == 403
+  })
+}
+
+test "only an admin appoints counselors, and stays an admin" {
+  with_server(() => {
+    (admin, cal, ann) = (logged_in("admin"), signed_up("cal"), signed_up("ann"))
+    expect admin.put("/counselors/cal", "").status() == 204
+    expect ann.put("/counselors/ann", "").status() == 403
+    expect cal.put("/counselors/ann", "").status() == 403
+    expect admin.put("/counselors/nobody", "").status() == 404
+    expect admin.delete("/counselors/admin").status() == 403
+  })
+}
+
+test "an old session needs the password to delete the account" {
+  with_server(() => {
+    ann = signed_up("ann")
+    wait(day)
+    expect ann.delete("/me").status() == 403
+    expect ann.call("DELETE", "/me", `{"password":"ann password"}`).status() == 204
+  })
+}
