@@ -1,33 +1,110 @@
-// What counselors know about military and civilian work.
+// What counselors know about military and civilian work. Only this module edits the catalog, and it
+// refuses any edit that would leave an entry referring to one that isn't there.
+import error
 import json { Json }
-import server/store
+import server/store { Table }
+import ./entries { Duty, DutyId, Skill, SkillId, Specialty, SpecialtyId }
 
-// A counselor chooses each entry's id, such as "diesel-repair".
-pub type SkillId = distinct Text where is_id(Str(it)), "isn't an id"
+const max_entries = 5_000  // of each kind
 
-fn is_id(text: Str) -> Bool {
-  1 <= text.size <= 64 and text.bytes.all(byte => byte is 'a'..='z' | '0'..='9' | '-')
+pub type Catalog {
+  pub readonly specialties: Table<SpecialtyId, Specialty> = Table(),
+  pub readonly skills: Table<SkillId, Skill> = Table(),
+  pub readonly duties: Table<DutyId, Duty> = Table(),
 }
 
-pub type Name = Text where is_line(it, 120), "must be one line of 1 to 120 characters"
-
-fn is_line(text: Str, max_chars: Int) -> Bool {
-  text.char_count() <= max_chars
-    and text.chars.any(char => not char.is_space())
-    and text.chars.all(char => not char.is_unsafe_to_print())
-}
-
-pub data Skill { name: Name }
-pub Skill is Json
-
-pub type Catalog { pub readonly skills: store.Table<SkillId, Skill> = store.Table() }
 pub Catalog is store.Tables
 
 pub fn Catalog.new() -> Catalog { Catalog {} }
 
-pub fn Catalog.put_skill(edit self, id: SkillId, skill: Skill) { @skills.put(id, skill) }
-
 pub fn Catalog.is_unchanged_from(self, before: Catalog) -> Bool {
-  Catalog { skills } = self  // A new table won't compile until it's listed here.
-  skills.all_changes(before.skills, (_, _, _) => false)
+  // A new table won't compile until it's listed here.
+  Catalog { specialties, skills, duties } = self
+  specialties.all_changes(before.specialties, (_, _, _) => false)
+    and skills.all_changes(before.skills, (_, _, _) => false)
+    and duties.all_changes(before.duties, (_, _, _) => false)
+}
+
+// A kind of entry: where it's kept, and what has to be checked to save or remove one.
+pub trait Entry: Json + Copy + Owned {
+  type Id: store.SavedKey + Json
+  table(catalog: Catalog) -> read Table<Self.Id, Self>
+  put(edit catalog: Catalog, id: Self.Id, entry: Self) fails error.Error
+  remove(edit catalog: Catalog, id: Self.Id) fails error.Error
+}
+
+pub Specialty is Entry {
+  Id = SpecialtyId
+
+  fn table(catalog: Catalog) -> read Table<SpecialtyId, Specialty> { catalog.specialties }
+
+  fn put(edit catalog: Catalog, id: SpecialtyId, entry: Specialty) {
+    put_if_room(edit catalog.specialties, id, entry)
+  }
+
+  fn remove(edit catalog: Catalog, id: SpecialtyId) {
+    check_unused("duties", catalog.duties, duty => duty.specialties.has(id))
+    catalog.specialties.remove(id)
+  }
+}
+
+pub Skill is Entry {
+  Id = SkillId
+
+  fn table(catalog: Catalog) -> read Table<SkillId, Skill> { catalog.skills }
+
+  fn put(edit catalog: Catalog, id: SkillId, entry: Skill) {
+    put_if_room(edit catalog.skills, id, entry)
+  }
+
+  fn remove(edit catalog: Catalog, id: SkillId) {
+    check_unused("duties", catalog.duties, duty => duty.skills.has(id))
+    catalog.skills.remove(id)
+  }
+}
+
+pub Duty is Entry {
+  Id = DutyId
+
+  fn table(catalog: Catalog) -> read Table<DutyId, Duty> { catalog.duties }
+
+  fn put(edit catalog: Catalog, id: DutyId, entry: Duty) {
+    check_listed("specialties", entry.specialties, catalog.specialties)
+    check_listed("skills", entry.skills, catalog.skills)
+    put_if_room(edit catalog.duties, id, entry)
+  }
+
+  fn remove(edit catalog: Catalog, id: DutyId) { catalog.duties.remove(id) }
+}
+
+fn put_if_room<K: store.SavedKey, V: Copy + Owned>(edit rows: Table<K, V>, id: K, entry: V) {
+  if rows.size() >= max_entries and not rows.has(id) {
+    fail error.conflict("the catalog holds at most {max_entries} of these", code: "full")
+  }
+
+  rows.put(id, entry)
+}
+
+fn check_listed<K: store.SavedKey, V: Copy + Owned>(field: Str, ids: [K], rows: Table<K, V>) {
+  if ids.find_where(id => not rows.has(id)) is some(at) {
+    fail error.with_field(
+      error.bad_request("isn't in the catalog", code: "unlisted"),
+      "{field}[{at}]",
+    )
+  }
+}
+
+fn check_unused<K: store.SavedKey + Shown, V: Copy + Owned>(
+  kind: Str,
+  rows: Table<K, V>,
+  refers_to_it: fn(V) -> Bool,
+) {
+  for row in rows.all() {
+    if refers_to_it(row.value()) {
+      fail error.with_field(
+        error.conflict("still refers to this", code: "in_use"),
+        "{kind}/{row.key()}",
+      )
+    }
+  }
 }

@@ -1,5 +1,7 @@
 // These tests break each rule in `State.rules` on purpose. The routes never do, so nothing else
 // would notice if a rule were weakened or removed.
+import ./catalog { Entry }
+import ./entries { Skill }
 
 fn is_allowed(user_id: Str, role: Int, make_edit: fn(edit State)) -> Bool {
   before = State {}
@@ -11,6 +13,7 @@ fn is_allowed(user_id: Str, role: Int, make_edit: fn(edit State)) -> Bool {
 
 test "only counselors change the catalog" {
   role = each(0, counselor_role, admin_role)
-  skill = catalog.Skill { name: "Welding" }
-  expect is_allowed("ann", role, state => state.catalog.put_skill("welding", skill)) == (role > 0)
+  skill = Skill { name: "Welding" }
+  expect is_allowed("ann", role, state => Skill.put(edit state.catalog, "welding", skill))
+    == (role > 0)
 }

@@ -1,22 +1,101 @@
 // The catalog's routes. Counselors write it, and anyone who's signed in can read it.
+import error
 import format { Flat }
 import json { Json }
-import server/http { Request, Response, Staff }
+import server/http { Request, Response, SignedIn, Staff }
 import server/verbs { Verbs }
-import /src/catalog { Skill, SkillId }
+import /src/catalog { Entry }
+import /src/entries { Duty, DutyId, Skill, SkillId, Specialty, SpecialtyId }
 import /src/state { database }
 
+type Member = SignedIn<Text>
+type Counselor = Staff<Text>
+
 pub fn add_routes(edit router: http.Router<Text>) {
-  // allow(mass-assignment): a counselor sets every field.
-  router.write("PUT /catalog/skills/:id", put_skill)
+  add_specialty_routes(edit router)
+  add_skill_routes(edit router)
+  add_duty_routes(edit router)
 }
 
-data Entry<K, V> { id: K, fields: Flat<V> }
-Entry<K: Json, V: Json> is Json
+fn add_specialty_routes(edit router: http.Router<Text>) {
+  router.read("GET /catalog/specialties", (_: Member, page: Wanted) => list<Specialty>(page))
+  router.read("GET /catalog/specialties/:id", (_: Member, id: SpecialtyId) => show<Specialty>(id))
 
-fn put_skill(caller: Staff<Text>, request: Request, id: SkillId, skill: Skill) -> Response {
-  database.write(request, caller, (state, _) => {
-    state.catalog.put_skill(id, skill)
-    http.json_of(200, Entry { id, fields: Flat(skill) })
+  // allow(mass-assignment): a counselor sets every field.
+  router.write(
+    "PUT /catalog/specialties/:id",
+    (by: Counselor, request: Request, id: SpecialtyId, entry: Specialty) => put(
+      by, request, id, entry,
+    ),
+  )
+  router.write(
+    "DELETE /catalog/specialties/:id",
+    (by: Counselor, request: Request, id: SpecialtyId) => remove<Specialty>(by, request, id),
+  )
+}
+
+fn add_skill_routes(edit router: http.Router<Text>) {
+  router.read("GET /catalog/skills", (_: Member, page: Wanted) => list<Skill>(page))
+  router.read("GET /catalog/skills/:id", (_: Member, id: SkillId) => show<Skill>(id))
+
+  // allow(mass-assignment): a counselor sets every field.
+  router.write(
+    "PUT /catalog/skills/:id",
+    (by: Counselor, request: Request, id: SkillId, entry: Skill) => put(by, request, id, entry),
+  )
+  router.write(
+    "DELETE /catalog/skills/:id",
+    (by: Counselor, request: Request, id: SkillId) => remove<Skill>(by, request, id),
+  )
+}
+
+fn add_duty_routes(edit router: http.Router<Text>) {
+  router.read("GET /catalog/duties", (_: Member, page: Wanted) => list<Duty>(page))
+  router.read("GET /catalog/duties/:id", (_: Member, id: DutyId) => show<Duty>(id))
+
+  // allow(mass-assignment): a counselor sets every field.
+  router.write(
+    "PUT /catalog/duties/:id",
+    (by: Counselor, request: Request, id: DutyId, entry: Duty) => put(by, request, id, entry),
+  )
+  router.write(
+    "DELETE /catalog/duties/:id",
+    (by: Counselor, request: Request, id: DutyId) => remove<Duty>(by, request, id),
+  )
+}
+
+data WithId<K, V> { id: K, fields: Flat<V> }
+WithId<K: Json, V: Json> is Json
+
+data Page<T> { items: List<T>, next: Text? }
+Page<T: Json> is Json
+
+type PageSize = Int where 1 <= it <= 200
+data Wanted is http.Query { from: Text = "", limit: PageSize = 50 }
+
+fn list<T: Entry>(wanted: Wanted) -> Response {
+  state = database.state()
+  rows = T.table(state.catalog).all()
+  page = rows.page(wanted.from, wanted.limit, (id, entry) => WithId { id, fields: Flat(entry) })
+  http.json_of(200, Page { items: page.items, next: page.next })
+}
+
+fn show<T: Entry>(id: T.Id) -> Response {
+  entry = error.found(T.table(database.state().catalog).get(id))
+  http.json_of(200, WithId { id, fields: Flat(entry) })
+}
+
+fn put<T: Entry>(by: Counselor, request: Request, id: T.Id, entry: T) -> Response {
+  database.write(request, by, (state, _) => {
+    T.put(edit state.catalog, id, entry)
+    http.json_of(200, WithId { id, fields: Flat(entry) })
+  })
+}
+
+fn remove<T: Entry>(by: Counselor, request: Request, id: T.Id) -> Response {
+  database.write(request, by, (state, _) => {
+    if not T.table(state.catalog).has(id) { fail error.not_found() }
+    T.remove(edit state.catalog, id)
+    http.empty(204)
   })
 }

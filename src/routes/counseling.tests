@@ -14,3 +14,46 @@ test "a skill needs a counselor, an id and a name" {
     expect admin.put("/catalog/skills/welding", skill).body == `{"id":"welding","name":"Welding"}`
   })
 }
+
+const welding_duty = `{"question":"Did you weld?","statement":"Welded","specialties":["army-91e"],"skills":["welding"]}`
+
+test "an entry never refers to one that isn't there" {
+  with_server(() => {
+    admin = logged_in("admin")
+    expect admin.put("/catalog/duties/weld", welding_duty).text_at("field") == "specialties[0]"
+    expect admin.put("/catalog/specialties/army-91e", `{"name":"Allied trades"}`).status() == 200
+    expect admin.put("/catalog/duties/weld", welding_duty).text_at("field") == "skills[0]"
+    expect admin.put("/catalog/skills/welding", `{"name":"Welding"}`).status() == 200
+    expect admin.put("/catalog/duties/weld", welding_duty).status() == 200
+    repeated = welding_duty.replace(`"welding"`, `"welding","welding"`)
+    expect admin.put("/catalog/duties/weld", repeated).status() == 400
+
+    used = ["/catalog/skills/welding", "/catalog/specialties/army-91e"]
+    for path in used {
+      refusal = admin.delete(path)
+      expect refusal.status() == 409 and refusal.text_at("field") == "duties/weld"
+    }
+
+    expect admin.delete("/catalog/duties/weld").status() == 204
+    for path in used {
+      expect admin.delete(path).status() == 204
+      expect admin.delete(path).status() == 404 and admin.get(path).status() == 404
+    }
+  })
+}
+
+test "a veteran can read the catalog, a page at a time" {
+  with_server(() => {
+    (admin, ann) = (logged_in("admin"), signed_up("ann"))
+    for id in ["c", "a", "b"] {
+      expect admin.put("/catalog/skills/{id}", `{"name":"N"}`).status() == 200
+    }
+
+    first = ann.get("/catalog/skills?limit=2")
+    expect first.json_at("items") == `[{"id":"a","name":"N"},{"id":"b","name":"N"}]`
+    expect ann.get("/catalog/skills?from={first.text_at("next")}").body
+      == `{"items":[{"id":"c","name":"N"}]}`
+    expect ann.get("/catalog/skills/a").text_at("name") == "N"
+    expect ann.delete("/catalog/skills/a").status() == 403
+  })
+}
