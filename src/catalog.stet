@@ -1,15 +1,18 @@
 // What counselors know about military and civilian work. Only this module edits the catalog, and it
-// refuses any edit that would leave an entry referring to one that isn't there.
+// refuses any edit that would leave an entry referring to one that isn't there, or wording
+// experience as a license.
 import error
 import json { Json }
 import server/store { Table }
-import ./entries { Duty, DutyId, Skill, SkillId, Specialty, SpecialtyId }
+import ./entries { Duty, DutyId, License, LicenseId, Skill, SkillId, Specialty, SpecialtyId }
+import ./wording { Words }
 
 const max_entries = 5_000  // of each kind
 
 pub type Catalog {
   pub readonly specialties: Table<SpecialtyId, Specialty> = Table(),
   pub readonly skills: Table<SkillId, Skill> = Table(),
+  pub readonly licenses: Table<LicenseId, License> = Table(),
   pub readonly duties: Table<DutyId, Duty> = Table(),
 }
 
@@ -19,9 +22,10 @@ pub fn Catalog.new() -> Catalog { Catalog {} }
 
 pub fn Catalog.is_unchanged_from(self, before: Catalog) -> Bool {
   // A new table won't compile until it's listed here.
-  Catalog { specialties, skills, duties } = self
+  Catalog { specialties, skills, licenses, duties } = self
   specialties.all_changes(before.specialties, (_, _, _) => false)
     and skills.all_changes(before.skills, (_, _, _) => false)
+    and licenses.all_changes(before.licenses, (_, _, _) => false)
     and duties.all_changes(before.duties, (_, _, _) => false)
 }
 
@@ -54,6 +58,7 @@ pub Skill is Entry {
   fn table(catalog: Catalog) -> read Table<SkillId, Skill> { catalog.skills }
 
   fn put(edit catalog: Catalog, id: SkillId, entry: Skill) {
+    catalog.check_claims_no_license("name", entry.name)
     put_if_room(edit catalog.skills, id, entry)
   }
 
@@ -61,6 +66,21 @@ pub Skill is Entry {
     check_unused("duties", catalog.duties, duty => duty.skills.has(id))
     catalog.skills.remove(id)
   }
+}
+
+pub License is Entry {
+  Id = LicenseId
+
+  fn table(catalog: Catalog) -> read Table<LicenseId, License> { catalog.licenses }
+
+  fn put(edit catalog: Catalog, id: LicenseId, entry: License) {
+    titles = titles_of(entry)
+    check_unused("skills", catalog.skills, skill => mentions_any(Words(skill.name), titles))
+    check_unused("duties", catalog.duties, duty => mentions_any(Words(duty.statement), titles))
+    put_if_room(edit catalog.licenses, id, entry)
+  }
+
+  fn remove(edit catalog: Catalog, id: LicenseId) { catalog.licenses.remove(id) }
 }
 
 pub Duty is Entry {
@@ -71,10 +91,30 @@ pub Duty is Entry {
   fn put(edit catalog: Catalog, id: DutyId, entry: Duty) {
     check_listed("specialties", entry.specialties, catalog.specialties)
     check_listed("skills", entry.skills, catalog.skills)
+    catalog.check_claims_no_license("statement", entry.statement)
     put_if_room(edit catalog.duties, id, entry)
   }
 
   fn remove(edit catalog: Catalog, id: DutyId) { catalog.duties.remove(id) }
+}
+
+// A skill's name and a duty's statement go on the résumé of anyone with that experience, whatever
+// licenses they hold. So neither may speak of one.
+fn Catalog.check_claims_no_license(self, field: Str, text: Str) {
+  words = Words(text)
+  if words.speaks_of_credentials()
+      or @licenses.all().any(row => mentions_any(words, titles_of(row.value()))) {
+    refusal = error.bad_request("must describe work, and not a license", code: "names_license")
+    fail error.with_field(refusal, field)
+  }
+}
+
+fn titles_of(license: License) -> List<Words> {
+  license.aliases.map(alias => Words(alias)) + [Words(license.name)]
+}
+
+fn mentions_any(words: Words, titles: [Words]) -> Bool {
+  titles.any(title => words.mentions(title))
 }
 
 fn put_if_room<K: store.SavedKey, V: Copy + Owned>(edit rows: Table<K, V>, id: K, entry: V) {
@@ -102,7 +142,7 @@ fn check_unused<K: store.SavedKey + Shown, V: Copy + Owned>(
   for row in rows.all() {
     if refers_to_it(row.value()) {
       fail error.with_field(
-        error.conflict("still refers to this", code: "in_use"),
+        error.conflict("refers to this, so change that first", code: "in_use"),
         "{kind}/{row.key()}",
       )
     }

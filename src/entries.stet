@@ -5,6 +5,7 @@ import ./wording { Name, Sentence }
 // A counselor chooses each entry's id, such as "diesel-repair".
 pub type SpecialtyId = distinct Text where is_id(Str(it)), "isn't an id"
 pub type SkillId = distinct Text where is_id(Str(it)), "isn't an id"
+pub type LicenseId = distinct Text where is_id(Str(it)), "isn't an id"
 pub type DutyId = distinct Text where is_id(Str(it)), "isn't an id"
 
 fn is_id(text: Str) -> Bool {
@@ -20,6 +21,14 @@ pub data Specialty is Json { name: Name }
 
 // Something that civilian employers look for.
 pub data Skill is Json { name: Name }
+
+pub type Aliases = List<Name> where it.size <= 5, "must be at most 5 names"
+
+// A license or a certificate, which only its issuer can give.
+pub data License is Json {
+  name: Name,
+  aliases: Aliases = [],  // what else it or its holder is called, such as "EMT"
+}
 
 pub type Specialties = List<SpecialtyId>
   where it.size <= 200 and has_no_repeats(it), "must be at most 200 different specialties"

@@ -5,7 +5,7 @@ import json { Json }
 import server/http { Request, Response, SignedIn, Staff }
 import server/verbs { Verbs }
 import /src/catalog { Entry }
-import /src/entries { Duty, DutyId, Skill, SkillId, Specialty, SpecialtyId }
+import /src/entries { Duty, DutyId, License, LicenseId, Skill, SkillId, Specialty, SpecialtyId }
 import /src/state { database }
 
 type Member = SignedIn<Text>
@@ -14,6 +14,7 @@ type Counselor = Staff<Text>
 pub fn add_routes(edit router: http.Router<Text>) {
   add_specialty_routes(edit router)
   add_skill_routes(edit router)
+  add_license_routes(edit router)
   add_duty_routes(edit router)
 }
 
@@ -46,6 +47,21 @@ fn add_skill_routes(edit router: http.Router<Text>) {
   router.write(
     "DELETE /catalog/skills/:id",
     (by: Counselor, request: Request, id: SkillId) => remove<Skill>(by, request, id),
+  )
+}
+
+fn add_license_routes(edit router: http.Router<Text>) {
+  router.read("GET /catalog/licenses", (_: Member, page: Wanted) => list<License>(page))
+  router.read("GET /catalog/licenses/:id", (_: Member, id: LicenseId) => show<License>(id))
+
+  // allow(mass-assignment): a counselor sets every field.
+  router.write(
+    "PUT /catalog/licenses/:id",
+    (by: Counselor, request: Request, id: LicenseId, entry: License) => put(by, request, id, entry),
+  )
+  router.write(
+    "DELETE /catalog/licenses/:id",
+    (by: Counselor, request: Request, id: LicenseId) => remove<License>(by, request, id),
   )
 }
 

@@ -57,3 +57,22 @@ test "a veteran can read the catalog, a page at a time" {
     expect ann.delete("/catalog/skills/a").status() == 403
   })
 }
+
+test "experience can't be worded as a license, whichever is listed first" {
+  (path, body) = each(
+    ("/catalog/skills/care", `{"name":"WORDS"}`),
+    ("/catalog/duties/care", `{"question":"Q?","statement":"WORDS","specialties":[],"skills":[]}`),
+  )
+
+  with_server(() => {
+    admin = logged_in("admin")
+    emt = `{"name":"Emergency Medical Technician","aliases":["EMT"]}`
+    expect admin.put(path, body.replace("WORDS", "EMT care")).status() == 200
+    expect admin.put("/catalog/licenses/emt", emt).status() == 409
+    expect admin.put(path, body.replace("WORDS", "Trauma care")).status() == 200
+    expect admin.put("/catalog/licenses/emt", emt).status() == 200
+    for words in ["EMT care", "Was an emergency medical technician", "Certified medic"] {
+      expect admin.put(path, body.replace("WORDS", words)).text_at("error") == "names_license"
+    }
+  })
+}
