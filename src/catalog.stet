@@ -2,9 +2,13 @@
 // refuses any edit that would leave an entry referring to one that isn't there, or wording
 // experience as a license.
 import error
+import graph
 import json { Json }
 import server/store { Table }
-import ./entries { Duty, DutyId, License, LicenseId, Skill, SkillId, Specialty, SpecialtyId }
+import ./entries {
+  Course, CourseId, Duty, DutyId, License, LicenseId, Occupation, OccupationId, Skill, SkillId,
+  Specialty, SpecialtyId,
+}
 import ./wording { Words }
 
 const max_entries = 5_000  // of each kind
@@ -14,6 +18,8 @@ pub type Catalog {
   pub readonly skills: Table<SkillId, Skill> = Table(),
   pub readonly licenses: Table<LicenseId, License> = Table(),
   pub readonly duties: Table<DutyId, Duty> = Table(),
+  pub readonly courses: Table<CourseId, Course> = Table(),
+  pub readonly occupations: Table<OccupationId, Occupation> = Table(),
 }
 
 pub Catalog is store.Tables
@@ -22,11 +28,13 @@ pub fn Catalog.new() -> Catalog { Catalog {} }
 
 pub fn Catalog.is_unchanged_from(self, before: Catalog) -> Bool {
   // A new table won't compile until it's listed here.
-  Catalog { specialties, skills, licenses, duties } = self
+  Catalog { specialties, skills, licenses, duties, courses, occupations } = self
   specialties.all_changes(before.specialties, (_, _, _) => false)
     and skills.all_changes(before.skills, (_, _, _) => false)
     and licenses.all_changes(before.licenses, (_, _, _) => false)
     and duties.all_changes(before.duties, (_, _, _) => false)
+    and courses.all_changes(before.courses, (_, _, _) => false)
+    and occupations.all_changes(before.occupations, (_, _, _) => false)
 }
 
 // A kind of entry: where it's kept, and what has to be checked to save or remove one.
@@ -64,6 +72,8 @@ pub Skill is Entry {
 
   fn remove(edit catalog: Catalog, id: SkillId) {
     check_unused("duties", catalog.duties, duty => duty.skills.has(id))
+    check_unused("courses", catalog.courses, course => course.teaches.has(id))
+    check_unused("occupations", catalog.occupations, job => job.skills.any(it => it.skill == id))
     catalog.skills.remove(id)
   }
 }
@@ -80,7 +90,11 @@ pub License is Entry {
     put_if_room(edit catalog.licenses, id, entry)
   }
 
-  fn remove(edit catalog: Catalog, id: LicenseId) { catalog.licenses.remove(id) }
+  fn remove(edit catalog: Catalog, id: LicenseId) {
+    check_unused("courses", catalog.courses, course => course.prepares_for.has(id))
+    check_unused("occupations", catalog.occupations, job => job.licenses.has(id))
+    catalog.licenses.remove(id)
+  }
 }
 
 pub Duty is Entry {
@@ -96,6 +110,48 @@ pub Duty is Entry {
   }
 
   fn remove(edit catalog: Catalog, id: DutyId) { catalog.duties.remove(id) }
+}
+
+pub Course is Entry {
+  Id = CourseId
+
+  fn table(catalog: Catalog) -> read Table<CourseId, Course> { catalog.courses }
+
+  fn put(edit catalog: Catalog, id: CourseId, entry: Course) {
+    check_listed("teaches", entry.teaches, catalog.skills)
+    check_listed("prepares_for", entry.prepares_for, catalog.licenses)
+    check_listed("prerequisites", entry.prerequisites, catalog.courses)
+    earlier = graph.reachable(entry.prerequisites, other => catalog.course(other).prerequisites)
+    if earlier.has(id) {
+      fail error.conflict("a course can't come before itself", code: "cycle")
+    }
+
+    put_if_room(edit catalog.courses, id, entry)
+  }
+
+  fn remove(edit catalog: Catalog, id: CourseId) {
+    check_unused("courses", catalog.courses, course => course.prerequisites.has(id))
+    catalog.courses.remove(id)
+  }
+}
+
+pub Occupation is Entry {
+  Id = OccupationId
+
+  fn table(catalog: Catalog) -> read Table<OccupationId, Occupation> { catalog.occupations }
+
+  fn put(edit catalog: Catalog, id: OccupationId, entry: Occupation) {
+    check_listed("skills", entry.skills.map(required => required.skill), catalog.skills)
+    check_listed("licenses", entry.licenses, catalog.licenses)
+    put_if_room(edit catalog.occupations, id, entry)
+  }
+
+  fn remove(edit catalog: Catalog, id: OccupationId) { catalog.occupations.remove(id) }
+}
+
+// For an id that came from the catalog itself.
+pub fn Catalog.course(self, id: CourseId) -> Course {
+  @courses.get(id) else panic("an entry only refers to courses that are listed")
 }
 
 // A skill's name and a duty's statement go on the résumé of anyone with that experience, whatever

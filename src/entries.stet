@@ -7,6 +7,8 @@ pub type SpecialtyId = distinct Text where is_id(Str(it)), "isn't an id"
 pub type SkillId = distinct Text where is_id(Str(it)), "isn't an id"
 pub type LicenseId = distinct Text where is_id(Str(it)), "isn't an id"
 pub type DutyId = distinct Text where is_id(Str(it)), "isn't an id"
+pub type CourseId = distinct Text where is_id(Str(it)), "isn't an id"
+pub type OccupationId = distinct Text where is_id(Str(it)), "isn't an id"
 
 fn is_id(text: Str) -> Bool {
   1 <= text.size <= 64 and text.bytes.all(byte => byte is 'a'..='z' | '0'..='9' | '-')
@@ -42,3 +44,42 @@ pub data Duty is Json {
   specialties: Specialties,  // Who is asked about it. If this is empty, everyone is.
   skills: Skills,
 }
+
+pub type Licenses = List<LicenseId>
+  where it.size <= 10 and has_no_repeats(it), "must be at most 10 different licenses"
+
+pub type Prerequisites = List<CourseId>
+  where it.size <= 10 and has_no_repeats(it), "must be at most 10 different courses"
+
+pub type Hours = Int where 1 <= it <= 100_000
+
+pub data Course is Json {
+  name: Name,
+  hours: Hours,
+  teaches: Skills = [],
+  prepares_for: Licenses = [],
+  prerequisites: Prerequisites = [],
+}
+
+// How independently a duty was performed, from least to most.
+pub type Independence = assisted | supervised | independent | led
+
+pub fn Independence.is_at_least(self, other: Independence) -> Bool { Int(self) >= Int(other) }
+
+pub type MonthCount = Int where 1 <= it <= 1_200
+
+// What an occupation asks for in one skill. Only work that was at least this independent counts,
+// both toward `months` and as being recent.
+pub data Requirement is Json {
+  skill: SkillId,
+  months: MonthCount = 1,
+  independence: Independence = :assisted,
+  within_months: MonthCount? = none,
+  accepts_training: Bool = true,  // whether a course that teaches the skill will do instead
+}
+
+pub type Requirements = List<Requirement>
+  where 1 <= it.size <= 30 and has_no_repeats(it.map(required => required.skill)),
+    "must be 1 to 30 different skills"
+
+pub data Occupation is Json { name: Name, skills: Requirements, licenses: Licenses = [] }

@@ -1,9 +1,21 @@
 // Helpers for tests that run the real server on a simulated network, disk and clock.
 import server/scenarios { TestClient, anonymous, as_user }
+import ./fixtures
 import ./main
 
 pub fn with_server(scene: fn()) {
   scenarios.run(main.main, settings: ["ADMIN_NAME=admin", "ADMIN_PASSWORD=admin password"], scene)
+}
+
+pub fn with_sample_catalog(scene: fn()) {
+  with_server(() => {
+    admin = logged_in("admin")
+    for (path, body) in fixtures.sample_entries() {
+      expect admin.put("/catalog/{path}", body).status() == 200
+    }
+
+    scene()
+  })
 }
 
 fn enter(path: Str, name: Str) -> TestClient {

@@ -5,7 +5,10 @@ import json { Json }
 import server/http { Request, Response, SignedIn, Staff }
 import server/verbs { Verbs }
 import /src/catalog { Entry }
-import /src/entries { Duty, DutyId, License, LicenseId, Skill, SkillId, Specialty, SpecialtyId }
+import /src/entries {
+  Course, CourseId, Duty, DutyId, License, LicenseId, Occupation, OccupationId, Skill, SkillId,
+  Specialty, SpecialtyId,
+}
 import /src/state { database }
 
 type Member = SignedIn<Text>
@@ -16,6 +19,8 @@ pub fn add_routes(edit router: http.Router<Text>) {
   add_skill_routes(edit router)
   add_license_routes(edit router)
   add_duty_routes(edit router)
+  add_course_routes(edit router)
+  add_occupation_routes(edit router)
 }
 
 fn add_specialty_routes(edit router: http.Router<Text>) {
@@ -77,6 +82,38 @@ fn add_duty_routes(edit router: http.Router<Text>) {
   router.write(
     "DELETE /catalog/duties/:id",
     (by: Counselor, request: Request, id: DutyId) => remove<Duty>(by, request, id),
+  )
+}
+
+fn add_course_routes(edit router: http.Router<Text>) {
+  router.read("GET /catalog/courses", (_: Member, page: Wanted) => list<Course>(page))
+  router.read("GET /catalog/courses/:id", (_: Member, id: CourseId) => show<Course>(id))
+
+  // allow(mass-assignment): a counselor sets every field.
+  router.write(
+    "PUT /catalog/courses/:id",
+    (by: Counselor, request: Request, id: CourseId, entry: Course) => put(by, request, id, entry),
+  )
+  router.write(
+    "DELETE /catalog/courses/:id",
+    (by: Counselor, request: Request, id: CourseId) => remove<Course>(by, request, id),
+  )
+}
+
+fn add_occupation_routes(edit router: http.Router<Text>) {
+  router.read("GET /catalog/occupations", (_: Member, page: Wanted) => list<Occupation>(page))
+  router.read("GET /catalog/occupations/:id", (_: Member, id: OccupationId) => show<Occupation>(id))
+
+  // allow(mass-assignment): a counselor sets every field.
+  router.write(
+    "PUT /catalog/occupations/:id",
+    (by: Counselor, request: Request, id: OccupationId, entry: Occupation) => put(
+      by, request, id, entry,
+    ),
+  )
+  router.write(
+    "DELETE /catalog/occupations/:id",
+    (by: Counselor, request: Request, id: OccupationId) => remove<Occupation>(by, request, id),
   )
 }
 

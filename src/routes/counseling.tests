@@ -1,5 +1,5 @@
 import server/scenarios { anonymous }
-import /src/scenes { logged_in, signed_up, with_server }
+import /src/scenes { logged_in, signed_up, with_sample_catalog, with_server }
 
 with scenarios
 
@@ -73,6 +73,17 @@ test "experience can't be worded as a license, whichever is listed first" {
     expect admin.put("/catalog/licenses/emt", emt).status() == 200
     for words in ["EMT care", "Was an emergency medical technician", "Certified medic"] {
       expect admin.put(path, body.replace("WORDS", words)).text_at("error") == "names_license"
+    }
+  })
+}
+
+test "an occupation's requirements have defaults, and name each skill once" {
+  with_sample_catalog(() => {
+    (admin, path) = (logged_in("admin"), "/catalog/occupations/truck-driver")
+    expect admin.get(path).json_at("skills")
+      == `[{"skill":"driving","months":6,"independence":"assisted","accepts_training":true}]`
+    for skills in ["", `{"skill":"diesel"},{"skill":"diesel"}`, `{"skill":"diesel","months":0}`] {
+      expect admin.put(path, `{"name":"N","skills":[LIST]}`.replace("LIST", skills)).status() == 400
     }
   })
 }

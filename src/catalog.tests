@@ -1,0 +1,53 @@
+import ./fixtures { put_entry, sample_catalog }
+
+test "a course or an occupation can't require what isn't listed" {
+  (path, body) = each(
+    ("courses/new", `{"name":"N","hours":1,"teaches":["nothing"]}`),
+    ("courses/new", `{"name":"N","hours":1,"prepares_for":["nothing"]}`),
+    ("courses/new", `{"name":"N","hours":1,"prerequisites":["new"]}`),
+    ("occupations/new", `{"name":"N","skills":[{"skill":"nothing"}]}`),
+    ("occupations/new", `{"name":"N","skills":[{"skill":"diesel"}],"licenses":["nothing"]}`),
+  )
+
+  var catalog = sample_catalog()
+  expect put_entry(edit catalog, path, body) fails error.Error { status: 400, .. }
+}
+
+test "a course can't come before itself" {
+  var catalog = sample_catalog()
+  put_entry(edit catalog, "courses/advanced", `{"name":"N","hours":1,"prerequisites":["circuits"]}`)
+  prerequisite: CourseId = each("safety", "circuits", "advanced")
+  safety = Course { name: "Safety", hours: 1, prerequisites: ["cpr", prerequisite] }
+  expect Course.put(edit catalog, "safety", safety) fails error.Error { status: 409, .. }
+  expect Course.put(edit catalog, "safety", Course { ..safety, prerequisites: ["cpr"] }) succeeds
+}
+
+test "what a course or an occupation refers to stays" {
+  var catalog = sample_catalog()
+  expect Course.remove(edit catalog, "cpr") fails error.Error { status: 409, .. }
+
+  // Either of these two is enough to keep the skill and the license.
+  Duty.remove(edit catalog, "recovery")
+  if each(true, false) {
+    Course.remove(edit catalog, "cdl-prep")
+  } else {
+    Occupation.remove(edit catalog, "truck-driver")
+  }
+
+  expect Skill.remove(edit catalog, "driving") fails error.Error { status: 409, .. }
+  expect License.remove(edit catalog, "cdl") fails error.Error { status: 409, .. }
+}
+
+test "a full catalog can still be edited" {
+  var catalog = Catalog()
+  for i in 0..max_entries {
+    Specialty.put(edit catalog, SpecialtyId("{i}"), Specialty { name: "N" })
+  }
+
+  expect Specialty.put(edit catalog, "more", Specialty { name: "N" }) fails error.Error {
+    status: 409,
+    ..,
+  }
+
+  expect Specialty.put(edit catalog, "0", Specialty { name: "M" }) succeeds
+}
