@@ -182,12 +182,11 @@ fn put_if_room<K: store.SavedKey, V: Copy + Owned>(edit rows: Table<K, V>, id: K
 }
 
 fn check_listed<K: store.SavedKey, V: Copy + Owned>(field: Str, ids: [K], rows: Table<K, V>) {
-  if ids.find_where(id => not rows.has(id)) is some(at) {
-    fail error.with_field(
-      error.bad_request("isn't in the catalog", code: "unlisted"),
-      "{field}[{at}]",
-    )
-  }
+  if ids.find_where(id => not rows.has(id)) is some(at) { fail unlisted("{field}[{at}]") }
+}
+
+pub fn unlisted(field: Str) -> error.Error {
+  error.with_field(error.bad_request("isn't in the catalog", code: "unlisted"), field)
 }
 
 fn check_unused<K: store.SavedKey + Shown, V: Copy + Owned>(

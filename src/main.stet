@@ -8,14 +8,21 @@ import server/auth
 import server/config
 import server/http
 import server/members
+import server/private_rows
 import server/saved_state
+import ./access
 import ./routes/accounts
 import ./routes/counseling
+import ./routes/postings
 import ./state { admin_role, counselor_role, database }
+
+// With the claims on these two functions, this says that a profile is only opened for its owner.
+claim never uses private_rows.read_as except [access.reader_for, access.reader_in]
 
 fn add_routes(edit router: http.Router<Text>) {
   accounts.add_routes(edit router)
   counseling.add_routes(edit router)
+  postings.add_routes(edit router)
   router.health("/healthz", () => true)
 }
 

@@ -24,3 +24,6 @@ fn enter(path: Str, name: Str) -> TestClient {
 
 pub fn signed_up(name: Str) -> TestClient { enter("/join", name) }
 pub fn logged_in(name: Str) -> TestClient { enter("/login", name) }
+
+pub const mechanic_posting =
+  `{"title":"Motor pool","specialty":"army-91b","from":"2020-01","to":"2023-12"}`

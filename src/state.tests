@@ -17,3 +17,16 @@ test "only counselors change the catalog" {
   expect is_allowed("ann", role, state => Skill.put(edit state.catalog, "welding", skill))
     == (role > 0)
 }
+
+test "a member changes only their own profile" {
+  (member, owner, role) = (each("ann", "bo"), each("ann", "bo"), each(0, admin_role))
+  expect is_allowed("ann", role, state => state.profiles.put(member, Private(owner, Profile())))
+    == (member == "ann" and owner == "ann")
+}
+
+test "a removed member's profile is deleted, and nobody else's is" {
+  var state = State {}, tx = saved_state.fake_tx("ann", Moment.epoch())
+  for owner in ["ann", "bo"] { state.profiles.put(owner, Private(owner, Profile())) }
+  state.remove_member(edit tx, "ann")
+  expect state.profiles.all().keys() == ["bo"]
+}

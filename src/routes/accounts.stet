@@ -4,7 +4,7 @@ import server/account
 import server/http { Anyone, NoLimit, Request, Response, SignedIn }
 import server/members
 import server/verbs { HasRole, Verbs }
-import /src/state { admin_role, counselor_role, database }
+import /src/state { admin_role, counselor_role, database, State }
 
 pub fn add_routes(edit router: http.Router<Text>) {
   router.write("POST /logout", log_out)
@@ -17,6 +17,8 @@ pub fn add_routes(edit router: http.Router<Text>) {
     group.write("POST /login", log_in)
     group.write("DELETE /me", leave)
   })
+
+  members.on_removed(edit router, database, State.remove_member)
 }
 
 // server/members limits these two itself.

@@ -1,7 +1,5 @@
 // The catalog's routes. Counselors write it, and anyone who's signed in can read it.
 import error
-import format { Flat }
-import json { Json }
 import server/http { Request, Response, SignedIn, Staff }
 import server/verbs { Verbs }
 import /src/catalog { Entry }
@@ -10,6 +8,7 @@ import /src/entries {
   Specialty, SpecialtyId,
 }
 import /src/state { database }
+import ./replies { Items, with_id }
 
 type Member = SignedIn<Text>
 type Counselor = Staff<Text>
@@ -117,31 +116,25 @@ fn add_occupation_routes(edit router: http.Router<Text>) {
   )
 }
 
-data WithId<K, V> { id: K, fields: Flat<V> }
-WithId<K: Json, V: Json> is Json
-
-data Page<T> { items: List<T>, next: Text? }
-Page<T: Json> is Json
-
 type PageSize = Int where 1 <= it <= 200
 data Wanted is http.Query { from: Text = "", limit: PageSize = 50 }
 
 fn list<T: Entry>(wanted: Wanted) -> Response {
   state = database.state()
   rows = T.table(state.catalog).all()
-  page = rows.page(wanted.from, wanted.limit, (id, entry) => WithId { id, fields: Flat(entry) })
-  http.json_of(200, Page { items: page.items, next: page.next })
+  page = rows.page(wanted.from, wanted.limit, (id, entry) => with_id(id, entry))
+  http.json_of(200, Items { items: page.items, next: page.next })
 }
 
 fn show<T: Entry>(id: T.Id) -> Response {
   entry = error.found(T.table(database.state().catalog).get(id))
-  http.json_of(200, WithId { id, fields: Flat(entry) })
+  http.json_of(200, with_id(id, entry))
 }
 
 fn put<T: Entry>(by: Counselor, request: Request, id: T.Id, entry: T) -> Response {
   database.write(request, by, (state, _) => {
     T.put(edit state.catalog, id, entry)
-    http.json_of(200, WithId { id, fields: Flat(entry) })
+    http.json_of(200, with_id(id, entry))
   })
 }
 
