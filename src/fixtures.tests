@@ -1,10 +1,13 @@
 // Data that several modules' tests share.
 import json
+import time
 import ./catalog { Catalog, Entry }
 import ./entries {
-  Course, CourseId, Duty, DutyId, License, LicenseId, Occupation, OccupationId, Skill, SkillId,
-  Specialty, SpecialtyId,
+  Course, CourseId, Duty, DutyId, Independence, License, LicenseId, Occupation, OccupationId, Skill,
+  SkillId, Specialty, SpecialtyId,
 }
+import ./months { Month }
+import ./profile { Posting, Stint }
 
 const sample: [u8] = embed "../sample/catalog.txt"
 
@@ -34,4 +37,18 @@ pub fn put_entry(edit catalog: Catalog, path: Str, body: Str) {
       Occupation.put(edit catalog, OccupationId(id), json.decode<Occupation>(body))
     else => panic("that isn't an entry's path")
   }
+}
+
+// The day on which scenes start, too.
+pub const test_day = time.Date { year: 2027, month: 3, day: 1 }
+pub const this_month = month("2027-03")
+
+pub fn month(text: Str) -> Month { time.YearMonth.parse(text) else panic("that isn't a month") }
+
+pub fn posting_of(specialty: SpecialtyId, from: Str, to: Str) -> Posting {
+  Posting { title: "A posting", specialty, from: month(from), to: month(to) }
+}
+
+pub fn stint_of(from: Str, to: Str, independence: Independence = :independent) -> Stint {
+  Stint { from: month(from), to: month(to), independence }
 }

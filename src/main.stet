@@ -12,6 +12,7 @@ import server/private_rows
 import server/saved_state
 import ./access
 import ./routes/accounts
+import ./routes/answers
 import ./routes/counseling
 import ./routes/postings
 import ./state { admin_role, counselor_role, database }
@@ -23,6 +24,7 @@ fn add_routes(edit router: http.Router<Text>) {
   accounts.add_routes(edit router)
   counseling.add_routes(edit router)
   postings.add_routes(edit router)
+  answers.add_routes(edit router)
   router.health("/healthz", () => true)
 }
 

@@ -3,11 +3,12 @@
 import error
 import json { Json }
 import server/store
-import ./entries { SpecialtyId }
+import ./entries { DutyId, Independence, SpecialtyId }
 import ./months { Month }
-import ./wording { Name }
+import ./wording { Name, Sentence }
 
 const max_postings = 50
+const max_answers = 1_000
 
 pub type PostingId = distinct Text
 
@@ -20,7 +21,35 @@ pub data Posting {
 
 pub Posting is Json
 
-pub type Profile { pub readonly postings: Map<PostingId, Posting> = Map() }
+// Some months in which a duty was performed, including the first and the last.
+pub data Stint { from: Month, to: Month, independence: Independence }
+  where from <= to, "can't end before it starts"
+
+pub Stint is Json
+
+pub type Stints = List<Stint> where it.size <= 10, "must be at most 10 stints"
+
+// What a veteran said about one duty in one posting.
+pub data Answer is Json {
+  posting: PostingId,
+  duty: DutyId,
+  question: Sentence,  // as it was worded when they answered
+  performed: Stints,   // empty if they never did
+}
+
+fn Posting.spans(self, stints: [Stint]) -> Bool {
+  stints.all(stint => @from <= stint.from and stint.to <= (@to else stint.to))
+}
+
+pub type Profile {
+  pub readonly postings: Map<PostingId, Posting> = Map(),
+  pub readonly answers: List<Answer> = [],
+}
+  // No duty is performed outside its posting.
+  claim every answer in @answers {
+    @postings.get(answer.posting) is some(posting) and posting.spans(answer.performed)
+  }
+
 pub Profile is store.Row
 pub Profile is Equal
 
@@ -29,12 +58,37 @@ pub fn Profile.new() -> Profile { Profile {} }
 pub fn Profile.put_posting(edit self, id: PostingId, posting: Posting, now: Month) {
   check_not_future("from", posting.from, now)
   check_room(@postings.has(id), @postings.size, max_postings)
+  if @answers.any(answer => answer.posting == id and not posting.spans(answer.performed)) {
+    fail error.conflict("an answer has months outside these dates", code: "outside_posting")
+  }
+
   @postings[id] = posting
 }
 
 pub fn Profile.remove_posting(edit self, id: PostingId) {
   if not @postings.has(id) { fail error.not_found() }
   @postings.retain((other, _) => other != id)
+  @answers.retain(answer => answer.posting != id)
+}
+
+// Replaces any earlier answer about the same duty in the same posting.
+pub fn Profile.put_answer(edit self, answer: Answer, now: Month) {
+  if not error.found(@postings.get(answer.posting)).spans(answer.performed) {
+    fail error.bad_request("those months are outside the posting", code: "outside_posting")
+  }
+
+  for at, stint in answer.performed { check_not_future("performed[{at}].to", stint.to, now) }
+  earlier = @find_answer(answer.posting, answer.duty)
+  check_room(earlier is not none, @answers.size, max_answers)
+  if earlier is some(at) { @answers[at] = answer } else { @answers.push(answer) }
+}
+
+pub fn Profile.remove_answer(edit self, posting: PostingId, duty: DutyId) {
+  @answers.remove(error.found(@find_answer(posting, duty)))
+}
+
+fn Profile.find_answer(self, posting: PostingId, duty: DutyId) -> Size? {
+  @answers.find_where(answer => answer.posting == posting and answer.duty == duty)
 }
 
 fn check_not_future(field: Str, month: Month, now: Month) {

@@ -27,3 +27,11 @@ pub fn logged_in(name: Str) -> TestClient { enter("/login", name) }
 
 pub const mechanic_posting =
   `{"title":"Motor pool","specialty":"army-91b","from":"2020-01","to":"2023-12"}`
+
+// Returns the new posting's path.
+pub fn add_posting(veteran: TestClient) -> Text {
+  "/me/postings/{veteran.post("/me/postings", mechanic_posting).text_at("id")}"
+}
+
+pub const engines_answer = `{"question":"Did you diagnose and repair diesel engines?",`
+  + `"performed":[{"from":"2021-01","to":"2023-12","independence":"independent"}]}`
