@@ -149,7 +149,11 @@ pub Occupation is Entry {
   fn remove(edit catalog: Catalog, id: OccupationId) { catalog.occupations.remove(id) }
 }
 
-// For an id that came from the catalog itself.
+// These lookups are for ids that came from the catalog itself.
+pub fn Catalog.skill(self, id: SkillId) -> Skill {
+  @skills.get(id) else panic("an entry only refers to skills that are listed")
+}
+
 pub fn Catalog.course(self, id: CourseId) -> Course {
   @courses.get(id) else panic("an entry only refers to courses that are listed")
 }

@@ -7,7 +7,7 @@ import ./entries {
   SkillId, Specialty, SpecialtyId,
 }
 import ./months { Month }
-import ./profile { Posting, Stint }
+import ./profile { Answer, Posting, PostingId, Profile, Stint }
 
 const sample: [u8] = embed "../sample/catalog.txt"
 
@@ -51,4 +51,22 @@ pub fn posting_of(specialty: SpecialtyId, from: Str, to: Str) -> Posting {
 
 pub fn stint_of(from: Str, to: Str, independence: Independence = :independent) -> Stint {
   Stint { from: month(from), to: month(to), independence }
+}
+
+// A veteran with one posting, who hasn't answered anything yet.
+pub fn mechanic() -> Profile {
+  var profile = Profile()
+  profile.put_posting("motor-pool", posting_of("army-91b", "2000-01", "2027-03"), this_month)
+  profile
+}
+
+pub fn answer_duty(
+  edit profile: Profile,
+  catalog: Catalog,
+  duty: DutyId,
+  performed: [Stint],
+  posting: PostingId = "motor-pool",
+) {
+  question = (catalog.duties.get(duty) else panic("that duty isn't listed")).question
+  profile.put_answer(Answer { posting, duty, question, performed }, this_month)
 }

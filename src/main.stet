@@ -15,6 +15,7 @@ import ./routes/accounts
 import ./routes/answers
 import ./routes/counseling
 import ./routes/postings
+import ./routes/skills
 import ./state { admin_role, counselor_role, database }
 
 // With the claims on these two functions, this says that a profile is only opened for its owner.
@@ -25,6 +26,7 @@ fn add_routes(edit router: http.Router<Text>) {
   counseling.add_routes(edit router)
   postings.add_routes(edit router)
   answers.add_routes(edit router)
+  skills.add_routes(edit router)
   router.health("/healthz", () => true)
 }
 
