@@ -14,6 +14,7 @@ import ./access
 import ./routes/accounts
 import ./routes/answers
 import ./routes/counseling
+import ./routes/credentials
 import ./routes/postings
 import ./routes/skills
 import ./state { admin_role, counselor_role, database }
@@ -27,6 +28,7 @@ fn add_routes(edit router: http.Router<Text>) {
   postings.add_routes(edit router)
   answers.add_routes(edit router)
   skills.add_routes(edit router)
+  credentials.add_routes(edit router)
   router.health("/healthz", () => true)
 }
 

@@ -2,13 +2,16 @@
 // whenever they're asked for, so none of them can outlast a correction.
 import error
 import json { Json }
+import time
 import server/store
-import ./entries { DutyId, Independence, SpecialtyId }
+import ./entries { CourseId, DutyId, Independence, LicenseId, SpecialtyId }
 import ./months { Month }
 import ./wording { Name, Sentence }
 
 const max_postings = 50
 const max_answers = 1_000
+const max_licenses = 100
+const max_courses = 500
 
 pub type PostingId = distinct Text
 
@@ -41,9 +44,16 @@ fn Posting.spans(self, stints: [Stint]) -> Bool {
   stints.all(stint => @from <= stint.from and stint.to <= (@to else stint.to))
 }
 
+pub data Holding {
+  name: Name,           // as the license was named when the veteran recorded it
+  expires: time.Date?,  // its last valid day
+}
+
 pub type Profile {
   pub readonly postings: Map<PostingId, Posting> = Map(),
   pub readonly answers: List<Answer> = [],
+  pub readonly licenses: Map<LicenseId, Holding> = Map(),
+  pub readonly courses: Map<CourseId, Month> = Map(),  // when each was last finished
 }
   // No duty is performed outside its posting.
   claim every answer in @answers {
@@ -90,6 +100,23 @@ pub fn Profile.remove_answer(edit self, posting: PostingId, duty: DutyId) {
 fn Profile.find_answer(self, posting: PostingId, duty: DutyId) -> Size? {
   @answers.find_where(answer => answer.posting == posting and answer.duty == duty)
 }
+
+pub fn Profile.put_license(edit self, id: LicenseId, holding: Holding) {
+  check_room(@licenses.has(id), @licenses.size, max_licenses)
+  @licenses[id] = holding
+}
+
+pub fn Profile.remove_license(edit self, id: LicenseId) {
+  _ = error.found(@licenses.swap_remove(id))
+}
+
+pub fn Profile.put_course(edit self, id: CourseId, finished: Month, now: Month) {
+  check_not_future("finished", finished, now)
+  check_room(@courses.has(id), @courses.size, max_courses)
+  @courses[id] = finished
+}
+
+pub fn Profile.remove_course(edit self, id: CourseId) { _ = error.found(@courses.swap_remove(id)) }
 
 fn check_not_future(field: Str, month: Month, now: Month) {
   if month > now {

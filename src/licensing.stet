@@ -1,0 +1,26 @@
+// Which licenses a veteran holds. Neither experience nor training has any part in that.
+import time
+import ./catalog { Catalog }
+import ./entries { LicenseId }
+import ./profile { Holding }
+
+// A license that a counselor has renamed has to be recorded again, since the id may now stand for
+// another one.
+pub fn holds_license(
+  catalog: Catalog,
+  holdings: Map<LicenseId, Holding>,
+  id: LicenseId,
+  today: time.Date,
+) -> Bool {
+  claim if result {
+    holdings.get(id) is some(recorded) and catalog.licenses.row(id)?.name == recorded.name
+  }
+
+  claim if holdings.get(id) is some(recorded) and recorded.expires is some(day) and day < today {
+    not result
+  }
+
+  holding = holdings.get(id) else return false
+  license = catalog.licenses.get(id) else return false
+  license.name == holding.name and today <= (holding.expires else today)
+}
