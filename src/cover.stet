@@ -1,0 +1,75 @@
+// Chooses the courses that close some gaps in the fewest hours. Here a course is just a number.
+//
+// That's a weighted set cover, which has no fast exact method. So this is a branch-and-bound search
+// that tries the best value first, and settles for the best that it has once its budget is spent.
+import bitset { BitSet }
+import ./entries { Hours }
+
+// `bundle` has the course itself, and the bundles of all that has to be taken before it.
+pub data Offer { hours: Hours, bundle: BitSet }
+
+pub data Cover {
+  courses: BitSet,
+  hours: Int,
+  is_shortest: Bool,  // false if the search was cut short, so that a shorter one may exist
+}
+
+// Each gap is the set of courses that would close it. `budget` is how many courses may be weighed.
+pub fn shortest_cover(offers: [Offer], gaps: [BitSet], budget: Int) -> Cover {
+  require gaps.all(gap => not gap.is_empty())
+
+  var search = Search { offers, gaps, budget }
+  narrowest_first = List.filled_by(gaps.size, gap => gap).sorted_by(gap => gaps[gap].count())
+  search.explore(BitSet(), 0, narrowest_first, BitSet())
+  (courses, hours) = search.best else panic("the search's first descent always closes every gap")
+  Cover { courses, hours, is_shortest: not search.was_cut_short }
+}
+
+type Search {
+  offers: [Offer],
+  gaps: [BitSet],
+  budget: Int,
+  best: (BitSet, Int)? = none,
+  was_cut_short: Bool = false,
+}
+
+data Choice { course: Size, added_hours: Int, still_open: List<Int> }
+
+// Tries to close the `open` gaps by adding to `chosen`. Every cover that has a `tried` course has
+// been looked at already.
+fn Search.explore(edit self, chosen: BitSet, hours: Int, open: [Int], take tried: BitSet) {
+  if open.is_empty() {
+    @best = (chosen, hours)
+    return
+  }
+
+  if @budget <= 0 and @best is not none {
+    @was_cut_short = true
+    return
+  }
+
+  choices = @choices(chosen, open)
+  @budget -= choices.size
+  for choice in choices {
+    total = hours + choice.added_hours
+    if @best is some((_, fewest)) and total >= fewest { continue }
+    var courses = copy @offers[choice.course].bundle
+    if courses.has_any(tried) { continue }
+    courses.add_all(chosen)
+    @explore(courses, total, choice.still_open, tried)
+    tried.add(choice.course)
+  }
+}
+
+// The ways to close the first open gap, starting with the fewest hours for each gap closed.
+fn Search.choices(self, chosen: BitSet, open: [Int]) -> List<Choice> {
+  var choices = @gaps[open[0]].list().map(course => {
+    var added = copy @offers[course].bundle, added_hours = 0
+    added.remove_all(chosen)
+    for each in added.iter() { added_hours += @offers[each].hours }
+    Choice { course, added_hours, still_open: open.filter(gap => not @gaps[gap].has_any(added)) }
+  })
+
+  choices.sort_by(choice => F64(choice.added_hours) / F64(open.size - choice.still_open.size))
+  choices
+}
