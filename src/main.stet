@@ -13,6 +13,7 @@ import server/saved_state
 import ./access
 import ./routes/accounts
 import ./routes/answers
+import ./routes/careers
 import ./routes/counseling
 import ./routes/credentials
 import ./routes/postings
@@ -29,6 +30,7 @@ fn add_routes(edit router: http.Router<Text>) {
   answers.add_routes(edit router)
   skills.add_routes(edit router)
   credentials.add_routes(edit router)
+  careers.add_routes(edit router)
   router.health("/healthz", () => true)
 }
 

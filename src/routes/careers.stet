@@ -1,0 +1,74 @@
+// Occupations as they stand for the caller, and the training that leads to them.
+import error
+import json { Json }
+import server/http { Request }
+import server/verbs { Verbs }
+import /src/catalog { Catalog }
+import /src/entries { CourseId, LicenseId, Occupation, OccupationId, Requirement, SkillId }
+import /src/fit { Basis, Candidate }
+import /src/training { Gap, Planner, Route }
+import ./own { Veteran }
+
+pub fn add_routes(edit router: http.Router<Text>) {
+  router.read("GET /me/occupations/:occupation", show_occupation)
+}
+
+data Step { id: CourseId, name: Text, hours: Int }
+data RouteView { courses: List<Step>, hours: Int, is_shortest: Bool, no_course_for: List<Gap> }
+
+data OccupationView is Json {
+  id: OccupationId,
+  name: Text,
+  is_qualified: Bool,
+  met_by_experience: List<SkillId>,
+  met_by_training: List<SkillId>,
+  missing_skills: List<Requirement>,
+  missing_licenses: List<LicenseId>,  // These are still to be obtained at the end of the route.
+  route: RouteView,
+}
+
+fn show_occupation(caller: Veteran, request: Request, occupation: OccupationId) -> OccupationView {
+  own.read(caller, request, (catalog, profile, today) => {
+    listed = error.found(catalog.occupations.get(occupation))
+    candidate = Candidate(catalog, profile, today)
+    route = Planner(catalog, profile.courses.keys()).route(candidate.gaps(listed))
+    occupation_view(candidate, occupation, listed, route)
+  })
+}
+
+fn occupation_view(
+  candidate: Candidate,
+  id: OccupationId,
+  occupation: Occupation,
+  route: Route,
+) -> OccupationView {
+  claim if result.is_qualified { occupation.licenses.all(license => candidate.holds(license)) }
+
+  gaps = candidate.gaps(occupation)
+  OccupationView {
+    id,
+    name: occupation.name,
+    is_qualified: gaps.count() == 0,
+    met_by_experience: met_by(:experience, candidate, occupation),
+    met_by_training: met_by(:training, candidate, occupation),
+    missing_skills: gaps.skills,
+    missing_licenses: gaps.licenses,
+    route: RouteView {
+      courses: steps(candidate.catalog, route.courses),
+      hours: route.hours,
+      is_shortest: route.is_shortest,
+      no_course_for: route.no_course_for,
+    },
+  }
+}
+
+fn met_by(basis: Basis, candidate: Candidate, occupation: Occupation) -> List<SkillId> {
+  occupation.skills.filter(required => candidate.meets(required) == basis).map(it => it.skill)
+}
+
+fn steps(catalog: Catalog, courses: [CourseId]) -> List<Step> {
+  courses.map(id => {
+    course = catalog.course(id)
+    Step { id, name: course.name, hours: course.hours }
+  })
+}

@@ -1,0 +1,36 @@
+import server/scenarios
+import /src/scenes { add_posting, engines_answer, signed_up, with_sample_catalog }
+
+with scenarios
+
+test "following a route qualifies a veteran" {
+  with_sample_catalog(() => {
+    (ann, path) = (signed_up("ann"), "/me/occupations/equipment-technician")
+    expect ann.get("/me/occupations/nothing").status() == 404
+    expect ann.get(path).json_at("route.no_course_for") == `[{"skill":"diesel"}]`
+    expect ann.put("{add_posting(ann)}/answers/engines", engines_answer).status() == 200
+    for (course, hours) in [("safety", 70), ("equipment", 60)] {
+      standing = ann.get(path)
+      expect standing.json_at("is_qualified") == "false"
+      expect standing.text_at("route.courses.0.id") == course
+      expect standing.int_at("route.hours") == hours
+      expect ann.put("/me/courses/{course}", `{"finished":"2027-03"}`).status() == 204
+    }
+
+    trained = ann.get(path)
+    expect trained.json_at("is_qualified") == "true"
+    expect trained.json_at("met_by_experience") == `["diesel"]`
+    expect trained.json_at("met_by_training") == `["hydraulics","electrical"]`
+  })
+}
+
+test "a route to a license doesn't qualify anyone until they hold it" {
+  with_sample_catalog(() => {
+    (ann, path) = (signed_up("ann"), "/me/occupations/truck-driver")
+    expect ann.put("/me/courses/cdl-prep", `{"finished":"2027-03"}`).status() == 204
+    expect ann.get(path).json_at("is_qualified") == "false"
+    expect ann.get(path).json_at("missing_licenses") == `["cdl"]`
+    expect ann.put("/me/licenses/cdl", `{}`).status() == 204
+    expect ann.get(path).json_at("is_qualified") == "true"
+  })
+}

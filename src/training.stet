@@ -1,0 +1,104 @@
+// Training routes that close a veteran's gaps.
+import bitset { BitSet }
+import graph
+import json { Json }
+import ./catalog { Catalog }
+import ./cover { Offer, shortest_cover }
+import ./entries { CourseId, LicenseId, SkillId }
+import ./fit { Gaps }
+import ./sequence { can_be_followed, with_prerequisites }
+
+const search_budget = 10_000
+
+pub type Gap = skill(SkillId) | license(LicenseId)
+pub Gap is Json
+
+// The catalog's courses as one veteran could take them. Each is numbered by its place in `ids`.
+pub type Planner {
+  pub readonly catalog: read Catalog,
+  pub readonly finished: Set<CourseId>,
+  pub readonly ids: List<CourseId>,
+  offers: List<Offer>,
+  closers: Map<Gap, BitSet>,
+}
+
+pub fn Planner.new(catalog: Catalog, finished_courses: [CourseId]) -> Planner {
+  (ids, finished) = (prerequisites_first(catalog), Set.of(finished_courses))
+  var numbers = Map<CourseId, Size>(), offers = List<Offer>(), closers = Map<Gap, BitSet>()
+  for number, id in ids {
+    course = catalog.course(id)
+    var bundle = BitSet.of([number])
+    for needed in course.prerequisites {
+      if not finished.has(needed) { bundle.add_all(offers[numbers[needed]].bundle) }
+    }
+
+    numbers[id] = number
+    offers.push(Offer { hours: course.hours, bundle })
+    for skill in course.teaches { closers.get_or_insert(:skill(skill), BitSet()).add(number) }
+    for license in course.prepares_for {
+      closers.get_or_insert(:license(license), BitSet()).add(number)
+    }
+  }
+
+  Planner { catalog, finished, ids, offers, closers }
+}
+
+fn prerequisites_first(catalog: Catalog) -> List<CourseId> {
+  ids = catalog.courses.all().keys()
+  edges = ids.flat_map(id => catalog.course(id).prerequisites.map(needed => (id, needed)))
+  :sorted(order) = graph.dependency_order(ids, edges) else panic("the catalog refuses a cycle")
+  order
+}
+
+// Each gap that calls for a course, with the courses that would close it, if there are any. A
+// license calls for none once the veteran has finished one that prepares for it.
+pub fn Planner.options(self, gaps: Gaps) -> List<(Gap, BitSet)> {
+  var options = List<(Gap, BitSet)>()
+  for required in gaps.skills {
+    gap = Gap.skill(required.skill)
+    options.push((gap, if required.accepts_training { @closers_of(gap) } else { BitSet() }))
+  }
+
+  for license in gaps.licenses {
+    courses = @closers_of(:license(license))
+    if not courses.iter().any(number => @finished.has(@ids[number])) {
+      options.push((:license(license), courses))
+    }
+  }
+
+  options
+}
+
+fn Planner.closers_of(self, gap: Gap) -> BitSet { @closers.get(gap) else BitSet() }
+
+pub data Route {
+  courses: List<CourseId>,  // in the order to take them
+  hours: Int,
+  is_shortest: Bool,
+  no_course_for: List<Gap>,
+}
+
+pub fn Planner.route(self, gaps: Gaps) -> Route {
+  claim can_be_followed(@catalog, @finished, result.courses)
+
+  var closable = List<BitSet>(), no_course_for = List<Gap>()
+  for (gap, courses) in @options(gaps) {
+    if courses.is_empty() { no_course_for.push(gap) } else { closable.push(courses) }
+  }
+
+  cover = shortest_cover(@offers, closable, search_budget)
+  Route {
+    courses: @in_order(cover.courses),
+    hours: cover.hours,
+    is_shortest: cover.is_shortest,
+    no_course_for,
+  }
+}
+
+fn Planner.in_order(self, numbers: BitSet) -> List<CourseId> {
+  claim can_be_followed(@catalog, @finished, result)
+
+  // A finished course that has to be taken again comes before the courses that build on it.
+  wanted = numbers.list().map(number => @ids[number])
+  with_prerequisites(@catalog, @finished.difference(Set.of(wanted)), wanted)
+}
