@@ -56,7 +56,9 @@ fn Search.explore(edit self, chosen: BitSet, hours: Int, open: [Int], take tried
     var courses = copy @offers[choice.course].bundle
     if courses.has_any(tried) { continue }
     courses.add_all(chosen)
-    @explore(courses, total, choice.still_open, tried)
+
+    // allow(may-not-terminate): each level closes one of an occupation's few gaps.
+    @explore(courses, total, choice.still_open, copy tried)
     tried.add(choice.course)
   }
 }
