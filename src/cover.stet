@@ -8,6 +8,12 @@ import ./entries { Hours }
 // `bundle` has the course itself, and the bundles of all that has to be taken before it.
 pub data Offer { hours: Hours, bundle: BitSet }
 
+pub fn total_hours(offers: [Offer], courses: BitSet) -> Int {
+  var hours = 0
+  for course in courses.iter() { hours += offers[course].hours }
+  hours
+}
+
 pub data Cover {
   courses: BitSet,
   hours: Int,
@@ -66,9 +72,9 @@ fn Search.explore(edit self, chosen: BitSet, hours: Int, open: [Int], take tried
 // The ways to close the first open gap, starting with the fewest hours for each gap closed.
 fn Search.choices(self, chosen: BitSet, open: [Int]) -> List<Choice> {
   var choices = @gaps[open[0]].list().map(course => {
-    var added = copy @offers[course].bundle, added_hours = 0
+    var added = copy @offers[course].bundle
     added.remove_all(chosen)
-    for each in added.iter() { added_hours += @offers[each].hours }
+    added_hours = total_hours(@offers, added)
     Choice { course, added_hours, still_open: open.filter(gap => not @gaps[gap].has_any(added)) }
   })
 

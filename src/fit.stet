@@ -61,6 +61,11 @@ pub fn is_enough(required: Requirement, counted: Tally, now: Size) -> Bool {
   counted.months >= required.months and is_recent(required, counted.last, now)
 }
 
+// Whether the veteran has any experience or training in this skill, however little or old.
+pub fn Candidate.has_background_in(self, skill: SkillId) -> Bool {
+  @tallies.has(skill) or @last_trained.has(skill)
+}
+
 pub type Basis = experience | training
 
 // How the requirement is met, or none if it's a gap.

@@ -3,7 +3,7 @@ import bitset { BitSet }
 import graph
 import json { Json }
 import ./catalog { Catalog }
-import ./cover { Offer, shortest_cover }
+import ./cover { Offer, shortest_cover, total_hours }
 import ./entries { CourseId, LicenseId, SkillId }
 import ./fit { Gaps }
 import ./sequence { can_be_followed, with_prerequisites }
@@ -18,6 +18,7 @@ pub type Planner {
   pub readonly catalog: read Catalog,
   pub readonly finished: Set<CourseId>,
   pub readonly ids: List<CourseId>,
+  finished_numbers: BitSet,
   offers: List<Offer>,
   closers: Map<Gap, BitSet>,
 }
@@ -40,7 +41,8 @@ pub fn Planner.new(catalog: Catalog, finished_courses: [CourseId]) -> Planner {
     }
   }
 
-  Planner { catalog, finished, ids, offers, closers }
+  finished_numbers = BitSet.of(finished_courses.filter_map(id => numbers.get(id)))
+  Planner { catalog, finished, ids, finished_numbers, offers, closers }
 }
 
 fn prerequisites_first(catalog: Catalog) -> List<CourseId> {
@@ -61,9 +63,7 @@ pub fn Planner.options(self, gaps: Gaps) -> List<(Gap, BitSet)> {
 
   for license in gaps.licenses {
     courses = @closers_of(:license(license))
-    if not courses.iter().any(number => @finished.has(@ids[number])) {
-      options.push((:license(license), courses))
-    }
+    if not courses.has_any(@finished_numbers) { options.push((:license(license), courses)) }
   }
 
   options
@@ -93,6 +93,16 @@ pub fn Planner.route(self, gaps: Gaps) -> Route {
     is_shortest: cover.is_shortest,
     no_course_for,
   }
+}
+
+pub fn Planner.route_to_course(self, number: Size) -> List<CourseId> {
+  claim can_be_followed(@catalog, @finished, result)
+
+  @in_order(@offers[number].bundle)
+}
+
+pub fn Planner.hours_to_finish(self, number: Size) -> Int {
+  total_hours(@offers, @offers[number].bundle)
 }
 
 fn Planner.in_order(self, numbers: BitSet) -> List<CourseId> {

@@ -6,11 +6,13 @@ import server/verbs { Verbs }
 import /src/catalog { Catalog }
 import /src/entries { CourseId, LicenseId, Occupation, OccupationId, Requirement, SkillId }
 import /src/fit { Basis, Candidate }
+import /src/shortlist { shortlist, suggested_courses }
 import /src/training { Gap, Planner, Route }
 import ./own { Veteran }
 
 pub fn add_routes(edit router: http.Router<Text>) {
   router.read("GET /me/occupations/:occupation", show_occupation)
+  router.read("GET /me/shortlist", show_shortlist)
 }
 
 data Step { id: CourseId, name: Text, hours: Int }
@@ -33,6 +35,38 @@ fn show_occupation(caller: Veteran, request: Request, occupation: OccupationId) 
     candidate = Candidate(catalog, profile, today)
     route = Planner(catalog, profile.courses.keys()).route(candidate.gaps(listed))
     occupation_view(candidate, occupation, listed, route)
+  })
+}
+
+data SuggestionView {
+  id: CourseId,
+  closes: List<Gap>,
+  occupations: List<OccupationId>,
+  route: List<Step>,
+  hours: Int,
+}
+
+data ShortlistView is Json { occupations: List<OccupationView>, courses: List<SuggestionView> }
+
+fn show_shortlist(caller: Veteran, request: Request) -> ShortlistView {
+  own.read(caller, request, (catalog, profile, today) => {
+    candidate = Candidate(catalog, profile, today)
+    planner = Planner(catalog, profile.courses.keys())
+    listed = shortlist(candidate, planner)
+    occupations = listed.map(((prospect, route)) => {
+      occupation_view(candidate, prospect.id, prospect.occupation, route)
+    })
+
+    suggestions = suggested_courses(planner, listed.map(((prospect, _)) => prospect))
+    courses = suggestions.map(suggestion => SuggestionView {
+      id: suggestion.course,
+      closes: suggestion.benefit.gaps.keys(),
+      occupations: suggestion.benefit.occupations.keys(),
+      route: steps(catalog, suggestion.route),
+      hours: suggestion.hours,
+    })
+
+    ShortlistView { occupations, courses }
   })
 }
 

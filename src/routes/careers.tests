@@ -34,3 +34,18 @@ test "a route to a license doesn't qualify anyone until they hold it" {
     expect ann.get(path).json_at("is_qualified") == "true"
   })
 }
+
+test "the shortlist comes with courses that close several of its gaps" {
+  with_sample_catalog(() => {
+    ann = signed_up("ann")
+    posting = add_posting(ann)
+    expect ann.get("/me/shortlist").body == `{"occupations":[],"courses":[]}`
+    expect ann.put("{posting}/answers/engines", engines_answer).status() == 200
+    listed = ann.get("/me/shortlist")
+    expect listed.text_at("occupations.0.id") == "diesel-mechanic"
+    expect listed.json_at("occupations.1") == ann.get("/me/occupations/equipment-technician").body
+    expect listed.int_at("courses.size") == 1
+    expect listed.json_at("courses.0.closes") == `[{"skill":"hydraulics"},{"skill":"electrical"}]`
+    expect listed.text_at("courses.0.route.0.id") == "safety"
+  })
+}
