@@ -29,3 +29,20 @@ test "an answer has to be to the duty's own question, with its months in order" 
       == 400
   })
 }
+
+test "the interview moves on as its questions are answered" {
+  with_sample_catalog(() => {
+    ann = signed_up("ann")
+    _ = add_posting(ann)
+    for done, duty in ["engines", "recovery", "property"] {
+      asked = ann.get("/me/questions?limit=1")
+      expect asked.int_at("items.size") == 1 and asked.int_at("remaining") == 3 - done
+      expect asked.text_at("items.0.duty") == duty
+      denial = SentAnswer { question: asked.text_at("items.0.question"), performed: [] }
+      path = "/me/postings/{asked.text_at("items.0.postings.0")}/answers/{duty}"
+      expect ann.put(path, json.encode(denial)).status() == 200
+    }
+
+    expect ann.get("/me/questions").int_at("remaining") == 0
+  })
+}

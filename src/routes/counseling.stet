@@ -8,7 +8,7 @@ import /src/entries {
   Specialty, SpecialtyId,
 }
 import /src/state { database }
-import ./replies { Items, with_id }
+import ./replies { Items, PageSize, with_id }
 
 type Member = SignedIn<Text>
 type Counselor = Staff<Text>
@@ -116,7 +116,6 @@ fn add_occupation_routes(edit router: http.Router<Text>) {
   )
 }
 
-type PageSize = Int where 1 <= it <= 200
 data Wanted is http.Query { from: Text = "", limit: PageSize = 50 }
 
 fn list<T: Entry>(wanted: Wanted) -> Response {

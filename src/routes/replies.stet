@@ -12,3 +12,5 @@ pub fn with_id<K, V>(take id: K, take fields: V) -> WithId<K, V> {
 // If a list has another page, `next` is its cursor.
 pub data Items<T> { items: List<T>, next: Text? = none }
 pub Items<T: Json> is Json
+
+pub type PageSize = Int where 1 <= it <= 200
