@@ -18,6 +18,7 @@ import ./routes/counseling
 import ./routes/credentials
 import ./routes/postings
 import ./routes/skills
+import ./routes/statements
 import ./state { admin_role, counselor_role, database }
 
 // With the claims on these two functions, this says that a profile is only opened for its owner.
@@ -31,6 +32,7 @@ fn add_routes(edit router: http.Router<Text>) {
   skills.add_routes(edit router)
   credentials.add_routes(edit router)
   careers.add_routes(edit router)
+  statements.add_routes(edit router)
   router.health("/healthz", () => true)
 }
 

@@ -54,6 +54,7 @@ pub type Profile {
   pub readonly answers: List<Answer> = [],
   pub readonly licenses: Map<LicenseId, Holding> = Map(),
   pub readonly courses: Map<CourseId, Month> = Map(),  // when each was last finished
+  pub readonly approved: Map<DutyId, Text> = Map(),    // the résumé statement for each duty
 }
   // No duty is performed outside its posting.
   claim every answer in @answers {
@@ -79,6 +80,7 @@ pub fn Profile.remove_posting(edit self, id: PostingId) {
   if not @postings.has(id) { fail error.not_found() }
   @postings.retain((other, _) => other != id)
   @answers.retain(answer => answer.posting != id)
+  @forget_unanswered_approvals()
 }
 
 // Replaces any earlier answer about the same duty in the same posting.
@@ -95,6 +97,7 @@ pub fn Profile.put_answer(edit self, answer: Answer, now: Month) {
 
 pub fn Profile.remove_answer(edit self, posting: PostingId, duty: DutyId) {
   @answers.remove(error.found(@find_answer(posting, duty)))
+  @forget_unanswered_approvals()
 }
 
 fn Profile.find_answer(self, posting: PostingId, duty: DutyId) -> Size? {
@@ -117,6 +120,18 @@ pub fn Profile.put_course(edit self, id: CourseId, finished: Month, now: Month) 
 }
 
 pub fn Profile.remove_course(edit self, id: CourseId) { _ = error.found(@courses.swap_remove(id)) }
+
+pub fn Profile.approve(edit self, duty: DutyId, statement: Str) { @approved[duty] = statement }
+
+pub fn Profile.withdraw_approval(edit self, duty: DutyId) {
+  _ = error.found(@approved.swap_remove(duty))
+}
+
+// This also keeps the approvals within the quota of answers.
+fn Profile.forget_unanswered_approvals(edit self) {
+  answered = Set.of(@answers.map(answer => answer.duty))
+  @approved.retain((duty, _) => answered.has(duty))
+}
 
 fn check_not_future(field: Str, month: Month, now: Month) {
   if month > now {

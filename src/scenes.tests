@@ -35,3 +35,6 @@ pub fn add_posting(veteran: TestClient) -> Text {
 
 pub const engines_answer = `{"question":"Did you diagnose and repair diesel engines?",`
   + `"performed":[{"from":"2021-01","to":"2023-12","independence":"independent"}]}`
+
+pub const engines_approval = `{"text":"Diagnosed and repaired diesel engines `
+  + `(36 months working independently, most recently in December 2023)"}`

@@ -1,0 +1,47 @@
+import ./catalog { Entry }
+import ./entries { Duty }
+import ./fixtures { answer_duty, mechanic, sample_catalog, stint_of, test_day }
+import ./profile { Holding }
+
+test "a statement claims independence only for the months that had it" {
+  expect describe([stint_of("2020-01", "2020-01", :assisted)])
+    == "1 month as an assistant, most recently in January 2020"
+  expect describe([
+    stint_of("2020-01", "2020-12", :supervised),
+    stint_of("2020-03", "2020-04", :led),
+  ]) == "12 months, most recently in December 2020, including 2 leading others"
+}
+
+test "an approved statement leaves the résumé when its facts or its words change" {
+  var catalog = sample_catalog(), profile = mechanic()
+  answer_duty(edit profile, catalog, "engines", [stint_of("2020-01", "2020-12")])
+  profile.approve("engines", draft_statements(catalog, profile)[0].text)
+  expect write_resume(catalog, profile, test_day).statements.size == 1
+
+  duty = catalog.duties.get("engines") else panic("it's in the sample")
+  match each(0..6) {
+    0 => answer_duty(edit profile, catalog, "engines", [stint_of("2020-02", "2020-12")])
+    1 => answer_duty(edit profile, catalog, "engines", [])
+    2 => Duty.put(edit catalog, "engines", Duty { ..duty, statement: "Designed engines" })
+    3 => Duty.put(edit catalog, "engines", Duty { ..duty, question: "Did you design engines?" })
+    4 => profile.remove_answer("motor-pool", "engines")
+    else => profile.remove_posting("motor-pool")
+  }
+
+  expect write_resume(catalog, profile, test_day)
+    == Resume { statements: [], skills: [], licenses: [] }
+  expect profile.approved.size == profile.answers.size
+}
+
+test "a résumé has only the licenses that are held today" {
+  catalog = sample_catalog()
+  var profile = mechanic()
+  answer_duty(edit profile, catalog, "recovery", [stint_of("2000-01", "2027-03", :led)])
+  profile.put_license("cdl", Holding {
+    name: "Commercial Driver's License",
+    expires: test_day.plus_days(-1),
+  })
+
+  profile.put_license("emt", Holding { name: "Emergency Medical Technician", expires: test_day })
+  expect write_resume(catalog, profile, test_day).licenses.map(license => license.id) == ["emt"]
+}
