@@ -1,0 +1,120 @@
+// Tests of the whole server: who may do what, and what survives a fault.
+import tasks
+import server/access_test { Customer }
+import server/request_search
+import server/scenarios { Reply, TestClient, anonymous, power_loss, start }
+import server/two_worlds
+import ./scenes {
+  add_posting, engines_answer, engines_approval, logged_in, mechanic_posting, signed_up,
+  with_sample_catalog, with_server,
+}
+
+with scenarios
+
+fn fill_profile(veteran: TestClient, name: Str) -> Reply {
+  expect veteran.put("{add_posting(veteran)}/answers/engines", engines_answer).status() == 200
+  expect veteran.put("/me/statements/engines/approval", engines_approval).status() == 204
+  expect veteran.put("/me/licenses/cdl", `{"expires":"2030-01-01"}`).status() == 204
+  expect veteran.put("/me/courses/safety", `{"finished":"2026-01"}`).status() == 204
+  veteran.post("/me/postings", mechanic_posting.replace("Motor pool", name))
+}
+
+test "a profile and the catalog outlast a power failure" {
+  with_sample_catalog(() => {
+    ann = signed_up("ann")
+    _ = fill_profile(ann, "ann")
+    paths = ["/me/postings", "/me/questions", "/me/shortlist", "/me/resume", "/catalog/courses"]
+    before = paths.map(path => ann.get(path).body)
+    power_loss()
+    start([])
+    expect paths.map(path => ann.get(path).body) == before
+  })
+}
+
+fn post_once(veteran: TestClient, i: Int) -> Reply {
+  veteran.with_header("idempotency-key", "key-{i}")
+    .post("/me/postings", `{"title":"T","from":"2020-01"}`)
+}
+
+// A profile is one row, so these three writes all edit the same one at once.
+test "whatever fails, an acknowledged posting is kept and a retry doesn't save it twice" {
+  with_server(() => {
+    ann = signed_up("ann")
+    replies = simulate(() => tasks.map_index(3, i => post_once(ann, i)))
+    saved = ann.get("/me/postings")
+    for reply in replies {
+      if reply.end is :status(201) { expect saved.contains(reply.text_at("id")) }
+    }
+
+    expect tasks.map_index(3, i => post_once(ann, i)).all(reply => reply.status() == 201)
+    expect ann.get("/me/postings").int_at("items.size") == 3
+  })
+}
+
+test "two counselors can't make two courses each other's prerequisite at once" {
+  with_sample_catalog(() => {
+    counselors = [logged_in("admin"), signed_up("cal")]
+    expect counselors[0].put("/counselors/cal", "").status() == 204
+    courses = ["cpr", "safety"]
+    statuses = simulate(only: [], () => tasks.map_index(2, i => {
+      body = `{"name":"N","hours":1,"prerequisites":["OTHER"]}`.replace("OTHER", courses[1 - i])
+      counselors[i].put("/catalog/courses/{courses[i]}", body).status()
+    }))
+
+    expect statuses.sorted() == [200, 409]
+  })
+}
+
+// The searches below copy these requests, which they wouldn't hit on by chance.
+fn use_staff_routes(admin: TestClient, member: Str) {
+  for (path, body) in [
+    ("/catalog/specialties/spare", `{"name":"Spare"}`),
+    ("/catalog/skills/spare", `{"name":"Spare"}`),
+    ("/catalog/licenses/spare", `{"name":"Spare"}`),
+    (
+      "/catalog/courses/spare",
+      `{"name":"Spare","hours":1,"teaches":["diesel","trauma"],"prepares_for":["cdl","emt"]}`,
+    ),
+    (
+      "/catalog/occupations/spare",
+      `{"name":"Spare","skills":[{"skill":"diesel"},{"skill":"trauma"}]}`,
+    ),
+  ] {
+    expect admin.put(path, body).status() == 200 and admin.delete(path).status() == 204
+  }
+
+  expect admin.put("/counselors/{member}", "").status() == 204
+  expect admin.delete("/counselors/{member}").status() == 204
+}
+
+fn set_up_veteran(name: Str) -> Customer {
+  (veteran, spare, admin) = (signed_up(name), logged_in(name), logged_in("admin"))
+  use_staff_routes(admin, name)
+  _ = fill_profile(veteran, name)
+  Customer {
+    people: [veteran],
+    leavers: [(spare, spare.new_request("POST", "/logout", ""))],
+    staff: [admin],
+    staff_only: ["PUT DELETE /catalog/*", "/counselors/*"],
+  }
+}
+
+test "each route keeps veterans apart" {
+  set_time_limit(5m)
+  access_test.run(with_sample_catalog, set_up_veteran, [:shared("GET /catalog/*")])
+}
+
+test "no sequence of requests breaks a rule or panics" (seed: request_search.Seed) {
+  set_time_limit(5m)
+  request_search.run(with_sample_catalog, seed, set_up_veteran)
+}
+
+test "nobody else can tell what Ann has said, not even an admin" {
+  set_time_limit(5m)
+  two_worlds.run(with_sample_catalog, worlds => {
+    ann = signed_up("ann")
+    outsiders = [signed_up("bo"), logged_in("admin"), anonymous()]
+    use_staff_routes(outsiders[1], "bo")
+    _ = worlds.secretly(owner: ann, outsiders: outsiders, () => fill_profile(ann, "ann"))
+  })
+}
