@@ -19,3 +19,32 @@
 4. My experience is never presented as a license that I don't hold.
 5. My résumé has no statement that I didn't approve, word for word.
 6. Only I can see or change my record, and only counselors can change the catalog.
+
+## Other rules
+- A stint counts its first and last months in full. No month is before 1900, and only a posting's
+  end may be in the future. A license is valid through its expiry day, in UTC.
+- Correcting a posting's dates is refused if an answer would fall outside them. Removing a posting
+  removes its answers.
+- A veteran may confirm any duty in the catalog, even one that their specialty isn't asked about.
+- Any change to a duty's question, even a typo's mend, stops its answers from counting, and it's
+  asked again. Likewise, a renamed license has to be recorded again. Changing the skills of a duty
+  or a course applies at once to everyone who has done it.
+- An approval counts only while the draft has the same words.
+- Questions are ordered by what the best answer would do: the occupations that it would leave with
+  no gap, then the share of gaps that it would close. Those that help with none are asked last.
+- For a requirement, only work that was independent enough counts, toward both its months and its
+  recency. `within_months` limits how long ago the latest such month, or the course, may be.
+- The shortlist has up to ten occupations that ask for a skill in which the veteran has some
+  experience or training. Of the 50 closest by gaps, it prefers those with the fewest gaps that no
+  course closes, and then the fewest hours.
+- Up to ten courses are suggested, each closing gaps in two or more different skills or licenses of
+  the shortlist.
+- A course only prepares for a license, which stays in `missing_licenses` until it's recorded. Once
+  the veteran has finished such a course, routes include no other for that license.
+- The search for a route has a budget. If it runs out, the route is still complete, but has
+  `is_shortest: false`.
+- A skill's name or a duty's statement can't have a listed license's name or alias, or a word such
+  as "licensed", "certified" or "registered". A license that one of them names can't be listed
+  until that's reworded.
+- Quotas: 5,000 catalog entries of each kind, and for each veteran 50 postings, 1,000 answers, 100
+  licenses and 500 courses. A write that would pass one gets 409.
