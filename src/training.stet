@@ -24,6 +24,8 @@ pub type Planner {
 }
 
 pub fn Planner.new(catalog: Catalog, finished_courses: [CourseId]) -> Planner {
+  claim every id: CourseId { result.finished.has(id) == finished_courses.has(id) }
+
   (ids, finished) = (prerequisites_first(catalog), Set.of(finished_courses))
   var numbers = Map<CourseId, Size>(), offers = List<Offer>(), closers = Map<Gap, BitSet>()
   for number, id in ids {
