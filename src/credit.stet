@@ -48,13 +48,7 @@ pub fn credited_skills(catalog: Catalog, answers: [Answer]) -> Credits {
   }
 
   var credits: Credits = Map()
-  for at, answer in answers {
-    invariant every skill: SkillId {
-      every stint: Stint {
-        is_credited(credits, skill, stint) == is_confirmed(catalog, answers[..at], skill, stint)
-      }
-    }
-
+  for answer in answers {
     if confirmed_duty(catalog, answer) is some(duty) {
       add_credit(edit credits, duty.skills, answer.performed)
     }

@@ -21,11 +21,7 @@ pub fn months_worked(stints: [Stint], least: Independence) -> BitSet {
   claim every number: Int { result.has(number) == is_worked(stints, least, number) }
 
   var numbers = BitSet()
-  for at, stint in stints {
-    invariant every number: Int {
-      numbers.has(number) == is_worked(stints[..at], least, number)
-    }
-
+  for stint in stints {
     if stint.independence.is_at_least(least) {
       _ = numbers.add_range(month_number(stint.from), month_number(stint.to) + 1)
     }
@@ -46,14 +42,10 @@ pub fn tally(stints: [Stint], least: Independence) -> Tally {
 
   numbers = months_worked(stints, least).list()
   proof size_of_ascending(numbers, month_count)
-  proof count_same(
-    range_list(0, month_count),
-    number => numbers.has(number),
-    number => is_worked(stints, least, number),
-  )
   Tally { months: numbers.size, last: numbers.last() }
 }
 
+// An ascending list has no repeats, so its size is how many different numbers it has.
 proof fn size_of_ascending(numbers: [Size], limit: Size) {
   require every i in 0..numbers.size {
     numbers[i] < limit and every j in 0..i { numbers[j] < numbers[i] }

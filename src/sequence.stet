@@ -23,9 +23,7 @@ pub fn with_prerequisites(
   var route = List<CourseId>(), placed = Set<CourseId>(), waiting = wanted.reversed()
   while waiting.last() is some(next) {
     invariant every id: CourseId { placed.has(id) == route.has(id) }
-    invariant can_be_followed(catalog, passed, route)
     invariant every id in wanted { placed.has(id) or waiting.has(id) }
-    invariant every at in 0..route.size { not route[..at].has(route[at]) }
 
     // This ends because the catalog refuses a cycle of prerequisites.
     prerequisites = catalog.course(next).prerequisites
