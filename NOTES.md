@@ -44,7 +44,7 @@
 - The search for a route has a budget. If it runs out, the route is still complete, but has
   `is_shortest: false`.
 - A skill's name or a duty's statement can't have a listed license's name or alias, or a word such
-  as "licensed", "certified" or "registered". A license that one of them names can't be listed
-  until that's reworded.
+  as "licensed", "certified" or "registered", even inside a longer one such as "recertified". A
+  license that one of them names can't be listed until that's reworded.
 - Quotas: 5,000 catalog entries of each kind, and for each veteran 50 postings, 1,000 answers, 100
   licenses and 500 courses. A write that would pass one gets 409.

@@ -33,8 +33,15 @@ pub fn Words.new(text: Str) -> Words {
 
 const credential_stems = ["licens", "licenc", "certif", "accredit", "credential", "registered"]
 
+// A stem counts anywhere in a word, as in "recertified". It only runs on into the next word if it
+// starts its own, as in "L.I.C.E.N.S.E.D.", or else "public ensign" would have one.
 pub fn Words.speaks_of_credentials(self) -> Bool {
-  @breaks.any(start => credential_stems.any(stem => @letters[start..].starts_with(stem)))
+  any i in 1..@breaks.size {
+    (start, end) = (@breaks[i - 1], @breaks[i])
+    credential_stems.any(stem => {
+      @letters[start..end].contains(stem) or @letters[start..].starts_with(stem)
+    })
+  }
 }
 
 // Whether some run of whole words spells this title, or its plural.

@@ -6,9 +6,23 @@ test speaks_of_credentials {
   "Board-certified welder"       => true
   "Worked as a registered nurse" => true
   "Lícensed"                     => true
+  "Recertified as medic"         => true
+  "Was relicensed"               => true
+  "Reaccredited the clinic"      => true
+  "Reregistered as a nurse"      => true
+  "BoardCertified welder"        => true
+  "L.I.C.E.N.S.E.D."             => true
+  "Certi-fied"                   => true
+  "Raised the public ensign"     => false
+  "Military police NCO"          => false
   "Kept a register of parts"     => false
   "Drove heavy trucks"           => false
   ""                             => false
+}
+
+test "nothing that's written around a credential hides it" (before: Text, after: Text) {
+  word = each("licensed", "LICENCE", "Certified", "accredited", "credentials", "registered")
+  expect speaks_of_credentials("{before}{word}{after}")
 }
 
 fn mentions(text: Str, title: Str) -> Bool { Words(text).mentions(Words(title)) }

@@ -71,7 +71,13 @@ test "experience can't be worded as a license, whichever is listed first" {
     expect admin.put("/catalog/licenses/emt", emt).status() == 409
     expect admin.put(path, body.replace("WORDS", "Trauma care")).status() == 200
     expect admin.put("/catalog/licenses/emt", emt).status() == 200
-    for words in ["EMT care", "Was an emergency medical technician", "Certified medic"] {
+    for words in [
+      "EMT care",
+      "Was an emergency medical technician",
+      "Certified medic",
+      "Recertified as medic",
+      "Was relicensed",
+    ] {
       expect admin.put(path, body.replace("WORDS", words)).text_at("error") == "names_license"
     }
   })
