@@ -198,6 +198,12 @@ fn check_unused<K: store.SavedKey + Shown, V: Copy + Owned>(
   rows: Table<K, V>,
   refers_to_it: fn(V) -> Bool,
 ) {
+  claim if succeeds {
+    every id: K {
+      if rows.row(id) is some(entry) { not refers_to_it(entry) }
+    }
+  }
+
   for row in rows.all() {
     if refers_to_it(row.value()) {
       fail error.with_field(

@@ -3,6 +3,7 @@ import server/private_rows { Private }
 import server/saved_state { Tx }
 import server/store
 import ./catalog { Catalog }
+import ./integrity { is_sound }
 import ./profile { Profile }
 
 // Whoever joins has role 0, and a higher role includes the lower ones.
@@ -40,5 +41,10 @@ pub State is saved_state.Stored {
     })
 
     tx.guard_rule("a member changes only their own profile", only_own_profile)
+
+    // The `if` leaves out the tests that break a rule on purpose.
+    if not tx.skips_proof {
+      proved require if is_sound(before.catalog) { is_sound(catalog) }
+    }
   }
 }
