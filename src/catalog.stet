@@ -9,6 +9,7 @@ import ./entries {
   Course, CourseId, Duty, DutyId, License, LicenseId, Occupation, OccupationId, Skill, SkillId,
   Specialty, SpecialtyId,
 }
+import ./integrity { has_no_cycle, saving_adds_no_cycle }
 import ./wording { Words }
 
 const max_entries = 5_000  // of each kind
@@ -118,15 +119,21 @@ pub Course is Entry {
   fn table(catalog: Catalog) -> read Table<CourseId, Course> { catalog.courses }
 
   fn put(edit catalog: Catalog, id: CourseId, entry: Course) {
+    claim if has_no_cycle(old catalog) { has_no_cycle(catalog) }
+
     check_listed("teaches", entry.teaches, catalog.skills)
     check_listed("prepares_for", entry.prepares_for, catalog.licenses)
     check_listed("prerequisites", entry.prerequisites, catalog.courses)
-    earlier = graph.reachable(entry.prerequisites, other => catalog.course(other).prerequisites)
+    earlier = graph.reachable(entry.prerequisites, other => catalog.prerequisites_of(other))
     if earlier.has(id) {
       fail error.conflict("a course can't come before itself", code: "cycle")
     }
 
+    spec before = catalog
     put_if_room(edit catalog.courses, id, entry)
+    prove if has_no_cycle(before) { has_no_cycle(catalog) } by {
+      saving_adds_no_cycle(before, catalog, id, earlier)
+    }
   }
 
   fn remove(edit catalog: Catalog, id: CourseId) {
@@ -156,6 +163,10 @@ pub fn Catalog.skill(self, id: SkillId) -> Skill {
 
 pub fn Catalog.course(self, id: CourseId) -> Course {
   @courses.get(id) else panic("an entry only refers to courses that are listed")
+}
+
+fn Catalog.prerequisites_of(self, id: CourseId) -> List<CourseId> {
+  @courses.get(id)?.prerequisites else []
 }
 
 // A skill's name and a duty's statement go on the résumé of anyone with that experience, whatever

@@ -4,7 +4,9 @@ import server/store { Table }
 import ./catalog { Catalog }
 import ./entries { CourseId, DutyId, OccupationId }
 
-pub spec fn is_sound(catalog: Catalog) -> Bool { has_no_missing_reference(catalog) }
+pub spec fn is_sound(catalog: Catalog) -> Bool {
+  has_no_missing_reference(catalog) and has_no_cycle(catalog)
+}
 
 pub proof fn new_catalog_is_sound() { claim is_sound(Catalog()) }
 
@@ -43,4 +45,53 @@ spec fn occupations_refer_to_listed(catalog: Catalog) -> Bool {
 
 spec fn are_listed<K: store.SavedKey, V: Copy + Owned>(ids: [K], rows: Table<K, V>) -> Bool {
   every id in ids { rows.row(id) is not none }
+}
+
+// No courses all wait for each other, as those of a cycle would.
+pub spec fn has_no_cycle(catalog: Catalog) -> Bool {
+  every group: List<CourseId> { not is_stuck(catalog, group) }
+}
+
+spec fn is_stuck(catalog: Catalog, group: [CourseId]) -> Bool {
+  group.size > 0 and every id in group { waits_for_any(catalog, id, group) }
+}
+
+spec fn waits_for_any(catalog: Catalog, id: CourseId, group: [CourseId]) -> Bool {
+  catalog.courses.row(id) is some(course)
+    and any needed in course.prerequisites { group.has(needed) }
+}
+
+// `earlier` has all that the saved course builds on. If a group were stuck now, its part in
+// `earlier` would have been stuck before.
+pub proof fn saving_adds_no_cycle(
+  before: Catalog,
+  after: Catalog,
+  id: CourseId,
+  earlier: Set<CourseId>,
+) {
+  require has_no_cycle(before)
+  require after.courses.differs_only_at(before.courses, id)
+  require not earlier.has(id)
+  require after.courses.row(id) is some(saved)
+    and every needed in saved.prerequisites { earlier.has(needed) }
+  require every other: CourseId {
+    if earlier.has(other) and before.courses.row(other) is some(course) {
+      every needed in course.prerequisites { earlier.has(needed) }
+    }
+  }
+
+  claim has_no_cycle(after)
+
+  prove every group: List<CourseId> { not is_stuck(after, group) } by {
+    if is_stuck(after, group) {
+      if group.has(id) {
+        part = group.filter(other => earlier.has(other))
+        prove part.size > 0
+        prove every other in part { waits_for_any(before, other, part) }
+        prove is_stuck(before, part)
+      } else {
+        prove is_stuck(before, group)
+      }
+    }
+  }
 }
