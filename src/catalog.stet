@@ -9,7 +9,9 @@ import ./entries {
   Course, CourseId, Duty, DutyId, License, LicenseId, Occupation, OccupationId, Skill, SkillId,
   Specialty, SpecialtyId,
 }
-import ./integrity { has_no_cycle, saving_adds_no_cycle }
+import ./integrity {
+  avoids_license, describes_work, has_no_cycle, names_no_license, saving_adds_no_cycle,
+}
 import ./wording { Words }
 
 const max_entries = 5_000  // of each kind
@@ -85,9 +87,33 @@ pub License is Entry {
   fn table(catalog: Catalog) -> read Table<LicenseId, License> { catalog.licenses }
 
   fn put(edit catalog: Catalog, id: LicenseId, entry: License) {
+    claim if names_no_license(old catalog) { names_no_license(catalog) }
+
     titles = titles_of(entry)
-    check_unused("skills", catalog.skills, skill => mentions_any(Words(skill.name), titles))
-    check_unused("duties", catalog.duties, duty => mentions_any(Words(duty.statement), titles))
+    prove every words: Words {
+      if mentions_any(words, titles) returns does { does or avoids_license(words, entry) }
+    }
+
+    for row in catalog.skills.all() {
+      if mentions_any(Words(row.value().name), titles) { fail in_use("skills/{row.key()}") }
+    }
+
+    for row in catalog.duties.all() {
+      if mentions_any(Words(row.value().statement), titles) { fail in_use("duties/{row.key()}") }
+    }
+
+    prove every other: SkillId {
+      if catalog.skills.row(other) is some(skill) and Words(skill.name) returns words {
+        avoids_license(words, entry)
+      }
+    }
+
+    prove every other: DutyId {
+      if catalog.duties.row(other) is some(duty) and Words(duty.statement) returns words {
+        avoids_license(words, entry)
+      }
+    }
+
     put_if_room(edit catalog.licenses, id, entry)
   }
 
@@ -172,6 +198,8 @@ fn Catalog.prerequisites_of(self, id: CourseId) -> List<CourseId> {
 // A skill's name and a duty's statement go on the résumé of anyone with that experience, whatever
 // licenses they hold. So neither may speak of one.
 fn Catalog.check_claims_no_license(self, field: Str, text: Str) {
+  claim if succeeds and Words(text) returns read_words { describes_work(@licenses, read_words) }
+
   words = Words(text)
   if words.speaks_of_credentials()
       or @licenses.all().any(row => mentions_any(words, titles_of(row.value()))) {
@@ -216,11 +244,10 @@ fn check_unused<K: store.SavedKey + Shown, V: Copy + Owned>(
   }
 
   for row in rows.all() {
-    if refers_to_it(row.value()) {
-      fail error.with_field(
-        error.conflict("refers to this, so change that first", code: "in_use"),
-        "{kind}/{row.key()}",
-      )
-    }
+    if refers_to_it(row.value()) { fail in_use("{kind}/{row.key()}") }
   }
+}
+
+fn in_use(by: Str) -> error.Error {
+  error.with_field(error.conflict("refers to this, so change that first", code: "in_use"), by)
 }

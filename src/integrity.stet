@@ -2,10 +2,11 @@
 // by any route, stops that being so. None of this code runs.
 import server/store { Table }
 import ./catalog { Catalog }
-import ./entries { CourseId, DutyId, OccupationId }
+import ./entries { CourseId, DutyId, License, LicenseId, OccupationId, SkillId }
+import ./wording { Name, Words }
 
 pub spec fn is_sound(catalog: Catalog) -> Bool {
-  has_no_missing_reference(catalog) and has_no_cycle(catalog)
+  has_no_missing_reference(catalog) and has_no_cycle(catalog) and names_no_license(catalog)
 }
 
 pub proof fn new_catalog_is_sound() { claim is_sound(Catalog()) }
@@ -45,6 +46,42 @@ spec fn occupations_refer_to_listed(catalog: Catalog) -> Bool {
 
 spec fn are_listed<K: store.SavedKey, V: Copy + Owned>(ids: [K], rows: Table<K, V>) -> Bool {
   every id in ids { rows.row(id) is not none }
+}
+
+// Nothing that's used to describe a veteran's experience reads as a license.
+pub spec fn names_no_license(catalog: Catalog) -> Bool {
+  skills_describe_work(catalog) and duties_describe_work(catalog)
+}
+
+spec fn skills_describe_work(catalog: Catalog) -> Bool {
+  every id: SkillId {
+    if catalog.skills.row(id) is some(skill) and Words(skill.name) returns words {
+      describes_work(catalog.licenses, words)
+    }
+  }
+}
+
+spec fn duties_describe_work(catalog: Catalog) -> Bool {
+  every id: DutyId {
+    if catalog.duties.row(id) is some(duty) and Words(duty.statement) returns words {
+      describes_work(catalog.licenses, words)
+    }
+  }
+}
+
+pub spec fn describes_work(licenses: Table<LicenseId, License>, words: Words) -> Bool {
+  (if words.speaks_of_credentials() returns does { not does }) and every id: LicenseId {
+    if licenses.row(id) is some(license) { avoids_license(words, license) }
+  }
+}
+
+pub spec fn avoids_license(words: Words, license: License) -> Bool {
+  avoids_title(words, license.name)
+    and every alias in license.aliases { avoids_title(words, alias) }
+}
+
+spec fn avoids_title(words: Words, name: Name) -> Bool {
+  if Words(name) returns title and words.mentions(title) returns does { not does }
 }
 
 // No courses all wait for each other, as those of a cycle would.
