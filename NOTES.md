@@ -46,5 +46,7 @@
 - A skill's name or a duty's statement can't have a listed license's name or alias, or a word such
   as "licensed", "certified" or "registered", even inside a longer one such as "recertified". A
   license that one of them names can't be listed until that's reworded.
+- Such a word may have been saved before it was refused. The server logs each of those entries as it
+  starts, and goes on showing it until a counselor rewords it.
 - Quotas: 5,000 catalog entries of each kind, and for each veteran 50 postings, 1,000 answers, 100
   licenses and 500 courses. A write that would pass one gets 409.

@@ -208,6 +208,20 @@ fn Catalog.check_claims_no_license(self, field: Str, text: Str) {
   }
 }
 
+// The entries that speak of credentials, which were saved before the check of wording caught them.
+pub fn Catalog.misworded_entries(self) -> List<Text> {
+  var paths = List<Text>()
+  for row in @skills.all() {
+    if Words(row.value().name).speaks_of_credentials() { paths.push("skills/{row.key()}") }
+  }
+
+  for row in @duties.all() {
+    if Words(row.value().statement).speaks_of_credentials() { paths.push("duties/{row.key()}") }
+  }
+
+  paths
+}
+
 fn titles_of(license: License) -> List<Words> {
   license.aliases.map(alias => Words(alias)) + [Words(license.name)]
 }

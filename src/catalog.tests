@@ -51,3 +51,16 @@ test "a full catalog can still be edited" {
 
   expect Specialty.put(edit catalog, "0", Specialty { name: "M" }) succeeds
 }
+
+test "wording that was saved before it was refused is found, and can be mended" {
+  var catalog = sample_catalog()
+  expect catalog.misworded_entries().is_empty()
+  duty = Duty { question: "Q?", statement: "Recertified as medic", specialties: [], skills: [] }
+  catalog.skills.put("diesel", Skill { name: "Relicensing" })
+  catalog.duties.put("medic", duty)
+  expect catalog.misworded_entries() == ["skills/diesel", "duties/medic"]
+
+  Skill.put(edit catalog, "diesel", Skill { name: "Diesel repair" })
+  Duty.put(edit catalog, "medic", Duty { ..duty, statement: "Treated casualties" })
+  expect catalog.misworded_entries().is_empty()
+}
