@@ -5,11 +5,11 @@ import ./catalog { Catalog }
 import ./entries { CourseId, DutyId, License, LicenseId, OccupationId, SkillId }
 import ./wording { Name, Words }
 
-pub spec fn is_sound(catalog: Catalog) -> Bool {
-  has_no_missing_reference(catalog) and has_no_cycle(catalog) and names_no_license(catalog)
+pub proof fn new_catalog_obeys_them() {
+  claim has_no_missing_reference(Catalog())
+    and has_no_cycle(Catalog())
+    and names_no_license(Catalog())
 }
-
-pub proof fn new_catalog_is_sound() { claim is_sound(Catalog()) }
 
 pub spec fn has_no_missing_reference(catalog: Catalog) -> Bool {
   duties_refer_to_listed(catalog)

@@ -3,7 +3,7 @@ import server/private_rows { Private }
 import server/saved_state { Tx }
 import server/store
 import ./catalog { Catalog }
-import ./integrity { is_sound }
+import ./integrity { has_no_cycle, has_no_missing_reference, names_no_license }
 import ./profile { Profile }
 
 // Whoever joins has role 0, and a higher role includes the lower ones.
@@ -31,20 +31,28 @@ pub State is saved_state.Stored {
     // A new table won't compile until it's listed here.
     State { catalog, profiles } = after
 
-    tx.guard_rule(
+    kept_only_counselors = tx.keeps_rule(
       "only counselors change the catalog",
       tx.role >= counselor_role or catalog.is_unchanged_from(before.catalog),
     )
+    proved require kept_only_counselors
 
     only_own_profile = profiles.all_changes(before.profiles, (member, _, saved) => {
       member == tx.user_id and (saved?.owner else member) == member
     })
 
-    tx.guard_rule("a member changes only their own profile", only_own_profile)
+    kept_own_profile = tx.keeps_rule("a member changes only their own profile", only_own_profile)
+    proved require kept_own_profile
 
-    // The `if` leaves out the tests that break a rule on purpose.
+    // Each stands alone, since saved data may be older than one of them. The `if` leaves out the
+    // tests that break a rule on purpose.
     if not tx.skips_proof {
-      proved require if is_sound(before.catalog) { is_sound(catalog) }
+      proved require if has_no_missing_reference(before.catalog) {
+        has_no_missing_reference(catalog)
+      }
+
+      proved require if has_no_cycle(before.catalog) { has_no_cycle(catalog) }
+      proved require if names_no_license(before.catalog) { names_no_license(catalog) }
     }
   }
 }
