@@ -1,6 +1,8 @@
 // Which civilian skills a veteran's answers earn.
 import ./catalog { Catalog }
-import ./entries { Duty, SkillId }
+import ./entries { Duty, Independence, SkillId }
+import ./experience { Tally, is_worked, tally }
+import ./months { month_count }
 import ./profile { Answer, Stint }
 
 // The veteran said yes to this duty's question, as it's worded now, and the duty shows this skill.
@@ -80,4 +82,118 @@ fn add_credit(edit credits: Credits, skills: [SkillId], stints: [Stint]) {
 
     credits.get_or_insert(next, []).extend(stints)
   }
+}
+
+// In the month with this number, the veteran was at least this independent in some confirmed duty
+// that shows the skill.
+pub spec fn is_confirmed_month(
+  catalog: Catalog,
+  answers: [Answer],
+  skill: SkillId,
+  least: Independence,
+  number: Int,
+) -> Bool {
+  any answer in answers {
+    confirms_skill(catalog, answer, skill) and is_worked(answer.performed, least, number)
+  }
+}
+
+// Goes through the calendar, so that it can't count a month twice.
+pub spec fn confirmed_months(
+  catalog: Catalog,
+  answers: [Answer],
+  skill: SkillId,
+  least: Independence,
+) -> Int {
+  range_list(0, month_count)
+    .count(number => is_confirmed_month(catalog, answers, skill, least, number))
+}
+
+pub spec fn is_tally_of(
+  catalog: Catalog,
+  answers: [Answer],
+  skill: SkillId,
+  least: Independence,
+  counted: Tally,
+) -> Bool {
+  counted.months == confirmed_months(catalog, answers, skill, least)
+    and (if counted.last is some(last) { is_confirmed_month(catalog, answers, skill, least, last) })
+    and every number: Int {
+      if is_confirmed_month(catalog, answers, skill, least, number) {
+        counted.last is some(last) and number <= last
+      }
+    }
+}
+
+// Each credited skill, with a tally for each level of independence.
+pub type Tallies = Map<SkillId, List<Tally>>
+
+pub spec fn are_tallies_of(catalog: Catalog, answers: [Answer], tallies: Tallies) -> Bool {
+  (every skill: SkillId {
+    tallies.has(skill) == any answer in answers { confirms_skill(catalog, answer, skill) }
+  }) and every skill, levels in tallies { are_levels_of(catalog, answers, skill, levels) }
+}
+
+pub spec fn are_levels_of(
+  catalog: Catalog,
+  answers: [Answer],
+  skill: SkillId,
+  levels: [Tally],
+) -> Bool {
+  every least: Independence {
+    levels.get(Int(least)) is some(counted) and is_tally_of(catalog, answers, skill, least, counted)
+  }
+}
+
+pub fn skill_tallies(catalog: Catalog, answers: [Answer]) -> Tallies {
+  claim are_tallies_of(catalog, answers, result)
+
+  var tallies: Tallies = Map()
+  for skill, stints in credited_skills(catalog, answers) {
+    invariant every other, levels in tallies { are_levels_of(catalog, answers, other, levels) }
+
+    levels = Independence.all.map(least => tally(stints, least))
+    prove every stint: Stint {
+      stints.has(stint) == is_confirmed(catalog, answers, skill, stint)
+    }
+
+    prove every least: Independence {
+      levels.get(Int(least)) is some(counted)
+        and is_tally_of(catalog, answers, skill, least, counted)
+    } by {
+      same_months(catalog, answers, skill, least, stints)
+    }
+
+    tallies[skill] = levels
+  }
+
+  tallies
+}
+
+proof fn same_months(
+  catalog: Catalog,
+  answers: [Answer],
+  skill: SkillId,
+  least: Independence,
+  stints: [Stint],
+) {
+  require every stint: Stint {
+    stints.has(stint) == is_confirmed(catalog, answers, skill, stint)
+  }
+
+  claim every number: Int {
+    is_worked(stints, least, number) == is_confirmed_month(catalog, answers, skill, least, number)
+  }
+
+  claim experience.calendar_count(stints, least) == confirmed_months(catalog, answers, skill, least)
+
+  prove every number: Int {
+    is_worked(stints, least, number) == is_confirmed_month(catalog, answers, skill, least, number)
+  }
+
+  count_same(
+    range_list(0, month_count),
+    number => is_worked(stints, least, number),
+    number => is_confirmed_month(catalog, answers, skill, least, number),
+  )
 }

@@ -66,6 +66,13 @@ pub type Independence = assisted | supervised | independent | led
 
 pub fn Independence.is_at_least(self, other: Independence) -> Bool { Int(self) >= Int(other) }
 
+pub proof fn independence_is_a_ladder(a: Independence) {
+  claim a.is_at_least(:assisted)
+  claim a.is_at_least(:supervised) == (a is not :assisted)
+  claim a.is_at_least(:independent) == (a is :independent | :led)
+  claim a.is_at_least(:led) == (a is :led)
+}
+
 pub type MonthCount = Int where 1 <= it <= 1_200
 
 // What an occupation asks for in one skill. Only work that was at least this independent counts,

@@ -1,9 +1,11 @@
 // How a veteran measures up to an occupation.
 import time
 import ./catalog { Catalog }
-import ./credit { confirms_skill, credited_skills }
-import ./entries { Independence, LicenseId, Occupation, Requirement, SkillId }
-import ./experience { Tally, tally }
+import ./credit {
+  Tallies, are_tallies_of, confirmed_months, confirms_skill, is_confirmed_month, skill_tallies,
+}
+import ./entries { LicenseId, Occupation, Requirement, SkillId }
+import ./experience { Tally }
 import ./licensing { holds_license }
 import ./months { month_number, month_of }
 import ./profile { Profile }
@@ -13,20 +15,18 @@ pub type Candidate {
   pub readonly catalog: read Catalog,
   pub readonly profile: read Profile,
   pub readonly today: time.Date,
-  pub readonly now: Size,              // this month's number
-  tallies: Map<SkillId, List<Tally>>,  // one for each level of independence
+  pub readonly now: Size,  // this month's number
+  tallies: Tallies,
   last_trained: Map<SkillId, Size>,
 }
-  claim every skill, _ in @tallies {
-    any answer in @profile.answers { confirms_skill(@catalog, answer, skill) }
-  }
+  claim @now == (@today.year - 1900) * 12 + @today.month - 1
+  claim are_tallies_of(@catalog, @profile.answers, @tallies)
 
 pub fn Candidate.new(catalog: Catalog, profile: Profile, today: time.Date) -> Candidate {
-  var tallies = Map<SkillId, List<Tally>>()
-  for skill, stints in credited_skills(catalog, profile.answers) {
-    tallies[skill] = Independence.all.map(least => tally(stints, least))
-  }
+  claim identical(result.catalog, catalog) and identical(result.profile, profile)
+  claim result.today == today
 
+  tallies = skill_tallies(catalog, profile.answers)
   now = month_number(month_of(today))
   Candidate {
     catalog,
@@ -68,8 +68,21 @@ pub fn Candidate.has_background_in(self, skill: SkillId) -> Bool {
 
 pub type Basis = experience | training
 
+spec fn Candidate.is_within(self, required: Requirement, number: Int) -> Bool {
+  if required.within_months is some(limit) { number >= @now - limit }
+}
+
+// Confirmed work that was independent enough fills enough months, and one of them is recent enough.
+pub spec fn Candidate.has_experience_for(self, required: Requirement) -> Bool {
+  (answers, skill, least) = (@profile.answers, required.skill, required.independence)
+  confirmed_months(@catalog, answers, skill, least) >= required.months and any number: Int {
+    is_confirmed_month(@catalog, answers, skill, least, number) and @is_within(required, number)
+  }
+}
+
 // How the requirement is met, or none if it's a gap.
 pub fn Candidate.meets(self, required: Requirement) -> Basis? {
+  claim (result == :experience) == @has_experience_for(required)
   claim if result == :experience {
     any answer in @profile.answers { confirms_skill(@catalog, answer, required.skill) }
   }
