@@ -4,9 +4,9 @@ import ./catalog { Catalog }
 import ./credit {
   Tallies, are_tallies_of, confirmed_months, confirms_skill, is_confirmed_month, skill_tallies,
 }
-import ./entries { LicenseId, Occupation, Requirement, SkillId }
+import ./entries { CourseId, LicenseId, Occupation, Requirement, SkillId }
 import ./experience { Tally }
-import ./licensing { holds_license }
+import ./licensing { holds_license, is_held }
 import ./months { month_number, month_of }
 import ./profile { Profile }
 
@@ -21,6 +21,7 @@ pub type Candidate {
 }
   claim @now == (@today.year - 1900) * 12 + @today.month - 1
   claim are_tallies_of(@catalog, @profile.answers, @tallies)
+  claim are_training_months(@catalog, @profile, @last_trained)
 
 pub fn Candidate.new(catalog: Catalog, profile: Profile, today: time.Date) -> Candidate {
   claim identical(result.catalog, catalog) and identical(result.profile, profile)
@@ -38,17 +39,65 @@ pub fn Candidate.new(catalog: Catalog, profile: Profile, today: time.Date) -> Ca
   }
 }
 
+// The veteran finished a course that teaches this skill, in the month with this number.
+pub spec fn is_trained(catalog: Catalog, profile: Profile, skill: SkillId, number: Int) -> Bool {
+  any id, finished in profile.courses {
+    teaches(catalog, id, skill) and month_number(finished) == number
+  }
+}
+
+spec fn teaches(catalog: Catalog, id: CourseId, skill: SkillId) -> Bool {
+  catalog.courses.row(id) is some(course) and course.teaches.has(skill)
+}
+
+spec fn are_training_months(
+  catalog: Catalog,
+  profile: Profile,
+  latest: Map<SkillId, Size>,
+) -> Bool {
+  (every skill, number in latest { is_trained(catalog, profile, skill, number) })
+    and every id, finished in profile.courses {
+      every skill: SkillId {
+        if teaches(catalog, id, skill) {
+          latest.get(skill) is some(last) and month_number(finished) <= last
+        }
+      }
+    }
+}
+
 // The number of the latest month in which the veteran finished a course in each skill.
 fn training_months(catalog: Catalog, profile: Profile) -> Map<SkillId, Size> {
+  claim are_training_months(catalog, profile, result)
+
   var latest = Map<SkillId, Size>()
   for id, finished in profile.courses {
-    course = catalog.courses.get(id) else continue  // A counselor has removed it.
-    for skill in course.teaches {
-      latest[skill] = max(latest.get(skill) else 0, month_number(finished))
+    invariant every skill, number in latest { is_trained(catalog, profile, skill, number) }
+    invariant every done, month in profile.courses {
+      _rest.has(done) or every skill: SkillId {
+        if teaches(catalog, done, skill) {
+          latest.get(skill) is some(last) and month_number(month) <= last
+        }
+      }
     }
+
+    course = catalog.courses.get(id) else continue  // A counselor has removed it.
+    raise_to(edit latest, course.teaches, month_number(finished))
   }
 
   latest
+}
+
+fn raise_to(edit latest: Map<SkillId, Size>, skills: [SkillId], number: Size) {
+  claim every skill: SkillId {
+    latest.get(skill)
+      == if skills.has(skill) {
+        some(max((old latest).get(skill) else 0, number))
+      } else {
+        (old latest).get(skill)
+      }
+  }
+
+  for skill in skills { latest[skill] = max(latest.get(skill) else 0, number) }
 }
 
 fn is_recent(required: Requirement, last: Size?, now: Size) -> Bool {
@@ -80,9 +129,20 @@ pub spec fn Candidate.has_experience_for(self, required: Requirement) -> Bool {
   }
 }
 
+pub spec fn Candidate.has_training_for(self, required: Requirement) -> Bool {
+  required.accepts_training and any id, finished in @profile.courses {
+    teaches(@catalog, id, required.skill) and @is_within(required, month_number(finished))
+  }
+}
+
+pub spec fn Candidate.lacks(self, required: Requirement) -> Bool {
+  not @has_experience_for(required) and not @has_training_for(required)
+}
+
 // How the requirement is met, or none if it's a gap.
 pub fn Candidate.meets(self, required: Requirement) -> Basis? {
   claim (result == :experience) == @has_experience_for(required)
+  claim (result is none) == @lacks(required)
   claim if result == :experience {
     any answer in @profile.answers { confirms_skill(@catalog, answer, required.skill) }
   }
@@ -107,6 +167,15 @@ pub data Gaps { skills: List<Requirement>, licenses: List<LicenseId> }
 pub fn Gaps.count(self) -> Int { @skills.size + @licenses.size }
 
 pub fn Candidate.gaps(self, occupation: Occupation) -> Gaps {
+  claim every required: Requirement {
+    result.skills.has(required) == (occupation.skills.has(required) and @lacks(required))
+  }
+
+  claim every id: LicenseId {
+    result.licenses.has(id)
+      == (occupation.licenses.has(id) and not is_held(@catalog, @profile.licenses, id, @today))
+  }
+
   // Whatever the veteran has done or studied, a license is a gap until they hold it.
   claim every license in occupation.licenses {
     result.licenses.has(license)

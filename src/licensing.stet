@@ -4,6 +4,17 @@ import ./catalog { Catalog }
 import ./entries { LicenseId }
 import ./profile { Holding }
 
+pub spec fn is_held(
+  catalog: Catalog,
+  holdings: Map<LicenseId, Holding>,
+  id: LicenseId,
+  today: time.Date,
+) -> Bool {
+  holdings.get(id) is some(recorded)
+    and catalog.licenses.row(id)?.name == recorded.name
+    and if recorded.expires is some(last_day) { today <= last_day }
+}
+
 // A license that a counselor has renamed has to be recorded again, since the id may now stand for
 // another one.
 pub fn holds_license(
@@ -12,6 +23,7 @@ pub fn holds_license(
   id: LicenseId,
   today: time.Date,
 ) -> Bool {
+  claim result == is_held(catalog, holdings, id, today)
   claim if result {
     holdings.get(id) is some(recorded) and catalog.licenses.row(id)?.name == recorded.name
   }

@@ -6,6 +6,7 @@ import server/verbs { Verbs }
 import /src/catalog { Catalog }
 import /src/entries { CourseId, LicenseId, Occupation, OccupationId, Requirement, SkillId }
 import /src/fit { Basis, Candidate }
+import /src/licensing { is_held }
 import /src/shortlist { shortlist, suggested_courses }
 import /src/training { Gap, Planner, Route }
 import ./own { Veteran }
@@ -77,6 +78,17 @@ fn occupation_view(
   route: Route,
 ) -> OccupationView {
   claim if result.is_qualified { occupation.licenses.all(license => candidate.holds(license)) }
+  claim result.is_qualified
+    == ((every required in occupation.skills { not candidate.lacks(required) })
+      and every license in occupation.licenses {
+        is_held(candidate.catalog, candidate.profile.licenses, license, candidate.today)
+      })
+
+  claim every skill: SkillId {
+    result.met_by_experience.has(skill) == any required in occupation.skills {
+      required.skill == skill and candidate.has_experience_for(required)
+    }
+  }
 
   gaps = candidate.gaps(occupation)
   OccupationView {
@@ -97,7 +109,12 @@ fn occupation_view(
 }
 
 fn met_by(basis: Basis, candidate: Candidate, occupation: Occupation) -> List<SkillId> {
-  occupation.skills.filter(required => candidate.meets(required) == basis).map(it => it.skill)
+  var skills = List<SkillId>()
+  for required in occupation.skills {
+    if candidate.meets(required) == basis { skills.push(required.skill) }
+  }
+
+  skills
 }
 
 fn steps(catalog: Catalog, courses: [CourseId]) -> List<Step> {

@@ -3,11 +3,13 @@ import json { Json }
 import server/http { Request }
 import server/verbs { Verbs }
 import /src/catalog { Catalog }
-import /src/credit { confirmed_duty, credited_skills }
+import /src/credit {
+  confirmed_duty, confirmed_months, confirms_skill, is_confirmed_month, skill_tallies,
+}
 import /src/entries { DutyId, Independence, SkillId }
-import /src/experience { tally }
-import /src/months { Month, numbered_month }
-import /src/profile { Answer, Stint }
+import /src/experience { Tally }
+import /src/months { Month, month_number, numbered_month }
+import /src/profile { Answer }
 import ./own { Veteran }
 import ./replies { Items }
 
@@ -18,15 +20,29 @@ data SkillView is Json { id: SkillId, name: Text, duties: List<DutyId>, experien
 
 fn list(caller: Veteran, request: Request) -> Items<SkillView> {
   own.read(caller, request, (catalog, profile, _) => {
-    sources = duties_by_skill(catalog, profile.answers)
-    items = credited_skills(catalog, profile.answers).map((id, stints) => SkillView {
-      id,
-      name: catalog.skill(id).name,
-      duties: sources[id].keys(),
-      experience: levels(stints),
-    })
+    Items { items: skill_views(catalog, profile.answers) }
+  })
+}
 
-    Items { items }
+fn skill_views(catalog: Catalog, answers: [Answer]) -> List<SkillView> {
+  claim every skill: SkillId {
+    (any view in result { view.id == skill })
+      == any answer in answers { confirms_skill(catalog, answer, skill) }
+  }
+
+  claim every view in result {
+    every level in view.experience {
+      level.months == confirmed_months(catalog, answers, view.id, level.at_least)
+        and is_confirmed_month(catalog, answers, view.id, level.at_least, month_number(level.last))
+    }
+  }
+
+  sources = duties_by_skill(catalog, answers)
+  skill_tallies(catalog, answers).map((id, tallies) => SkillView {
+    id,
+    name: catalog.skill(id).name,
+    duties: sources[id].keys(),
+    experience: levels(tallies),
   })
 }
 
@@ -40,9 +56,9 @@ fn duties_by_skill(catalog: Catalog, answers: [Answer]) -> Map<SkillId, Set<Duty
   sources
 }
 
-fn levels(stints: [Stint]) -> List<Level> {
+fn levels(tallies: [Tally]) -> List<Level> {
   Independence.all.filter_map(at_least => {
-    counted = tally(stints, at_least)
+    counted = tallies[Int(at_least)]
     Level { at_least, months: counted.months, last: numbered_month(try counted.last) }
   })
 }
