@@ -1,9 +1,16 @@
 // Which civilian skills a veteran's answers earn.
 import ./catalog { Catalog }
-import ./entries { Duty, Independence, SkillId }
+import ./entries { Duty, DutyId, Independence, SkillId }
 import ./experience { Tally, is_worked, tally }
 import ./months { month_count }
 import ./profile { Answer, Stint }
+
+// The veteran said yes to this duty's question, as it's worded now.
+pub spec fn confirms_duty(catalog: Catalog, answer: Answer, id: DutyId) -> Bool {
+  answer.duty == id
+    and answer.performed.size > 0
+    and catalog.duties.row(id)?.question == answer.question
+}
 
 // The veteran said yes to this duty's question, as it's worded now, and the duty shows this skill.
 pub spec fn confirms_skill(catalog: Catalog, answer: Answer, skill: SkillId) -> Bool {

@@ -2,24 +2,66 @@
 import json { Json }
 import time
 import ./catalog { Catalog }
-import ./credit { confirmed_duty, credited_skills }
-import ./entries { DutyId, Independence, LicenseId }
-import ./experience { tally }
-import ./licensing { holds_license }
+import ./credit { confirmed_duty, confirms_duty, confirms_skill, credited_skills }
+import ./entries { DutyId, Independence, LicenseId, SkillId }
+import ./experience { calendar_count, tally }
+import ./licensing { holds_license, is_held }
 import ./months { numbered_month }
-import ./profile { Profile, Stint }
+import ./profile { Answer, Profile, Stint }
 
 pub data Statement is Json { duty: DutyId, text: Text }
 
-// One statement for each confirmed duty, over all the postings that it was performed in.
-pub fn draft_statements(catalog: Catalog, profile: Profile) -> List<Statement> {
-  var work = Map<DutyId, (Text, List<Stint>)>()
-  for answer in profile.answers {
+// Each confirmed duty's words, with its stints from all the postings that it was performed in.
+type Work = Map<DutyId, (Text, List<Stint>)>
+
+spec fn is_work_of(catalog: Catalog, answers: [Answer], work: Work) -> Bool {
+  (every id: DutyId {
+    work.has(id) == any answer in answers { confirms_duty(catalog, answer, id) }
+  })
+    and every id, done in work {
+      catalog.duties.row(id) is some(duty) and duty.statement == done.0 and every stint: Stint {
+        done.1.has(stint) == any answer in answers {
+          confirms_duty(catalog, answer, id) and answer.performed.has(stint)
+        }
+      }
+    }
+}
+
+fn confirmed_work(catalog: Catalog, answers: [Answer]) -> Work {
+  claim is_work_of(catalog, answers, result)
+
+  var work: Work = Map()
+  for at, answer in answers {
+    invariant is_work_of(catalog, answers[..at], work)
+
     duty = confirmed_duty(catalog, answer) else continue
     work.get_or_insert(answer.duty, (duty.statement, [])).1.extend(answer.performed)
   }
 
-  work.map((duty, (words, stints)) => Statement { duty, text: "{words} ({describe(stints)})" })
+  work
+}
+
+// One statement for each confirmed duty.
+pub fn draft_statements(catalog: Catalog, profile: Profile) -> List<Statement> {
+  claim every id: DutyId {
+    (any draft in result { draft.duty == id })
+      == any answer in profile.answers { confirms_duty(catalog, answer, id) }
+  }
+
+  claim every draft in result {
+    confirmed_work(catalog, profile.answers).get(draft.duty) is some((words, stints))
+      and draft.text == statement_text(words, stints)
+  }
+
+  confirmed_work(catalog, profile.answers)
+    .map((duty, (words, stints)) => Statement { duty, text: statement_text(words, stints) })
+}
+
+fn statement_text(words: Str, stints: [Stint]) -> Text {
+  spec months = decimal_with_commas(calendar_count(stints, :assisted))
+  claim result.bytes.starts_with(words.bytes + " (".bytes + months + " month".bytes)
+
+  "{words} ({describe(stints)})"
 }
 
 fn describe(stints: [Stint]) -> Text {
@@ -55,27 +97,77 @@ pub data Resume is Json {
   licenses: List<HeldLicense>,
 }
 
+// Some confirmed duty that's among the statements shows a skill of this name.
+spec fn backs_skill(
+  catalog: Catalog,
+  answers: [Answer],
+  statements: [Statement],
+  name: Text,
+) -> Bool {
+  any skill: SkillId {
+    catalog.skills.row(skill) is some(listed) and listed.name == name and any answer in answers {
+      confirms_skill(catalog, answer, skill)
+        and any shown in statements { shown.duty == answer.duty }
+    }
+  }
+}
+
 pub fn write_resume(catalog: Catalog, profile: Profile, today: time.Date) -> Resume {
   claim every shown in result.statements { profile.approved.get(shown.duty) == shown.text }
+  claim every statement: Statement {
+    result.statements.has(statement)
+      == (draft_statements(catalog, profile).has(statement)
+        and profile.approved.get(statement.duty) == statement.text)
+  }
+
+  claim every name: Text {
+    result.skills.has(name) == backs_skill(catalog, profile.answers, result.statements, name)
+  }
+
   claim every shown in result.licenses {
     profile.licenses.get(shown.id) is some(recorded)
       and shown.name == recorded.name
+      and shown.expires == recorded.expires
       and today <= (recorded.expires else today)
   }
 
+  claim every id: LicenseId {
+    (any shown in result.licenses { shown.id == id })
+      == is_held(catalog, profile.licenses, id, today)
+  }
+
   statements = draft_statements(catalog, profile).filter(draft => is_approved(profile, draft))
-
-  // A duty that the veteran keeps off the résumé doesn't show through its skills either.
-  shown_duties = Set.of(statements.map(statement => statement.duty))
-  shown_answers = profile.answers.filter(answer => shown_duties.has(answer.duty))
-  skills = credited_skills(catalog, shown_answers).map((id, _) => Text(catalog.skill(id).name))
-
+  skills = skill_names(catalog, profile.answers, statements)
   var licenses = List<HeldLicense>()
   for id, holding in profile.licenses {
+    invariant every done: LicenseId {
+      (any shown in licenses { shown.id == done })
+        == (is_held(catalog, profile.licenses, done, today) and not _rest.has(done))
+    }
+
     if holds_license(catalog, profile.licenses, id, today) {
       licenses.push(HeldLicense { id, name: holding.name, expires: holding.expires })
     }
   }
 
   Resume { statements, skills, licenses }
+}
+
+// A duty that the veteran keeps off the résumé doesn't show through its skills either.
+fn skill_names(catalog: Catalog, answers: [Answer], statements: [Statement]) -> List<Text> {
+  claim every name: Text {
+    result.has(name) == backs_skill(catalog, answers, statements, name)
+  }
+
+  shown_duties = Set.of(statements.map(statement => statement.duty))
+  shown_answers = answers.filter(answer => shown_duties.has(answer.duty))
+  credits = credited_skills(catalog, shown_answers)
+  prove every skill: SkillId {
+    credits.has(skill) == any answer in answers {
+      confirms_skill(catalog, answer, skill)
+        and any shown in statements { shown.duty == answer.duty }
+    }
+  }
+
+  credits.map((id, _) => Text(catalog.skill(id).name))
 }

@@ -33,6 +33,17 @@ test "an approved statement leaves the résumé when its facts or its words chan
   expect profile.approved.size == profile.answers.size
 }
 
+test "a résumé has the skills of its own statements, and of no other duty" {
+  catalog = sample_catalog()
+  var profile = mechanic()
+  for duty in [DutyId("engines"), DutyId("recovery")] {
+    answer_duty(edit profile, catalog, duty, [stint_of("2020-01", "2020-12")])
+  }
+
+  profile.approve("recovery", draft_statements(catalog, profile)[1].text)
+  expect write_resume(catalog, profile, test_day).skills == ["Heavy vehicle operation"]
+}
+
 test "a résumé has only the licenses that are held today" {
   catalog = sample_catalog()
   var profile = mechanic()
