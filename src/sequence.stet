@@ -2,26 +2,39 @@
 import ./catalog { Catalog }
 import ./entries { CourseId }
 
-// Each course's prerequisites are already passed, or come earlier in the route.
-pub spec fn can_be_followed(catalog: Catalog, passed: Set<CourseId>, route: [CourseId]) -> Bool {
+// No course comes twice, and each one's prerequisites come earlier, unless they're finished already
+// and aren't taken again.
+pub spec fn can_be_followed(catalog: Catalog, finished: Set<CourseId>, route: [CourseId]) -> Bool {
   every at in 0..route.size {
     catalog.courses.row(route[at]) is some(course)
-      and every needed in course.prerequisites { passed.has(needed) or route[..at].has(needed) }
+      and not route[..at].has(route[at])
+      and every needed in course.prerequisites {
+        route[..at].has(needed) or (finished.has(needed) and not route.has(needed))
+      }
   }
 }
 
 // Returns the wanted courses, and all that has to be taken first, in an order that can be followed.
 pub fn with_prerequisites(
   catalog: Catalog,
-  passed: Set<CourseId>,
+  finished: Set<CourseId>,
   wanted: [CourseId],
 ) -> List<CourseId> {
-  claim can_be_followed(catalog, passed, result)
+  claim can_be_followed(catalog, finished, result)
   claim every id in wanted { result.has(id) }
   claim every at in 0..result.size { not result[..at].has(result[at]) }
 
+  // A finished course that has to be taken again comes before the courses that build on it.
+  passed = finished.difference(Set.of(wanted))
   var route = List<CourseId>(), placed = Set<CourseId>(), waiting = wanted.reversed()
   while waiting.last() is some(next) {
+    invariant every id in route { not passed.has(id) }
+    invariant every id in waiting { not passed.has(id) }
+    invariant every at in 0..route.size {
+      catalog.courses.row(route[at]) is some(course)
+        and every needed in course.prerequisites { passed.has(needed) or route[..at].has(needed) }
+    }
+
     invariant every id: CourseId { placed.has(id) == route.has(id) }
     invariant every id in wanted { placed.has(id) or waiting.has(id) }
 
@@ -36,4 +49,22 @@ pub fn with_prerequisites(
   }
 
   route
+}
+
+pub spec fn hours_of(catalog: Catalog, route: [CourseId]) -> Int {
+  route.sum(id => catalog.courses.row(id)?.hours else 0)
+}
+
+pub fn route_hours(catalog: Catalog, route: [CourseId]) -> Int {
+  claim result == hours_of(catalog, route)
+
+  var hours = 0
+  for at, id in route {
+    invariant hours == hours_of(catalog, route[..at])
+
+    hours += catalog.courses.read(id, course => course.hours)
+      else panic("a route's courses are listed")
+  }
+
+  hours
 }

@@ -21,3 +21,7 @@ test "a passed course isn't taken again, and nor is what led to it" {
   expect route_to(["capstone"], passed: ["circuits"]) == "safety fluid-power capstone"
   expect route_to(["capstone"], passed: ["circuits", "fluid-power"]) == "capstone"
 }
+
+test "a finished course that's wanted again comes before what builds on it" {
+  expect route_to(["circuits", "safety"], passed: ["safety"]) == "safety circuits"
+}

@@ -1,7 +1,7 @@
 // The occupations that suit a veteran best, and the courses that help with several of their gaps.
 import ./entries { CourseId, Occupation, OccupationId }
 import ./fit { Candidate, Gaps }
-import ./sequence { can_be_followed }
+import ./sequence { can_be_followed, hours_of, route_hours }
 import ./training { Gap, Planner, Route }
 
 const shortlist_size = 10
@@ -21,6 +21,7 @@ fn Prospect.met_count(self) -> Int {
 pub fn shortlist(candidate: Candidate, planner: Planner) -> List<(Prospect, Route)> {
   claim every listed in result {
     can_be_followed(planner.catalog, planner.finished, listed.1.courses)
+      and listed.1.hours == hours_of(planner.catalog, listed.1.courses)
   }
 
   var planned =
@@ -56,6 +57,7 @@ pub data Suggestion { course: CourseId, benefit: Benefit, route: List<CourseId>,
 pub fn suggested_courses(planner: Planner, prospects: [Prospect]) -> List<Suggestion> {
   claim every suggestion in result {
     can_be_followed(planner.catalog, planner.finished, suggestion.route)
+      and suggestion.hours == hours_of(planner.catalog, suggestion.route)
   }
 
   var benefits = Map<Size, Benefit>()
@@ -74,12 +76,13 @@ pub fn suggested_courses(planner: Planner, prospects: [Prospect]) -> List<Sugges
   })
 
   ranked.sort_by(((_, benefit, hours)) => (-benefit.gaps.size, -benefit.occupations.size, hours))
-  ranked.first_items(suggestion_count).map(((number, benefit, hours)) => {
+  ranked.first_items(suggestion_count).map(((number, benefit, _)) => {
+    route = planner.route_to_course(number)
     Suggestion {
       course: planner.ids[number],
       benefit,
-      route: planner.route_to_course(number),
-      hours,
+      route,
+      hours: route_hours(planner.catalog, route),
     }
   })
 }

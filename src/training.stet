@@ -6,7 +6,7 @@ import ./catalog { Catalog }
 import ./cover { Offer, shortest_cover, total_hours }
 import ./entries { CourseId, LicenseId, SkillId }
 import ./fit { Gaps }
-import ./sequence { can_be_followed, with_prerequisites }
+import ./sequence { can_be_followed, hours_of, route_hours, with_prerequisites }
 
 const search_budget = 10_000
 
@@ -82,6 +82,7 @@ pub data Route {
 
 pub fn Planner.route(self, gaps: Gaps) -> Route {
   claim can_be_followed(@catalog, @finished, result.courses)
+  claim result.hours == hours_of(@catalog, result.courses)
 
   var closable = List<BitSet>(), no_course_for = List<Gap>()
   for (gap, courses) in @options(gaps) {
@@ -89,9 +90,10 @@ pub fn Planner.route(self, gaps: Gaps) -> Route {
   }
 
   cover = shortest_cover(@offers, closable, search_budget)
+  courses = @in_order(cover.courses)
   Route {
-    courses: @in_order(cover.courses),
-    hours: cover.hours,
+    courses,
+    hours: route_hours(@catalog, courses),
     is_shortest: cover.is_shortest,
     no_course_for,
   }
@@ -110,7 +112,5 @@ pub fn Planner.hours_to_finish(self, number: Size) -> Int {
 fn Planner.in_order(self, numbers: BitSet) -> List<CourseId> {
   claim can_be_followed(@catalog, @finished, result)
 
-  // A finished course that has to be taken again comes before the courses that build on it.
-  wanted = numbers.list().map(number => @ids[number])
-  with_prerequisites(@catalog, @finished.difference(Set.of(wanted)), wanted)
+  with_prerequisites(@catalog, @finished, numbers.list().map(number => @ids[number]))
 }

@@ -44,15 +44,15 @@ test "no course is offered where only experience will do" {
   expect route.courses.is_empty() and route.no_course_for == [:skill("driving")]
 }
 
-test "a route through any catalog closes its gaps, in order, in the hours that it says" (
-  seed: u64,
-) {
-  skills: List<SkillId> = ["a", "b", "c", "d"]
-  var rng = random.new(seed), catalog = Catalog(), ids = List.filled_by(8, i => CourseId("{i}"))
-  for id in skills { Skill.put(edit catalog, id, Skill { name: "N" }) }
+const drawn_skills: List<SkillId> = ["a", "b", "c", "d"]
+
+// Returns a catalog of eight courses, and their ids.
+fn draw_courses(edit rng: random.Rng) -> (Catalog, List<CourseId>) {
+  var catalog = Catalog(), ids = List.filled_by(8, i => CourseId("{i}"))
+  for id in drawn_skills { Skill.put(edit catalog, id, Skill { name: "N" }) }
   rng.shuffle(edit ids)
   for at, id in ids {
-    teaches = skills.filter(_ => rng.below(4) == 0)
+    teaches = drawn_skills.filter(_ => rng.below(4) == 0)
     prerequisites = ids[..at].filter(_ => rng.below(3) == 0)
     Course.put(edit catalog, id, Course {
       name: "N",
@@ -62,6 +62,14 @@ test "a route through any catalog closes its gaps, in order, in the hours that i
     })
   }
 
+  (catalog, ids)
+}
+
+test "a route through any catalog closes its gaps, in order, in the hours that it says" (
+  seed: u64,
+) {
+  var rng = random.new(seed)
+  (skills, (catalog, ids)) = (drawn_skills, draw_courses(edit rng))
   finished = ids.filter(_ => rng.below(3) == 0)
   gaps = Gaps { skills: skills.map(skill => Requirement { skill }), licenses: [] }
   route = Planner(catalog, finished).route(gaps)
@@ -82,5 +90,39 @@ test "a route through any catalog closes its gaps, in order, in the hours that i
         finished.has(needed)
       }
     }
+  }
+}
+
+test "no set of courses closes the same gaps in fewer hours" (seed: u64) {
+  var rng = random.new(seed)
+  (catalog, ids) = draw_courses(edit rng)
+  finished = ids.filter(_ => rng.below(3) == 0)
+  courses = ids.map(id => catalog.course(id))
+  wanted = drawn_skills.filter(skill => courses.any(course => course.teaches.has(skill)))
+  var valid_hours = List<Int>()
+  for bits in 0..256 {
+    places = List.filled_by(8, at => at).filter(at => ((bits >> at) & 1) == 1)
+    (taken, done) = (places.map(at => courses[at]), finished + places.map(at => ids[at]))
+    if wanted.all(skill => taken.any(course => course.teaches.has(skill)))
+        and taken.all(course => course.prerequisites.all(needed => done.has(needed))) {
+      valid_hours.push(taken.sum(course => course.hours))
+    }
+  }
+
+  gaps = Gaps { skills: wanted.map(skill => Requirement { skill }), licenses: [] }
+  route = Planner(catalog, finished).route(gaps)
+  expect route.is_shortest and route.hours == valid_hours.min()
+}
+
+test "a course that's taken again comes before all that builds on it, however far back" (
+  seed: u64,
+) {
+  var rng = random.new(seed)
+  (catalog, ids) = draw_courses(edit rng)
+  gaps = Gaps { skills: drawn_skills.map(skill => Requirement { skill }), licenses: [] }
+  route = Planner(catalog, ids.filter(_ => rng.below(4) > 0)).route(gaps).courses
+  for at, id in route {
+    builds_on = graph.reachable([id], other => catalog.course(other).prerequisites)
+    expect not builds_on.has_any(Set.of(route[at + 1..]))
   }
 }
