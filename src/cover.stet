@@ -8,6 +8,10 @@ import ./entries { Hours }
 // `bundle` has the course itself, and the bundles of all that has to be taken before it.
 pub data Offer { hours: Hours, bundle: BitSet }
 
+pub spec fn is_closed(gap: BitSet, courses: BitSet) -> Bool {
+  any course: Int { gap.has(course) and courses.has(course) }
+}
+
 pub fn total_hours(offers: [Offer], courses: BitSet) -> Int {
   var hours = 0
   for course in courses.iter() { hours += offers[course].hours }
@@ -23,6 +27,7 @@ pub data Cover {
 // Each gap is the set of courses that would close it. `budget` is how many courses may be weighed.
 pub fn shortest_cover(offers: [Offer], gaps: [BitSet], budget: Int) -> Cover {
   require gaps.all(gap => not gap.is_empty())
+  claim every gap in gaps { is_closed(gap, result.courses) }
 
   var search = Search { offers, gaps, budget }
   narrowest_first = List.filled_by(gaps.size, gap => gap).sorted_by(gap => gaps[gap].count())
@@ -38,12 +43,22 @@ type Search {
   best: (BitSet, Int)? = none,
   was_cut_short: Bool = false,
 }
+  claim if @best is some((courses, _)) {
+    every gap in @gaps { is_closed(gap, courses) }
+  }
+
+spec fn leaves_only(gaps: [BitSet], chosen: BitSet, open: [Int]) -> Bool {
+  every gap in 0..gaps.size { open.has(gap) or is_closed(gaps[gap], chosen) }
+}
 
 data Choice { course: Size, added_hours: Int, still_open: List<Int> }
 
 // Tries to close the `open` gaps by adding to `chosen`. Every cover that has a `tried` course has
 // been looked at already.
 fn Search.explore(edit self, chosen: BitSet, hours: Int, open: [Int], take tried: BitSet) {
+  proved require leaves_only(@gaps, chosen, open)
+  claim identical(@gaps, old @gaps) and identical(@offers, old @offers)
+
   if open.is_empty() {
     @best = (chosen, hours)
     return
@@ -71,6 +86,13 @@ fn Search.explore(edit self, chosen: BitSet, hours: Int, open: [Int], take tried
 
 // The ways to close the first open gap, starting with the fewest hours for each gap closed.
 fn Search.choices(self, chosen: BitSet, open: [Int]) -> List<Choice> {
+  claim every choice in result {
+    choice.course < @offers.size and every gap in open {
+      choice.still_open.has(gap)
+        or (0 <= gap < @gaps.size and is_closed(@gaps[gap], @offers[choice.course].bundle))
+    }
+  }
+
   var choices = @gaps[open[0]].list().map(course => {
     var added = copy @offers[course].bundle
     added.remove_all(chosen)
