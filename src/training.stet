@@ -1,10 +1,9 @@
 // Training routes that close a veteran's gaps.
 import bitset { BitSet }
-import graph
 import json { Json }
 import ./catalog { Catalog }
-import ./cover { Offer, shortest_cover, total_hours }
-import ./entries { CourseId, LicenseId, SkillId }
+import ./cover { Offer, is_closed, shortest_cover, total_hours }
+import ./entries { Course, CourseId, LicenseId, SkillId }
 import ./fit { Gaps }
 import ./sequence { can_be_followed, hours_of, route_hours, with_prerequisites }
 
@@ -13,6 +12,32 @@ const search_budget = 10_000
 pub type Gap = skill(SkillId) | license(LicenseId)
 pub Gap is Json
 
+pub spec fn closes(catalog: Catalog, id: CourseId, gap: Gap) -> Bool {
+  catalog.courses.row(id) is some(course) and is_for(course, gap)
+}
+
+spec fn is_for(course: Course, gap: Gap) -> Bool {
+  match gap {
+    :skill(skill) => course.teaches.has(skill)
+    :license(license) => course.prepares_for.has(license)
+  }
+}
+
+// The numbers of the courses that close each gap.
+type Closers = Map<Gap, BitSet>
+
+spec fn lists(closers: Closers, gap: Gap, number: Int) -> Bool {
+  closers.get(gap) is some(numbers) and numbers.has(number)
+}
+
+spec fn are_closers(catalog: Catalog, ids: [CourseId], closers: Closers) -> Bool {
+  every gap: Gap {
+    every number: Int {
+      lists(closers, gap, number) == (ids.get(number) is some(id) and closes(catalog, id, gap))
+    }
+  }
+}
+
 // The catalog's courses as one veteran could take them. Each is numbered by its place in `ids`.
 pub type Planner {
   pub readonly catalog: read Catalog,
@@ -20,43 +45,125 @@ pub type Planner {
   pub readonly ids: List<CourseId>,
   finished_numbers: BitSet,
   offers: List<Offer>,
-  closers: Map<Gap, BitSet>,
+  closers: Closers,
 }
+  claim every id: CourseId {
+    if @catalog.courses.row(id) is not none { @ids.has(id) }
+  }
+  claim every number: Int {
+    @finished_numbers.has(number) == (@ids.get(number) is some(id) and @finished.has(id))
+  }
+  claim every number, offer in @offers { offer.bundle.has(number) }
+  claim are_closers(@catalog, @ids, @closers)
 
 pub fn Planner.new(catalog: Catalog, finished_courses: [CourseId]) -> Planner {
+  claim identical(result.catalog, catalog)
   claim every id: CourseId { result.finished.has(id) == finished_courses.has(id) }
 
-  (ids, finished) = (prerequisites_first(catalog), Set.of(finished_courses))
-  var numbers = Map<CourseId, Size>(), offers = List<Offer>(), closers = Map<Gap, BitSet>()
+  ids = with_prerequisites(catalog, Set(), catalog.courses.all().keys())
+  finished = Set.of(finished_courses)
+  var numbers = Map<CourseId, Size>(), offers = List<Offer>()
+  var closers: Closers = Map(), finished_numbers = BitSet()
   for number, id in ids {
+    invariant offers.size == number and every at, offer in offers { offer.bundle.has(at) }
+    invariant are_closers(catalog, ids[..number], closers)
+    invariant every at: Int {
+      finished_numbers.has(at) == (ids[..number].get(at) is some(done) and finished.has(done))
+    }
+
     course = catalog.course(id)
     var bundle = BitSet.of([number])
     for needed in course.prerequisites {
+      invariant bundle.has(number)
+
       if not finished.has(needed) { bundle.add_all(offers[numbers[needed]].bundle) }
     }
 
     numbers[id] = number
     offers.push(Offer { hours: course.hours, bundle })
-    for skill in course.teaches { closers.get_or_insert(:skill(skill), BitSet()).add(number) }
-    for license in course.prepares_for {
-      closers.get_or_insert(:license(license), BitSet()).add(number)
-    }
+    add_closer(edit closers, course, number)
+    if finished.has(id) { finished_numbers.add(number) }
   }
 
-  finished_numbers = BitSet.of(finished_courses.filter_map(id => numbers.get(id)))
   Planner { catalog, finished, ids, finished_numbers, offers, closers }
 }
 
-fn prerequisites_first(catalog: Catalog) -> List<CourseId> {
-  ids = catalog.courses.all().keys()
-  edges = ids.flat_map(id => catalog.course(id).prerequisites.map(needed => (id, needed)))
-  :sorted(order) = graph.dependency_order(ids, edges) else panic("the catalog refuses a cycle")
-  order
+fn add_closer(edit closers: Closers, course: Course, number: Size) {
+  claim every gap: Gap {
+    every other: Int {
+      lists(closers, gap, other)
+        == (lists(old closers, gap, other) or (other == number and is_for(course, gap)))
+    }
+  }
+
+  gaps = course.teaches.map(skill => Gap.skill(skill))
+    + course.prepares_for.map(license => Gap.license(license))
+  prove every gap: Gap { gaps.has(gap) == is_for(course, gap) }
+  for at, next in gaps {
+    invariant every gap: Gap {
+      every other: Int {
+        lists(closers, gap, other)
+          == (lists(old closers, gap, other) or (other == number and gaps[..at].has(gap)))
+      }
+    }
+
+    closers.get_or_insert(next, BitSet()).add(number)
+  }
+}
+
+spec fn Planner.has_course_for(self, gap: Gap) -> Bool {
+  any id: CourseId { closes(@catalog, id, gap) }
+}
+
+spec fn Planner.is_prepared_for(self, license: LicenseId) -> Bool {
+  any id: CourseId {
+    @finished.has(id) and closes(@catalog, id, :license(license))
+  }
+}
+
+// This is one of the gaps, and a course may close it.
+spec fn Planner.calls_for_course(self, gaps: Gaps, gap: Gap) -> Bool {
+  match gap {
+    :skill(skill) => any required in gaps.skills {
+      required.skill == skill and required.accepts_training
+    }
+    :license(license) => gaps.licenses.has(license) and not @is_prepared_for(license)
+  }
+}
+
+spec fn needs_experience(gaps: Gaps, gap: Gap) -> Bool {
+  gap is :skill(skill)
+    and any required in gaps.skills { required.skill == skill and not required.accepts_training }
+}
+
+spec fn Planner.are_closers_of(self, gap: Gap, numbers: BitSet) -> Bool {
+  every number: Int { numbers.has(number) == lists(@closers, gap, number) }
+}
+
+spec fn has_none(numbers: BitSet) -> Bool {
+  every number: Int { not numbers.has(number) }
 }
 
 // Each gap that calls for a course, with the courses that would close it, if there are any. A
 // license calls for none once the veteran has finished one that prepares for it.
 pub fn Planner.options(self, gaps: Gaps) -> List<(Gap, BitSet)> {
+  claim every option in result {
+    (@calls_for_course(gaps, option.0) and @are_closers_of(option.0, option.1))
+      or (needs_experience(gaps, option.0) and has_none(option.1))
+  }
+
+  claim every gap: Gap {
+    if @calls_for_course(gaps, gap) {
+      any option in result { option.0 == gap and @are_closers_of(gap, option.1) }
+    }
+  }
+
+  claim every gap: Gap {
+    if needs_experience(gaps, gap) {
+      any option in result { option.0 == gap and has_none(option.1) }
+    }
+  }
+
   var options = List<(Gap, BitSet)>()
   for required in gaps.skills {
     gap = Gap.skill(required.skill)
@@ -64,14 +171,25 @@ pub fn Planner.options(self, gaps: Gaps) -> List<(Gap, BitSet)> {
   }
 
   for license in gaps.licenses {
-    courses = @closers_of(:license(license))
-    if not courses.has_any(@finished_numbers) { options.push((:license(license), courses)) }
+    if not @has_prepared_for(license) {
+      options.push((:license(license), @closers_of(:license(license))))
+    }
   }
 
   options
 }
 
-fn Planner.closers_of(self, gap: Gap) -> BitSet { @closers.get(gap) else BitSet() }
+fn Planner.closers_of(self, gap: Gap) -> BitSet {
+  claim @are_closers_of(gap, result)
+
+  @closers.get(gap) else BitSet()
+}
+
+fn Planner.has_prepared_for(self, license: LicenseId) -> Bool {
+  claim result == @is_prepared_for(license)
+
+  @closers.get(:license(license)) is some(courses) and courses.has_any(@finished_numbers)
+}
 
 pub data Route {
   courses: List<CourseId>,  // in the order to take them
@@ -80,17 +198,44 @@ pub data Route {
   no_course_for: List<Gap>,
 }
 
+// The route closes each gap that some course would, and names just the others.
+pub spec fn Planner.is_complete(self, gaps: Gaps, route: Route) -> Bool {
+  (every gap: Gap {
+    if @calls_for_course(gaps, gap) and @has_course_for(gap) {
+      any id in route.courses { closes(@catalog, id, gap) }
+    }
+  })
+    and every gap: Gap {
+      route.no_course_for.has(gap)
+        == (needs_experience(gaps, gap)
+          or (@calls_for_course(gaps, gap) and not @has_course_for(gap)))
+    }
+}
+
 pub fn Planner.route(self, gaps: Gaps) -> Route {
   claim can_be_followed(@catalog, @finished, result.courses)
   claim result.hours == hours_of(@catalog, result.courses)
+  claim @is_complete(gaps, result)
 
-  var closable = List<BitSet>(), no_course_for = List<Gap>()
-  for (gap, courses) in @options(gaps) {
-    if courses.is_empty() { no_course_for.push(gap) } else { closable.push(courses) }
+  options = @options(gaps)
+  closable = options.filter(((_, courses)) => not courses.is_empty()).map(((_, courses)) => courses)
+  no_course_for = options.filter(((_, courses)) => courses.is_empty()).map(((gap, _)) => gap)
+  prove every option in options { option.1.is_empty() == has_none(option.1) }
+  prove every option in options {
+    if @are_closers_of(option.0, option.1) { has_none(option.1) != @has_course_for(option.0) }
   }
 
   cover = shortest_cover(@offers, closable, search_budget)
   courses = @in_order(cover.courses)
+  prove every option in options { has_none(option.1) or is_closed(option.1, cover.courses) }
+  prove every option in options {
+    has_none(option.1) or any id in courses { closes(@catalog, id, option.0) }
+  }
+
+  prove every gap: Gap {
+    no_course_for.has(gap) == any option in options { option.0 == gap and has_none(option.1) }
+  }
+
   Route {
     courses,
     hours: route_hours(@catalog, courses),
@@ -101,6 +246,7 @@ pub fn Planner.route(self, gaps: Gaps) -> Route {
 
 pub fn Planner.route_to_course(self, number: Size) -> List<CourseId> {
   claim can_be_followed(@catalog, @finished, result)
+  claim @ids.get(number) is some(id) and result.has(id)
 
   @in_order(@offers[number].bundle)
 }
@@ -111,6 +257,9 @@ pub fn Planner.hours_to_finish(self, number: Size) -> Int {
 
 fn Planner.in_order(self, numbers: BitSet) -> List<CourseId> {
   claim can_be_followed(@catalog, @finished, result)
+  claim every number: Int {
+    if numbers.has(number) { @ids.get(number) is some(id) and result.has(id) }
+  }
 
   with_prerequisites(@catalog, @finished, numbers.list().map(number => @ids[number]))
 }

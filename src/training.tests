@@ -1,3 +1,4 @@
+import graph
 import random
 import ./catalog { Entry }
 import ./entries { Course, Requirement, Skill }
