@@ -22,6 +22,8 @@ pub fn shortlist(candidate: Candidate, planner: Planner) -> List<(Prospect, Rout
   claim every listed in result {
     can_be_followed(planner.catalog, planner.finished, listed.1.courses)
       and listed.1.hours == hours_of(planner.catalog, listed.1.courses)
+      and planner.is_complete(listed.0.gaps, listed.1)
+      and listed.0.gaps == candidate.gaps(listed.0.occupation)
   }
 
   var planned =
@@ -32,8 +34,12 @@ pub fn shortlist(candidate: Candidate, planner: Planner) -> List<(Prospect, Rout
 }
 
 fn closest(candidate: Candidate, planner: Planner) -> List<Prospect> {
+  claim every prospect in result { prospect.gaps == candidate.gaps(prospect.occupation) }
+
   var ranked = List<((Int, Int, Int), Prospect)>()
   for row in candidate.catalog.occupations.all() {
+    invariant every entry in ranked { entry.1.gaps == candidate.gaps(entry.1.occupation) }
+
     occupation = row.value()
     if not occupation.skills.any(required => candidate.has_background_in(required.skill)) {
       continue
@@ -58,6 +64,8 @@ pub fn suggested_courses(planner: Planner, prospects: [Prospect]) -> List<Sugges
   claim every suggestion in result {
     can_be_followed(planner.catalog, planner.finished, suggestion.route)
       and suggestion.hours == hours_of(planner.catalog, suggestion.route)
+      and suggestion.route.has(suggestion.course)
+      and suggestion.benefit.gaps.size >= 2
   }
 
   var benefits = Map<Size, Benefit>()

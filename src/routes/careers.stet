@@ -90,6 +90,9 @@ fn occupation_view(
     }
   }
 
+  claim result.route.courses.map(step => step.id) == route.courses
+  claim result.route.hours == route.hours and result.route.no_course_for == route.no_course_for
+
   gaps = candidate.gaps(occupation)
   OccupationView {
     id,
@@ -118,6 +121,9 @@ fn met_by(basis: Basis, candidate: Candidate, occupation: Occupation) -> List<Sk
 }
 
 fn steps(catalog: Catalog, courses: [CourseId]) -> List<Step> {
+  claim result.map(step => step.id) == courses
+  claim every step in result { catalog.courses.row(step.id)?.hours == step.hours }
+
   courses.map(id => {
     course = catalog.course(id)
     Step { id, name: course.name, hours: course.hours }
