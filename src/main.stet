@@ -11,6 +11,7 @@ import server/members
 import server/private_rows
 import server/saved_state
 import ./access
+import ./profile { Profile }
 import ./routes/accounts
 import ./routes/answers
 import ./routes/careers
@@ -23,6 +24,11 @@ import ./state { admin_role, counselor_role, database }
 
 // With the claims on these two functions, this says that a profile is only opened for its owner.
 claim never uses private_rows.read_as except [access.reader_for, access.reader_in]
+
+// With the claims on Profile, these say that only the veteran's own request for it does each thing.
+claim never uses Profile.put_answer except [answers.save]
+claim never uses Profile.approve except [statements.approve]
+claim never uses Profile.put_license except [credentials.put_license]
 
 fn add_routes(edit router: http.Router<Text>) {
   accounts.add_routes(edit router)

@@ -40,6 +40,17 @@ pub data Answer is Json {
   performed: Stints,   // empty if they never did
 }
 
+spec fn is_same_question(a: Answer, b: Answer) -> Bool {
+  a.posting == b.posting and a.duty == b.duty
+}
+
+// A denial takes the place of a confirmation, and doesn't sit beside it.
+spec fn has_one_answer_each(answers: [Answer]) -> Bool {
+  every i in 0..answers.size {
+    every j in 0..i { not is_same_question(answers[i], answers[j]) }
+  }
+}
+
 fn Posting.spans(self, stints: [Stint]) -> Bool {
   stints.all(stint => @from <= stint.from and stint.to <= (@to else stint.to))
 }
@@ -59,6 +70,23 @@ pub type Profile {
   // No duty is performed outside its posting.
   claim every answer in @answers {
     @postings.get(answer.posting) is some(posting) and posting.spans(answer.performed)
+  }
+
+  claim every method {
+    if has_one_answer_each(old @answers) { has_one_answer_each(@answers) }
+  }
+
+  // Nothing is confirmed, approved or recorded as the side effect of another change.
+  claim every method except [put_answer] {
+    every answer in @answers { (old @answers).has(answer) }
+  }
+
+  claim every method except [approve] {
+    every duty, text in @approved { (old @approved).get(duty) == text }
+  }
+
+  claim every method except [put_license] {
+    every id, holding in @licenses { (old @licenses).get(id) == holding }
   }
 
 pub Profile is store.Row
@@ -85,6 +113,11 @@ pub fn Profile.remove_posting(edit self, id: PostingId) {
 
 // Replaces any earlier answer about the same duty in the same posting.
 pub fn Profile.put_answer(edit self, answer: Answer, now: Month) {
+  claim every saved in @answers { saved == answer or (old @answers).has(saved) }
+  claim if succeeds {
+    @answers.has(answer) and every stint in answer.performed { stint.to <= now }
+  }
+
   if not error.found(@postings.get(answer.posting)).spans(answer.performed) {
     fail error.bad_request("those months are outside the posting", code: "outside_posting")
   }
@@ -105,6 +138,11 @@ fn Profile.find_answer(self, posting: PostingId, duty: DutyId) -> Size? {
 }
 
 pub fn Profile.put_license(edit self, id: LicenseId, holding: Holding) {
+  claim every other: LicenseId {
+    @licenses.get(other)
+      == if succeeds and other == id { some(holding) } else { (old @licenses).get(other) }
+  }
+
   check_room(@licenses.has(id), @licenses.size, max_licenses)
   @licenses[id] = holding
 }
@@ -121,7 +159,14 @@ pub fn Profile.put_course(edit self, id: CourseId, finished: Month, now: Month) 
 
 pub fn Profile.remove_course(edit self, id: CourseId) { _ = error.found(@courses.swap_remove(id)) }
 
-pub fn Profile.approve(edit self, duty: DutyId, statement: Str) { @approved[duty] = statement }
+pub fn Profile.approve(edit self, duty: DutyId, statement: Str) {
+  claim @approved.get(duty) == statement
+  claim every other: DutyId {
+    other == duty or @approved.get(other) == (old @approved).get(other)
+  }
+
+  @approved[duty] = statement
+}
 
 pub fn Profile.withdraw_approval(edit self, duty: DutyId) {
   _ = error.found(@approved.swap_remove(duty))

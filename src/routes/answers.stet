@@ -7,7 +7,7 @@ import /src/entries { DutyId }
 import /src/fit { Candidate }
 import /src/interview { open_questions }
 import /src/months { month_of }
-import /src/profile { Answer, PostingId, Stints }
+import /src/profile { Answer, PostingId, Profile, Stints }
 import /src/wording { Sentence }
 import ./own { Veteran }
 import ./replies { Items, PageSize }
@@ -54,6 +54,10 @@ fn save(
   duty: DutyId,
   sent: SentAnswer,
 ) -> Response {
+  claim before Profile.put_answer(_, saved, _) {
+    saved == Answer { posting, duty, question: sent.question, performed: sent.performed }
+  }
+
   own.write(caller, request, (catalog, profile, today) => {
     if error.found(catalog.duties.get(duty)).question != sent.question {
       fail error.conflict("that isn't this duty's current question", code: "changed")

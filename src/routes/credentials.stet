@@ -7,7 +7,7 @@ import server/verbs { Verbs }
 import /src/entries { CourseId, LicenseId }
 import /src/licensing { holds_license }
 import /src/months { Month, month_of }
-import /src/profile { Holding }
+import /src/profile { Holding, Profile }
 import ./own { Veteran }
 import ./replies { Items }
 
@@ -41,6 +41,10 @@ fn put_license(
   license: LicenseId,
   sent: SentLicense,
 ) -> Response {
+  claim before Profile.put_license(_, id, holding) {
+    id == license and holding.expires == sent.expires
+  }
+
   own.write(caller, request, (catalog, profile, _) => {
     name = error.found(catalog.licenses.get(license)).name
     profile.put_license(license, Holding { name, expires: sent.expires })

@@ -4,6 +4,7 @@ import json { Json }
 import server/http { Request, Response }
 import server/verbs { Verbs }
 import /src/entries { DutyId }
+import /src/profile { Profile }
 import /src/resume { Resume, draft_statements, is_approved, write_resume }
 import ./own { Veteran }
 import ./replies { Items }
@@ -30,6 +31,8 @@ fn list(caller: Veteran, request: Request) -> Items<DraftView> {
 data Approval is Json { text: Text }
 
 fn approve(caller: Veteran, request: Request, duty: DutyId, sent: Approval) -> Response {
+  claim before Profile.approve(_, approved, text) { approved == duty and text == sent.text }
+
   own.write(caller, request, (catalog, profile, _) => {
     drafts = draft_statements(catalog, profile)
     if error.found(drafts.first_where(draft => draft.duty == duty)).text != sent.text {
