@@ -7,3 +7,5 @@ limits src/main.stet
   // `including` lets an operator link a subfolder to another disk, which they name in MORE_DATA.
   may edit ($DATA or data) including $MORE_DATA
   nobody may use saved_state.Tx.skip_proof
+  // So a handler under /me can't so much as count the other members' profiles.
+  only src/main, src/routes/own, src/routes/accounts, src/routes/counseling may use saved_state.Store

@@ -38,3 +38,20 @@ pub fn edit_own_profile<R: Owned, E>(
   state.profiles.put(tx.user_id, Private(tx.user_id, profile))
   outcome
 }
+
+// Saving or deleting another member's profile makes no difference to the one that the caller gets.
+// Nothing calls this, but it's proved. The handlers under /me are given nothing else but the
+// catalog and the date, since package.stet keeps the database from them.
+pub fn other_profiles_are_hidden(
+  edit state: State,
+  caller: http.SignedIn<Text>,
+  other: Text,
+  saved: Private<Profile>?,
+) -> ProofOnly<Bool> fails nothing {
+  claim result
+
+  if other == caller.id { return proof_only(true) }
+  before = own_profile(state, caller)
+  if saved is some(row) { state.profiles.put(other, row) } else { state.profiles.remove(other) }
+  proof_only(identical(before, own_profile(state, caller)))
+}
