@@ -1,0 +1,188 @@
+// The whole server against a plain model. The proofs stop at functions, and this checks that the
+// routes give those functions the right data, and report their answers.
+import json
+import random
+import server/scenarios { TestClient }
+import ./scenes { add_posting, logged_in, signed_up, with_server }
+
+with scenarios
+
+// Duty 0 shows the skill "a", duty 1 shows both, and duty 2 shows "b".
+const duty_skills: List<List<Text>> = [["a"], ["a", "b"], ["b"]]
+const ladder = ["assisted", "supervised", "independent", "led"]
+
+// Months are counted from January 2023, which is 50 before the scene's own month.
+data Span { first: Int, last: Int, level: Int }
+data SentStint is json.Json { from: Text, to: Text, independence: Text }
+
+type Model {
+  postings: List<Text>,                      // their paths
+  versions: List<Int> = [0, 0, 0],           // of each duty's question
+  confirmed: Map<(Int, Int), Span> = Map(),  // by posting and duty
+  approved: Map<Int, Text> = Map(),
+  is_licensed: Bool = false,
+}
+
+fn month_name(month: Int) -> Text { "2023-{(month + 1).zero_pad(2)}" }
+
+fn Model.question(self, duty: Int) -> Text { "Duty {duty}, version {@versions[duty]}?" }
+
+fn Model.months(self, counts: fn(Int, Span) -> Bool) -> List<Int> {
+  List.filled_by(12, month => month).filter(month => {
+    @confirmed.any(((_, duty), span) => counts(duty, span) and span.first <= month <= span.last)
+  })
+}
+
+fn Model.skill_months(self, skill: Str, level: Int) -> List<Int> {
+  @months((duty, span) => duty_skills[duty].has(skill) and span.level >= level)
+}
+
+fn Model.put_duty(self, admin: TestClient, duty: Int) {
+  body = json.object()
+    .put("question", @question(duty))
+    .put("statement", "Did duty {duty}")
+    .put("specialties", List<Text>())
+    .put("skills", duty_skills[duty])
+  expect admin.put("/catalog/duties/{duty}", body.finish()).status() == 200
+}
+
+fn Model.answer(edit self, ann: TestClient, posting: Int, duty: Int, span: Span?) {
+  var performed = List<SentStint>()
+  _ = @confirmed.swap_remove((posting, duty))
+  if span is some(it) {
+    @confirmed[(posting, duty)] = it
+    performed.push(SentStint {
+      from: month_name(it.first),
+      to: month_name(it.last),
+      independence: ladder[it.level],
+    })
+  }
+
+  body = json.object().put("question", @question(duty)).put("performed", performed).finish()
+  expect ann.put("{@postings[posting]}/answers/{duty}", body).status() == 200
+}
+
+fn drafts(ann: TestClient) -> Map<Int, Text> {
+  reply = ann.get("/me/statements")
+  Map.of_pairs(List.filled_by(reply.int_at("items.size"), i => {
+    (
+      reply.text_at("items.{i}.duty").to_int() else panic("a duty's id is its number"),
+      Text(reply.text_at("items.{i}.text")),
+    )
+  }))
+}
+
+fn Model.take_step(edit self, edit rng: random.Rng, ann: TestClient, admin: TestClient) {
+  (posting, duty, first) = (rng.below(2), rng.below(3), rng.below(12))
+  match rng.below(10) {
+    0 => @answer(ann, posting, duty, none)
+    1 => {
+      @versions[duty] += 1
+      @put_duty(admin, duty)
+      @confirmed.retain(((_, other), _) => other != duty)
+    }
+    2 => {
+      @is_licensed = not @is_licensed
+      expires = if @is_licensed { "2027-03-01" } else { "2027-02-28" }
+      expect ann.put("/me/licenses/l", json.object().put("expires", expires).finish()).status()
+        == 204
+    }
+    3..=5 => if drafts(ann).get(duty) is some(text) {
+      @approved[duty] = text
+      body = json.object().put("text", text).finish()
+      expect ann.put("/me/statements/{duty}/approval", body).status() == 204
+    }
+    else => @answer(ann, posting, duty, Span {
+      first,
+      last: first + rng.below(12 - first),
+      level: rng.below(4),
+    })
+  }
+}
+
+fn Model.check_skills(self, ann: TestClient) {
+  var shown = List<(Text, Text, Int, Text)>(), expected = List<(Text, Text, Int, Text)>()
+  reply = ann.get("/me/skills")
+  for i in 0..reply.int_at("items.size") {
+    for j in 0..reply.int_at("items.{i}.experience.size") {
+      at = "items.{i}.experience.{j}"
+      shown.push(
+        (
+          reply.text_at("items.{i}.id"),
+          reply.text_at("{at}.at_least"),
+          reply.int_at("{at}.months"),
+          reply.text_at("{at}.last"),
+        )
+      )
+    }
+  }
+
+  for skill in ["a", "b"] {
+    for level, name in ladder {
+      months = @skill_months(skill, level)
+      if months.last() is some(last) { expected.push((skill, name, months.size, month_name(last))) }
+    }
+  }
+
+  expect shown.sorted() == expected.sorted()
+}
+
+// This takes five months of supervised work or better, the last of them in September 2023 or later.
+const occupation = `{"name":"N","licenses":["l"],`
+  + `"skills":[{"skill":"a","months":5,"independence":"supervised","within_months":42}]}`
+
+fn Model.check_occupation(self, ann: TestClient) {
+  months = @skill_months("a", 1)
+  is_met = months.size >= 5 and months.any(month => month >= 8)
+  reply = ann.get("/me/occupations/o")
+  expect reply.json_at("met_by_experience") == if is_met { `["a"]` } else { "[]" }
+  expect reply.int_at("missing_skills.size") == if is_met { 0 } else { 1 }
+  expect reply.json_at("missing_licenses") == if @is_licensed { "[]" } else { `["l"]` }
+  expect reply.json_at("is_qualified") == "{is_met and @is_licensed}"
+}
+
+fn Model.check_resume(self, ann: TestClient) {
+  current = drafts(ann)
+  for duty in 0..3 {
+    count = @months((other, _) => other == duty).size
+    expect current.has(duty) == (count > 0)
+    if count > 0 {
+      expect current[duty].starts_with("Did duty {duty} ({count} month")
+    }
+  }
+
+  kept = current.filter((duty, text) => @approved.get(duty) == text)
+  reply = ann.get("/me/resume")
+  texts =
+    List.filled_by(reply.int_at("statements.size"), i => Text(reply.text_at("statements.{i}.text")))
+  skills = List.filled_by(reply.int_at("skills.size"), i => Text(reply.text_at("skills.{i}")))
+  expect texts.sorted() == kept.values().sorted()
+  expect skills.sorted() == Set.of(kept.keys().flat_map(duty => duty_skills[duty])).keys().sorted()
+  expect reply.int_at("licenses.size") == if @is_licensed { 1 } else { 0 }
+}
+
+test "skills, standing and the résumé agree with a plain model" (seed: u64) {
+  set_time_limit(5m)
+  with_server(() => {
+    (admin, ann) = (logged_in("admin"), signed_up("ann"))
+    for (path, body) in [
+      ("specialties/army-91b", `{"name":"N"}`),
+      ("skills/a", `{"name":"a"}`),
+      ("skills/b", `{"name":"b"}`),
+      ("licenses/l", `{"name":"Pilot"}`),
+      ("occupations/o", occupation),
+    ] {
+      expect admin.put("/catalog/{path}", body).status() == 200
+    }
+
+    // The two postings cover the same months.
+    var rng = random.new(seed), model = Model { postings: [add_posting(ann), add_posting(ann)] }
+    for duty in 0..3 { model.put_duty(admin, duty) }
+    for _ in 0..25 {
+      model.take_step(edit rng, ann, admin)
+      model.check_skills(ann)
+      model.check_occupation(ann)
+      model.check_resume(ann)
+    }
+  })
+}
