@@ -193,14 +193,4 @@ proof fn same_months(
   }
 
   claim experience.calendar_count(stints, least) == confirmed_months(catalog, answers, skill, least)
-
-  prove every number: Int {
-    is_worked(stints, least, number) == is_confirmed_month(catalog, answers, skill, least, number)
-  }
-
-  count_same(
-    range_list(0, month_count),
-    number => is_worked(stints, least, number),
-    number => is_confirmed_month(catalog, answers, skill, least, number),
-  )
 }

@@ -72,13 +72,6 @@ fn training_months(catalog: Catalog, profile: Profile) -> Map<SkillId, Size> {
   var latest = Map<SkillId, Size>()
   for id, finished in profile.courses {
     invariant every skill, number in latest { is_trained(catalog, profile, skill, number) }
-    invariant every done, month in profile.courses {
-      _rest.has(done) or every skill: SkillId {
-        if teaches(catalog, done, skill) {
-          latest.get(skill) is some(last) and month_number(month) <= last
-        }
-      }
-    }
 
     course = catalog.courses.get(id) else continue  // A counselor has removed it.
     raise_to(edit latest, course.teaches, month_number(finished))

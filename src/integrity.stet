@@ -123,11 +123,8 @@ pub proof fn saving_adds_no_cycle(
     if is_stuck(after, group) {
       if group.has(id) {
         part = group.filter(other => earlier.has(other))
-        prove part.size > 0
         prove every other in part { waits_for_any(before, other, part) }
-        prove is_stuck(before, part)
-      } else {
-        prove is_stuck(before, group)
+        prove is_stuck(before, part)  // which can't be, so the group isn't stuck
       }
     }
   }

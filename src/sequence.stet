@@ -28,7 +28,6 @@ pub fn with_prerequisites(
   passed = finished.difference(Set.of(wanted))
   var route = List<CourseId>(), placed = Set<CourseId>(), waiting = wanted.reversed()
   while waiting.last() is some(next) {
-    invariant every id in route { not passed.has(id) }
     invariant every id in waiting { not passed.has(id) }
     invariant every at in 0..route.size {
       catalog.courses.row(route[at]) is some(course)

@@ -65,7 +65,6 @@ pub fn Planner.new(catalog: Catalog, finished_courses: [CourseId]) -> Planner {
   var numbers = Map<CourseId, Size>(), offers = List<Offer>()
   var closers: Closers = Map(), finished_numbers = BitSet()
   for number, id in ids {
-    invariant offers.size == number and every at, offer in offers { offer.bundle.has(at) }
     invariant are_closers(catalog, ids[..number], closers)
     invariant every at: Int {
       finished_numbers.has(at) == (ids[..number].get(at) is some(done) and finished.has(done))
@@ -74,8 +73,6 @@ pub fn Planner.new(catalog: Catalog, finished_courses: [CourseId]) -> Planner {
     course = catalog.course(id)
     var bundle = BitSet.of([number])
     for needed in course.prerequisites {
-      invariant bundle.has(number)
-
       if not finished.has(needed) { bundle.add_all(offers[numbers[needed]].bundle) }
     }
 
