@@ -15,10 +15,12 @@
 1. I'm credited with a skill only from a duty that I confirmed. My job title, a duty that I denied
    and a course that I took credit nothing.
 2. No month of my experience is counted twice, however my postings and duties overlap.
-3. A training route never sends me to a course before its prerequisites, and leaves none out.
+3. A training route never sends me to a course before its prerequisites, even one that I'm taking
+   again, and leaves none out. It closes every gap that a course can, in the hours that it says.
 4. My experience is never presented as a license that I don't hold.
-5. My résumé has no statement that I didn't approve, word for word.
+5. My résumé has no statement that I didn't approve, word for word, and no skill but theirs.
 6. Only I can see or change my record, and only counselors can change the catalog.
+7. The catalog has no missing reference, and no cycle of prerequisites.
 
 ## Other rules
 - A stint counts its first and last months in full. No month is before 1900, and only a posting's

@@ -71,22 +71,45 @@ Independence is `assisted`, `supervised`, `independent` or `led`, from least to 
 
 ## How sure it is
 
-**Proved,** of the functions that work these out:
-- The credited skills, and the stints behind each, are exactly those of duties that the veteran
-  confirmed as they're worded now. No stint lies outside its posting.
-- The months counted for some stints are the calendar months that they cover, each once.
-- In every route, each course's prerequisites are finished already or come earlier.
-- A required license stays a gap, and off the résumé, unless the veteran recorded it and it hasn't
-  expired.
-- Every statement on a résumé is, word for word, the one saved as approved for its duty.
-- A profile is only opened for its signed-in owner. This trusts the library's sign-in.
+**Proved for every route,** trusting the library's sign-in and its store:
+- Only counselors change the catalog, and members only their own profile. Both are also checked on
+  every change.
+- No change leaves the catalog with a missing reference, a cycle of prerequisites, or a skill's name
+  or a duty's statement that fails the check of wording. Each of the three is proved of a catalog
+  that obeyed it before, as a new one does. What that check catches is only tested.
+- A profile is only opened for its signed-in owner, and is the same whatever other members have
+  saved. The handlers under /me reach the data only through src/routes/own.stet, which is tested.
+- An answer, an approval or a license is only saved by the request that's for it, with the stints,
+  words or expiry that were sent. A new answer replaces the one for the same duty and posting, and
+  no stint lies outside its posting.
 
-**Checked on every change:** only counselors edit the catalog, and members only their own profile.
-The catalog refuses a missing reference, a cycle of prerequisites, and a skill's name or a duty's
-statement that names a license. That last check goes by words, so it can't catch a protected title
-that no counselor has listed.
+**Proved of the functions that work these out,** whenever they return:
+- The credited skills are exactly those of duties that the veteran confirmed as they're worded now.
+  A skill's months are the calendar months that those duties cover, each once.
+- A requirement is met by experience exactly if confirmed work that was independent enough covers
+  enough months, one of them recent enough. Otherwise it's a gap, unless it accepts training and the
+  veteran finished a course in the skill recently enough.
+- A required license is a gap unless the veteran recorded it under its current name and it hasn't
+  expired. They're shown as qualified exactly if there's no gap.
+- A route has a course for every gap that some course would close, and lists just the others in
+  `no_course_for`. It leaves out a license that the veteran has already finished a course for.
+- In every route, including a suggested course's, no course comes twice, and the hours are the sum
+  of its courses'. Each prerequisite comes earlier, unless it's finished and isn't taken again.
+- Every confirmed duty has a draft, and no other does. It starts with the duty's statement and the
+  months that the duty covers, each once.
+- A résumé has exactly the current drafts that were approved word for word, the skills of those
+  duties, and the licenses that are held today.
 
-**Only tested:** the order of questions and of the shortlist, whether experience is enough for a
-requirement, that a route closes its gaps in the fewest hours, the wording of statements, that the
-routes pass these functions the right data and report their answers, and surviving crashes and
-races. test/largest.stet runs the built server on a full profile and a large catalog.
+**Only tested:**
+- Which wording reads as a license. The check goes by words, so it misses a protected title that no
+  counselor has listed, or a disguised spelling.
+- That the routes pass those functions the right data and report their answers. src/model.tests
+  compares the whole server with a plain model.
+- That the catalog accepts every edit that keeps its rules, and a profile the valid ones.
+- That a route takes the fewest hours, and that a course that's taken again also comes before one
+  that only builds on it through a finished course.
+- Which questions, occupations and suggested courses are chosen, and their order.
+- How a statement words recency and independence.
+- That no reply tells anyone else of a veteran's record.
+- Surviving crashes and races. test/largest.stet runs the built server on a full profile and a large
+  catalog.

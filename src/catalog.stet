@@ -1,6 +1,6 @@
 // What counselors know about military and civilian work. Only this module edits the catalog, and it
 // refuses any edit that would leave an entry referring to one that isn't there, or wording
-// experience as a license.
+// experience as a license. integrity.stet states those rules.
 import error
 import graph
 import json { Json }
