@@ -92,7 +92,11 @@ pub type Profile {
 pub Profile is store.Row
 pub Profile is Equal
 
-pub fn Profile.new() -> Profile { Profile {} }
+pub fn Profile.new() -> Profile {
+  claim result.answers.is_empty() and result.approved.is_empty() and result.licenses.is_empty()
+
+  Profile {}
+}
 
 pub fn Profile.put_posting(edit self, id: PostingId, posting: Posting, now: Month) {
   check_not_future("from", posting.from, now)
