@@ -1,5 +1,5 @@
 import server/scenarios
-import /src/scenes { add_posting, engines_answer, signed_up, with_sample_catalog }
+import /src/scenes { add_posting, engines_answer, logged_in, signed_up, with_sample_catalog }
 
 with scenarios
 
@@ -47,5 +47,20 @@ test "the shortlist comes with courses that close several of its gaps" {
     expect listed.int_at("courses.size") == 1
     expect listed.json_at("courses.0.closes") == `[{"skill":"hydraulics"},{"skill":"electrical"}]`
     expect listed.text_at("courses.0.route.0.id") == "safety"
+  })
+}
+
+test "a new course under a removed one's id isn't finished by those who took the old one" {
+  with_sample_catalog(() => {
+    (admin, ann) = (logged_in("admin"), signed_up("ann"))
+    expect admin.put("/catalog/courses/intro", `{"name":"Typing","hours":2}`).status() == 200
+    expect ann.put("/me/courses/intro", `{"finished":"2026-01"}`).status() == 204
+    expect admin.delete("/catalog/courses/intro").status() == 204
+    engines = `{"name":"Engines","hours":200,"teaches":["diesel"]}`
+    expect admin.put("/catalog/courses/intro", engines).status() == 200
+
+    reply = ann.get("/me/occupations/diesel-mechanic")
+    expect reply.json_at("is_qualified") == "false"
+    expect reply.text_at("route.courses.0.id") == "intro"
   })
 }
