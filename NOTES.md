@@ -29,8 +29,9 @@
   removes its answers.
 - A veteran may confirm any duty in the catalog, even one that their specialty isn't asked about.
 - Any change to a duty's question, even a typo's mend, stops its answers from counting, and it's
-  asked again. Likewise, a renamed license has to be recorded again. Changing the skills of a duty
-  or a course applies at once to everyone who has done it.
+  asked again. Likewise, a renamed license or course has to be recorded again. Changing the skills
+  of a duty or a course applies at once to everyone who has done it.
+- A finished course that was saved without its name counts as whichever course has its id.
 - An approval counts only while the draft has the same words.
 - Questions are ordered by what the best answer would do: the occupations that it would leave with
   no gap, then the share of gaps that it would close. Those that help with none are asked last.

@@ -60,7 +60,7 @@ letters, digits or hyphens.
 | `GET /me/questions?limit=5` | The next questions, and the postings to answer each for |
 | `GET /me/answers`; `PUT`, `DELETE /me/postings/:id/answers/:duty` | The `question` as asked, and `performed`: stints of `from`, `to`, `independence`, or `[]` for no |
 | `GET /me/licenses`; `PUT`, `DELETE /me/licenses/:id` | `expires?`, a date |
-| `GET /me/courses`; `PUT`, `DELETE /me/courses/:id` | `finished`, a month |
+| `GET /me/courses`; `PUT`, `DELETE /me/courses/:id` | `finished`, a month. The list says whether each still `counts` |
 | `GET /me/skills` | Credited skills, with their duties, months and recency |
 | `GET /me/shortlist` | Suitable occupations with their routes, and courses that close several gaps |
 | `GET /me/occupations/:id` | The gaps and the route for any one occupation |

@@ -9,6 +9,7 @@ import ./experience { Tally }
 import ./licensing { holds_license, is_held }
 import ./months { month_number, month_of }
 import ./profile { Profile }
+import ./schooling { has_finished, is_finished }
 
 // A veteran on one day, with what's worked out once for all occupations.
 pub type Candidate {
@@ -42,12 +43,14 @@ pub fn Candidate.new(catalog: Catalog, profile: Profile, today: time.Date) -> Ca
 // The veteran finished a course that teaches this skill, in the month with this number.
 pub spec fn is_trained(catalog: Catalog, profile: Profile, skill: SkillId, number: Int) -> Bool {
   any id, finished in profile.courses {
-    teaches(catalog, id, skill) and month_number(finished) == number
+    has_taught(catalog, profile, id, skill) and month_number(finished) == number
   }
 }
 
-spec fn teaches(catalog: Catalog, id: CourseId, skill: SkillId) -> Bool {
-  catalog.courses.row(id) is some(course) and course.teaches.has(skill)
+spec fn has_taught(catalog: Catalog, profile: Profile, id: CourseId, skill: SkillId) -> Bool {
+  is_finished(catalog, profile, id)
+    and catalog.courses.row(id) is some(course)
+    and course.teaches.has(skill)
 }
 
 spec fn are_training_months(
@@ -58,7 +61,7 @@ spec fn are_training_months(
   (every skill, number in latest { is_trained(catalog, profile, skill, number) })
     and every id, finished in profile.courses {
       every skill: SkillId {
-        if teaches(catalog, id, skill) {
+        if has_taught(catalog, profile, id, skill) {
           latest.get(skill) is some(last) and month_number(finished) <= last
         }
       }
@@ -73,8 +76,9 @@ fn training_months(catalog: Catalog, profile: Profile) -> Map<SkillId, Size> {
   for id, finished in profile.courses {
     invariant every skill, number in latest { is_trained(catalog, profile, skill, number) }
 
-    course = catalog.courses.get(id) else continue  // A counselor has removed it.
-    raise_to(edit latest, course.teaches, month_number(finished))
+    if has_finished(catalog, profile, id) {
+      raise_to(edit latest, catalog.course(id).teaches, month_number(finished))
+    }
   }
 
   latest
@@ -124,7 +128,8 @@ pub spec fn Candidate.has_experience_for(self, required: Requirement) -> Bool {
 
 pub spec fn Candidate.has_training_for(self, required: Requirement) -> Bool {
   required.accepts_training and any id, finished in @profile.courses {
-    teaches(@catalog, id, required.skill) and @is_within(required, month_number(finished))
+    has_taught(@catalog, @profile, id, required.skill)
+      and @is_within(required, month_number(finished))
   }
 }
 

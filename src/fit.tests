@@ -39,8 +39,8 @@ test "recent supervised work doesn't make old independent work recent" {
 test "a course meets a requirement that accepts training, while it's recent enough" {
   catalog = sample_catalog()
   var profile = mechanic()
-  profile.put_course("equipment", month("2026-03"), this_month)
-  profile.put_course("fluid-power", month("2001-01"), this_month)
+  profile.put_course("equipment", "Heavy Equipment Systems", month("2026-03"), this_month)
+  profile.put_course("fluid-power", "Fluid Power", month("2001-01"), this_month)
   candidate = Candidate(catalog, profile, test_day)
   expect candidate.meets(Requirement { skill: "hydraulics", within_months: 12 }) == :training
   expect candidate.meets(Requirement { skill: "hydraulics", within_months: 11 }) is none
@@ -53,7 +53,7 @@ test "years of driving and the course for a license still leave the license to g
   driver = catalog.occupations.get("truck-driver") else panic("it's in the sample")
   var profile = mechanic()
   answer_duty(edit profile, catalog, "recovery", [stint_of("2000-01", "2027-03", :led)])
-  profile.put_course("cdl-prep", this_month, this_month)
+  profile.put_course("cdl-prep", "CDL Preparation", this_month, this_month)
   expect Candidate(catalog, profile, test_day).gaps(driver)
     == Gaps { skills: [], licenses: ["cdl"] }
   profile.put_license("cdl", Holding { name: "Commercial Driver's License", expires: none })

@@ -66,6 +66,9 @@ pub type Profile {
   pub readonly licenses: Map<LicenseId, Holding> = Map(),
   pub readonly courses: Map<CourseId, Month> = Map(),  // when each was last finished
   pub readonly approved: Map<DutyId, Text> = Map(),    // the résumé statement for each duty
+
+  // What each of those courses was called when it was recorded. Older records don't say.
+  pub readonly course_names: Map<CourseId, Name> = Map(),
 }
   // No duty is performed outside its posting.
   claim every answer in @answers {
@@ -155,13 +158,17 @@ pub fn Profile.remove_license(edit self, id: LicenseId) {
   _ = error.found(@licenses.swap_remove(id))
 }
 
-pub fn Profile.put_course(edit self, id: CourseId, finished: Month, now: Month) {
+pub fn Profile.put_course(edit self, id: CourseId, name: Name, finished: Month, now: Month) {
   check_not_future("finished", finished, now)
   check_room(@courses.has(id), @courses.size, max_courses)
   @courses[id] = finished
+  @course_names[id] = name
 }
 
-pub fn Profile.remove_course(edit self, id: CourseId) { _ = error.found(@courses.swap_remove(id)) }
+pub fn Profile.remove_course(edit self, id: CourseId) {
+  _ = error.found(@courses.swap_remove(id))
+  _ = @course_names.swap_remove(id)
+}
 
 pub fn Profile.approve(edit self, duty: DutyId, statement: Str) {
   claim @approved.get(duty) == statement

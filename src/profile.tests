@@ -1,4 +1,5 @@
-import ./fixtures { month, posting_of, stint_of, this_month }
+import ./fixtures { month, posting_of, sample_catalog, stint_of, this_month }
+import ./schooling { finished_courses }
 
 fn answer_for(duty: Str, from: Str, to: Str) -> Answer {
   Answer { posting: "a", duty: DutyId(duty), question: "Q?", performed: [stint_of(from, to)] }
@@ -61,4 +62,9 @@ test "a full profile takes corrections, but nothing new" {
     this_month,
   ) fails error.Error { status: 409, .. }
   expect profile.put_answer(answer_for("0", "2020-01", "2020-02"), this_month) succeeds
+}
+
+test "a course that was saved without its name still counts, while it's listed" {
+  courses = Map.of([CourseId("cpr"), CourseId("removed")], id => (id, this_month))
+  expect finished_courses(sample_catalog(), Profile { courses }) == ["cpr"]
 }

@@ -8,6 +8,7 @@ import /src/entries { CourseId, LicenseId }
 import /src/licensing { holds_license }
 import /src/months { Month, month_of }
 import /src/profile { Holding, Profile }
+import /src/schooling { has_finished }
 import ./own { Veteran }
 import ./replies { Items }
 
@@ -59,11 +60,18 @@ fn remove_license(caller: Veteran, request: Request, license: LicenseId) -> Resp
   })
 }
 
-data CourseView is Json { id: CourseId, finished: Month }
+data CourseView is Json { id: CourseId, name: Text?, finished: Month, counts: Bool }
 
 fn list_courses(caller: Veteran, request: Request) -> Items<CourseView> {
-  own.read(caller, request, (_, profile, _) => {
-    Items { items: profile.courses.map((id, finished) => CourseView { id, finished }) }
+  own.read(caller, request, (catalog, profile, _) => {
+    items = profile.courses.map((id, finished) => CourseView {
+      id,
+      name: profile.course_names.get(id),
+      finished,
+      counts: has_finished(catalog, profile, id),
+    })
+
+    Items { items }
   })
 }
 
@@ -71,8 +79,8 @@ data SentCourse is Json { finished: Month }
 
 fn put_course(caller: Veteran, request: Request, course: CourseId, sent: SentCourse) -> Response {
   own.write(caller, request, (catalog, profile, today) => {
-    if not catalog.courses.has(course) { fail error.not_found() }
-    profile.put_course(course, sent.finished, month_of(today))
+    name = error.found(catalog.courses.get(course)).name
+    profile.put_course(course, name, sent.finished, month_of(today))
     http.empty(204)
   })
 }

@@ -26,13 +26,25 @@ test "renaming a license doesn't give its holders the new one" {
   })
 }
 
+test "a veteran can see that a renamed course has to be recorded again" {
+  with_sample_catalog(() => {
+    ann = signed_up("ann")
+    expect ann.put("/me/courses/cpr", `{"finished":"2027-03"}`).status() == 204
+    renamed = `{"name":"Surgery","hours":6}`
+    expect logged_in("admin").put("/catalog/courses/cpr", renamed).status() == 200
+    expect ann.get("/me/courses").json_at("items")
+      == `[{"id":"cpr","name":"CPR","finished":"2027-03","counts":false}]`
+  })
+}
+
 test "a finished course is recorded, and gives neither a skill nor a license" {
   with_sample_catalog(() => {
     ann = signed_up("ann")
     expect ann.put("/me/courses/nothing", `{"finished":"2027-03"}`).status() == 404
     expect ann.put("/me/courses/cdl-prep", `{"finished":"2027-04"}`).status() == 400
     expect ann.put("/me/courses/cdl-prep", `{"finished":"2027-03"}`).status() == 204
-    expect ann.get("/me/courses").json_at("items") == `[{"id":"cdl-prep","finished":"2027-03"}]`
+    expect ann.get("/me/courses").json_at("items")
+      == `[{"id":"cdl-prep","name":"CDL Preparation","finished":"2027-03","counts":true}]`
     expect ann.get("/me/skills").int_at("items.size") == 0
     expect ann.get("/me/licenses").int_at("items.size") == 0
     expect ann.delete("/me/courses/cdl-prep").status() == 204

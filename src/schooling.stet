@@ -1,0 +1,23 @@
+// Which of the catalog's courses a veteran has finished.
+import ./catalog { Catalog }
+import ./entries { CourseId }
+import ./profile { Profile }
+
+pub spec fn is_finished(catalog: Catalog, profile: Profile, id: CourseId) -> Bool {
+  profile.courses.has(id)
+    and catalog.courses.row(id) is some(course)
+    and if profile.course_names.get(id) is some(recorded) { recorded == course.name }
+}
+
+// A course that a counselor has renamed has to be recorded again, since the id may now stand for
+// another one.
+pub fn has_finished(catalog: Catalog, profile: Profile, id: CourseId) -> Bool {
+  claim result == is_finished(catalog, profile, id)
+
+  course = catalog.courses.get(id) else return false
+  profile.courses.has(id) and (profile.course_names.get(id) else course.name) == course.name
+}
+
+pub fn finished_courses(catalog: Catalog, profile: Profile) -> List<CourseId> {
+  profile.courses.keys().filter(id => has_finished(catalog, profile, id))
+}
