@@ -64,3 +64,16 @@ test "wording that was saved before it was refused is found, and can be mended" 
   Duty.put(edit catalog, "medic", Duty { ..duty, statement: "Treated casualties" })
   expect catalog.misworded_entries().is_empty()
 }
+
+test "experience can't be worded as a listed license that's written another usual way" {
+  (name, statement) = each(
+    ("Advanced Flight Paramedic (AFP)", "Served as an advanced flight paramedic"),
+    ("Advanced Flight Paramedic (AFP)", "Served as an AFP"),
+    ("Airframe & Powerplant Mechanic", "Served as an airframe and powerplant mechanic"),
+  )
+
+  var catalog = sample_catalog()
+  License.put(edit catalog, "new", License { name })
+  duty = Duty { question: "Q?", statement, specialties: [], skills: [] }
+  expect Duty.put(edit catalog, "new", duty) fails error.Error { status: 400, .. }
+}
