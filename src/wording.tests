@@ -1,3 +1,5 @@
+import random
+
 fn speaks_of_credentials(text: Str) -> Bool { Words(text).speaks_of_credentials() }
 
 test speaks_of_credentials {
@@ -37,4 +39,27 @@ test mentions {
   "Performed repairs", "PE"            => false
   "Gave emergency medical care", "Emergency Medical Technician" => false
   "Drove trucks", "?"                  => false
+}
+
+const title_words = ["Flight", "Medical", "Crane", "Boiler", "Technician", "Operator"]
+
+test "a title is found however it's usually listed, and however it's then written" (seed: u64) {
+  var rng = random.new(seed), words = copy title_words
+  rng.shuffle(edit words)
+  (first, rest) = (words[0], words[1..2 + rng.below(3)])
+  initials = first.first_bytes(1) + rest.map(word => Text(word.first_bytes(1))).join("")
+  joints = if rng.below(2) == 0 { [" ", "-"] } else { [" and ", " & "] }
+  in_full = joints.map(joint => "{first}{joint}{rest.join(" ")}")
+  for full in in_full {
+    for listed in [
+      "{full} ({initials})",
+      "{initials} ({full})",
+      "{full} ({initials}), Level 2",
+      "{initials} - {full}",
+      "{full} / {initials}",
+    ] {
+      for written in in_full + [initials] { expect mentions("Served as {written} abroad", listed) }
+      expect not mentions("Did {first} work at level 2", listed)
+    }
+  }
 }
