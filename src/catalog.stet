@@ -12,7 +12,7 @@ import ./entries {
 import ./integrity {
   avoids_license, describes_work, has_no_cycle, names_no_license, saving_adds_no_cycle,
 }
-import ./wording { Words }
+import ./wording { Title, Words }
 
 const max_entries = 5_000  // of each kind
 
@@ -222,11 +222,11 @@ pub fn Catalog.misworded_entries(self) -> List<Text> {
   paths
 }
 
-fn titles_of(license: License) -> List<Words> {
-  license.aliases.map(alias => Words(alias)) + [Words(license.name)]
+fn titles_of(license: License) -> List<Title> {
+  license.aliases.map(alias => Title(alias)) + [Title(license.name)]
 }
 
-fn mentions_any(words: Words, titles: [Words]) -> Bool {
+fn mentions_any(words: Words, titles: [Title]) -> Bool {
   titles.any(title => words.mentions(title))
 }
 

@@ -3,7 +3,7 @@
 import server/store { Table }
 import ./catalog { Catalog }
 import ./entries { CourseId, DutyId, License, LicenseId, OccupationId, SkillId }
-import ./wording { Name, Words }
+import ./wording { Name, Title, Words }
 
 pub proof fn new_catalog_obeys_them() {
   claim has_no_missing_reference(Catalog())
@@ -81,7 +81,7 @@ pub spec fn avoids_license(words: Words, license: License) -> Bool {
 }
 
 spec fn avoids_title(words: Words, name: Name) -> Bool {
-  if Words(name) returns title and words.mentions(title) returns does { not does }
+  if Title(name) returns title and words.mentions(title) returns does { not does }
 }
 
 // No courses all wait for each other, as those of a cycle would.

@@ -44,11 +44,52 @@ pub fn Words.speaks_of_credentials(self) -> Bool {
   }
 }
 
+// A license's name or alias, in each of the ways that it's usually written.
+pub type Title { spellings: List<Words> }
+
+const part_separators = ascii_set("()/")
+
+// A name that's beside its abbreviation is two titles. Other parts, as in "Pilot (Commercial)",
+// aren't titles by themselves.
+pub fn Title.new(name: Str) -> Title {
+  whole = name.lower_ascii()
+  parts = whole.replace(" - ", "/").split_in(part_separators).map(part => Text(part))
+  var phrases: List<Text> = [whole]
+  for i in 1..parts.size {
+    (left, right) = (Words(parts[i - 1]), Words(parts[i]))
+    if left.abbreviates(right) or right.abbreviates(left) { phrases.extend(parts[i - 1..=i]) }
+  }
+
+  var spellings = List<Words>()
+  for phrase in phrases {
+    spellings.push(Words(phrase))
+    if phrase.contains("&") { spellings.push(Words(phrase.replace("&", " and "))) }
+    if phrase.contains(" and ") { spellings.push(Words(phrase.replace(" and ", " & "))) }
+  }
+
+  Title { spellings }
+}
+
+// Whether these letters are the other's first and some more of them, in order.
+fn Words.abbreviates(self, other: Words) -> Bool {
+  var found = 0
+  for letter in other.letters {
+    if @letters.get(found) == letter { found += 1 }
+  }
+
+  2 <= @letters.size < other.letters.size
+    and @letters[0] == other.letters[0]
+    and found == @letters.size
+}
+
 // Whether some run of whole words spells this title, or its plural.
-pub fn Words.mentions(self, title: Words) -> Bool {
-  not title.letters.is_empty() and @breaks.any(start => {
-    end = start + title.letters.size
-    @letters[start..].starts_with(title.letters)
-      and (@breaks.has(end) or (@letters.get(end) == 's' and @breaks.has(end + 1)))
-  })
+pub fn Words.mentions(self, title: Title) -> Bool {
+  title.spellings.any(spelling => @breaks.any(start => @spells(start, spelling)))
+}
+
+fn Words.spells(self, start: Size, spelling: Words) -> Bool {
+  end = start + spelling.letters.size
+  end > start
+    and @letters[start..].starts_with(spelling.letters)
+    and (@breaks.has(end) or (@letters.get(end) == 's' and @breaks.has(end + 1)))
 }

@@ -27,18 +27,21 @@ test "nothing that's written around a credential hides it" (before: Text, after:
   expect speaks_of_credentials("{before}{word}{after}")
 }
 
-fn mentions(text: Str, title: Str) -> Bool { Words(text).mentions(Words(title)) }
+fn mentions(text: Str, title: Str) -> Bool { Words(text).mentions(Title(title)) }
 
 test mentions {
-  "Worked as an EMT", "emt"            => true
-  "Worked as an E.M.T.", "EMT"         => true
-  "EMT-level care", "E.M.T."           => true
-  "One of two paramedics", "Paramedic" => true
+  "Worked as an EMT", "emt"                        => true
+  "Worked as an E.M.T.", "EMT"                     => true
+  "EMT-level care", "E.M.T."                       => true
+  "One of two paramedics", "Paramedic"             => true
   "Emergency  medical-technician", "Emergency Medical Technician" => true
-  "Learned to turn wrenches", "RN"     => false
-  "Performed repairs", "PE"            => false
+  "Learned to turn wrenches", "RN"                 => false
+  "Performed repairs", "PE"                        => false
   "Gave emergency medical care", "Emergency Medical Technician" => false
-  "Drove trucks", "?"                  => false
+  "Repaired commercial vans", "Pilot (Commercial)" => false
+  "Operated a forklift", "Forklift (OSHA)"         => false
+  "Drove a truck", "Aviation Mechanic (A)"         => false
+  "Drove trucks", "?"                              => false
 }
 
 const title_words = ["Flight", "Medical", "Crane", "Boiler", "Technician", "Operator"]
