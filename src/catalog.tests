@@ -77,3 +77,12 @@ test "experience can't be worded as a listed license that's written another usua
   duty = Duty { question: "Q?", statement, specialties: [], skills: [] }
   expect Duty.put(edit catalog, "new", duty) fails error.Error { status: 400, .. }
 }
+
+test "a certificate such as A+ doesn't rule out the plain word" {
+  var catalog = sample_catalog()
+  put_entry(edit catalog, "licenses/a-plus", `{"name":"CompTIA A+","aliases":["A+"]}`)
+  put_entry(edit catalog, "licenses/security", `{"name":"Security+"}`)
+  statement = each("Drove a truck", "Served as driver", "Provided base security")
+  duty = Duty { question: "Q?", statement, specialties: [], skills: [] }
+  expect Duty.put(edit catalog, "new", duty) succeeds
+}
