@@ -66,3 +66,21 @@ test "a title is found however it's usually listed, and however it's then writte
     }
   }
 }
+
+test "a title that ends in a plus sign is found exactly if the plus is there too" (seed: u64) {
+  var rng = random.new(seed)
+  words = title_words[..] + ["A", "Security"]
+  word = words[rng.below(words.size)]
+  (before, after) = (["", "Did ", "CPR+", "("][rng.below(4)], ["", " work", ")", "/"][rng.below(4)])
+  for (ending, has_plus) in [
+    ("", false),
+    ("s", false),
+    ("+", true),
+    (" +", true),
+    (" Plus", true),
+  ] {
+    text = "{before}{word}{ending}{after}"
+    expect mentions(text, "{word}+") == has_plus
+    expect mentions(text, word)
+  }
+}
