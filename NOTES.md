@@ -50,7 +50,8 @@
   as "licensed", "certified" or "registered", even inside a longer one such as "recertified". A
   license that one of them names can't be listed until that's reworded.
 - A name that's beside its abbreviation, as in "Emergency Medical Technician (EMT)", counts as both.
-  "And" in a name is the same as "&". Any other short form has to be listed as an alias.
+  "And" in a name is the same as "&". Any other short form has to be listed as an alias. A final
+  plus sign is part of the name, so "Security+" doesn't rule out "security".
 - Such a word may have been saved before it was refused. The server logs each of those entries as it
   starts, and goes on showing it until a counselor rewords it.
 - Quotas: 5,000 catalog entries of each kind, and for each veteran 50 postings, 1,000 answers, 100

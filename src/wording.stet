@@ -15,20 +15,22 @@ fn is_line(text: Str, max_chars: Int) -> Bool {
 pub type Words {
   letters: List<u8>,
   breaks: List<Size>,  // each place in `letters` where a word starts or ends
+  pluses: List<Size>,  // each place where there was a plus sign
 }
 
 pub fn Words.new(text: Str) -> Words {
-  var letters = "", breaks: List<Size> = [0]
+  var letters = "", breaks: List<Size> = [0], pluses = List<Size>()
   for char in text_search.fold(text).chars {
     if unicode.is_letter(char) or char.is_digit() {
       letters.push_char(char)
     } else {
       breaks.push(letters.size)
+      if char == '+' { pluses.push(letters.size) }
     }
   }
 
   breaks.push(letters.size)
-  Words { letters: letters.into_bytes(), breaks }
+  Words { letters: letters.into_bytes(), breaks, pluses }
 }
 
 const credential_stems = ["licens", "licenc", "certif", "accredit", "credential", "registered"]
@@ -64,6 +66,7 @@ pub fn Title.new(name: Str) -> Title {
   for phrase in phrases {
     spellings.push(Words(phrase))
     if phrase.contains("&") { spellings.push(Words(phrase.replace("&", " and "))) }
+    if phrase.contains("+") { spellings.push(Words(phrase.replace("+", " plus "))) }
     if phrase.contains(" and ") { spellings.push(Words(phrase.replace(" and ", " & "))) }
   }
 
@@ -87,9 +90,11 @@ pub fn Words.mentions(self, title: Title) -> Bool {
   title.spellings.any(spelling => @breaks.any(start => @spells(start, spelling)))
 }
 
+// A plus sign at the end is part of a title, or "A+" would rule out the word "a".
 fn Words.spells(self, start: Size, spelling: Words) -> Bool {
   end = start + spelling.letters.size
   end > start
     and @letters[start..].starts_with(spelling.letters)
     and (@breaks.has(end) or (@letters.get(end) == 's' and @breaks.has(end + 1)))
+    and (@pluses.has(end) or not spelling.pluses.has(spelling.letters.size))
 }
