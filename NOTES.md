@@ -52,7 +52,7 @@
 - A name that's beside its abbreviation, as in "Emergency Medical Technician (EMT)", counts as both.
   "And" in a name is the same as "&". Any other short form has to be listed as an alias. A final
   plus sign is part of the name, so "Security+" doesn't rule out "security".
-- Such a word may have been saved before it was refused. The server logs each of those entries as it
+- Such wording may have been saved before it was refused. The server logs each of those entries as it
   starts, and goes on showing it until a counselor rewords it.
 - Quotas: 5,000 catalog entries of each kind, and for each veteran 50 postings, 1,000 answers, 100
   licenses and 500 courses. A write that would pass one gets 409.

@@ -12,7 +12,7 @@ import ./entries {
 import ./integrity {
   avoids_license, describes_work, has_no_cycle, names_no_license, saving_adds_no_cycle,
 }
-import ./wording { Title, Words }
+import ./wording { Title, TitleIndex, Words }
 
 const max_entries = 5_000  // of each kind
 
@@ -208,18 +208,24 @@ fn Catalog.check_claims_no_license(self, field: Str, text: Str) {
   }
 }
 
-// The entries that speak of credentials, which were saved before the check of wording caught them.
+// The entries that read as a license, which were saved before the check of wording caught them.
 pub fn Catalog.misworded_entries(self) -> List<Text> {
+  titles = TitleIndex(@licenses.all().values().flat_map(license => titles_of(license)))
   var paths = List<Text>()
   for row in @skills.all() {
-    if Words(row.value().name).speaks_of_credentials() { paths.push("skills/{row.key()}") }
+    if is_misworded(row.value().name, titles) { paths.push("skills/{row.key()}") }
   }
 
   for row in @duties.all() {
-    if Words(row.value().statement).speaks_of_credentials() { paths.push("duties/{row.key()}") }
+    if is_misworded(row.value().statement, titles) { paths.push("duties/{row.key()}") }
   }
 
   paths
+}
+
+fn is_misworded(text: Str, titles: TitleIndex) -> Bool {
+  words = Words(text)
+  words.speaks_of_credentials() or titles.has_any_in(words)
 }
 
 fn titles_of(license: License) -> List<Title> {

@@ -65,6 +65,18 @@ test "wording that was saved before it was refused is found, and can be mended" 
   expect catalog.misworded_entries().is_empty()
 }
 
+test "saved wording that names a listed license is found too" {
+  var catalog = sample_catalog()
+  put_entry(edit catalog, "skills/flying", `{"name":"Flight paramedic care"}`)
+  put_entry(
+    edit catalog,
+    "duties/fly",
+    `{"question":"Q?","statement":"Was an FP","specialties":[],"skills":[]}`,
+  )
+  catalog.licenses.put("fp", License { name: "Flight Paramedic (FP)" })
+  expect catalog.misworded_entries() == ["skills/flying", "duties/fly"]
+}
+
 test "experience can't be worded as a listed license that's written another usual way" {
   (name, statement) = each(
     ("Advanced Flight Paramedic (AFP)", "Served as an advanced flight paramedic"),

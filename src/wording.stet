@@ -98,3 +98,26 @@ fn Words.spells(self, start: Size, spelling: Words) -> Bool {
     and (@breaks.has(end) or (@letters.get(end) == 's' and @breaks.has(end + 1)))
     and (@pluses.has(end) or not spelling.pluses.has(spelling.letters.size))
 }
+
+const key_size = 4
+
+// Many titles, filed by their first few letters so that a text needn't be compared with them all.
+pub type TitleIndex { spellings: Map<List<u8>, List<Words>> }
+
+pub fn TitleIndex.new(titles: [Title]) -> TitleIndex {
+  var spellings = Map<List<u8>, List<Words>>()
+  for title in titles {
+    for spelling in title.spellings {
+      spellings.get_or_insert(spelling.letters.first_items(key_size), []).push(spelling)
+    }
+  }
+
+  TitleIndex { spellings }
+}
+
+pub fn TitleIndex.has_any_in(self, words: Words) -> Bool {
+  words.breaks.any(start => any size in 1..=key_size {
+    @spellings.get(words.letters[start..].first_items(size)) is some(filed)
+      and filed.any(spelling => words.spells(start, spelling))
+  })
+}
