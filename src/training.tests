@@ -127,3 +127,23 @@ test "a course that's taken again comes before all that builds on it, however fa
     expect not builds_on.has_any(Set.of(route[at + 1..]))
   }
 }
+
+test "a route has no course that a longer one in it makes pointless" {
+  var catalog = Catalog()
+  skills = List.filled_by(9, i => SkillId("{i}"))
+  for id in skills { Skill.put(edit catalog, id, Skill { name: "N" }) }
+  put_entry(edit catalog, "courses/part", `{"name":"N","hours":40,"teaches":["0"]}`)
+  put_entry(edit catalog, "courses/whole", `{"name":"N","hours":100,"teaches":["0","1"]}`)
+  put_entry(edit catalog, "courses/long", `{"name":"N","hours":300,"teaches":["1"]}`)
+
+  // Choosing among these uses up the search's budget.
+  for skill in skills[2..] {
+    for i in 0..4 {
+      course = Course { name: "N", hours: 40 + i, teaches: [skill] }
+      Course.put(edit catalog, CourseId("{skill}-{i}"), course)
+    }
+  }
+
+  gaps = Gaps { skills: skills.map(skill => Requirement { skill }), licenses: [] }
+  expect Planner(catalog, []).route(gaps).hours == 100 + 7 * 40
+}
