@@ -53,3 +53,24 @@ test "it agrees with trying every set of courses" (seed: u64) {
     expect not cover.is_shortest or valid.all(((_, hours)) => cover.hours <= hours)
   }
 }
+
+test "no course of a cover could be left out, even if the search is cut short" (seed: u64) {
+  var rng = random.new(seed), offers = List<Offer>()
+  for course in 0..16 {
+    var bundle = BitSet.of([course])
+    if course > 0 and rng.below(4) == 0 { bundle.add_all(offers[rng.below(course)].bundle) }
+    offers.push(Offer { hours: 1 + rng.below(100), bundle })
+  }
+
+  gaps = List.filled_by(12, _ => BitSet.of(List<Size>.filled_by(3, _ => rng.below(16))))
+  for budget in [0, 20, 100_000] {
+    cover = shortest_cover(offers, gaps, budget)
+    expect cover.hours == total_hours(offers, cover.courses)
+    for course in cover.courses.iter() {
+      var others = copy cover.courses
+      others.remove(course)
+      expect gaps.any(gap => not gap.has_any(others))
+        or others.list().any(other => offers[other].bundle.has(course))
+    }
+  }
+}
