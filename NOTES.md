@@ -44,8 +44,8 @@
   the shortlist.
 - A course only prepares for a license, which stays in `missing_licenses` until it's recorded. Once
   the veteran has finished such a course, routes include no other for that license.
-- The search for a route has a budget. If it runs out, the route is still complete, but has
-  `is_shortest: false`.
+- The search for a route has a budget. If it runs out, the route is still complete and has no course
+  that could be left out, but has `is_shortest: false`.
 - A skill's name or a duty's statement can't have a listed license's name or alias, or a word such
   as "licensed", "certified" or "registered", even inside a longer one such as "recertified". A
   license that one of them names can't be listed until that's reworded.

@@ -5,7 +5,8 @@
 import bitset { BitSet }
 import ./entries { Hours }
 
-// `bundle` has the course itself, and the bundles of all that has to be taken before it.
+// `bundle` has the course itself, and the bundles of all that has to be taken before it. Those have
+// lower numbers.
 pub data Offer { hours: Hours, bundle: BitSet }
 
 pub spec fn is_closed(gap: BitSet, courses: BitSet) -> Bool {
@@ -32,8 +33,32 @@ pub fn shortest_cover(offers: [Offer], gaps: [BitSet], budget: Int) -> Cover {
   var search = Search { offers, gaps, budget }
   narrowest_first = List.filled_by(gaps.size, gap => gap).sorted_by(gap => gaps[gap].count())
   search.explore(BitSet(), 0, narrowest_first, BitSet())
-  (courses, hours) = search.best else panic("the search's first descent always closes every gap")
-  Cover { courses, hours, is_shortest: not search.was_cut_short }
+  (found, _) = search.best else panic("the search's first descent always closes every gap")
+  courses = without_needless(offers, gaps, found)
+  Cover { courses, hours: total_hours(offers, courses), is_shortest: not search.was_cut_short }
+}
+
+// A search that's cut short may have chosen a course, and later another that closes the same gaps.
+// This goes backward, so that a dropped course's prerequisites can be dropped too.
+fn without_needless(offers: [Offer], gaps: [BitSet], found: BitSet) -> BitSet {
+  proved require every gap in gaps { is_closed(gap, found) }
+  claim every gap in gaps { is_closed(gap, result) }
+
+  var courses = copy found, needed = BitSet()
+  for course in found.list().reversed() {
+    invariant every gap in gaps { is_closed(gap, courses) }
+
+    if needed.has(course) { continue }
+    var others = copy courses
+    others.remove(course)
+    if gaps.all(gap => gap.has_any(others)) {
+      courses = others
+    } else {
+      needed.add_all(offers[course].bundle)
+    }
+  }
+
+  courses
 }
 
 type Search {
