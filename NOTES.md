@@ -10,6 +10,18 @@
 - **May counselors see a veteran's record?** The spec only has them keep the catalog, so they can't.
 - **What can a course require?** Here only other courses, and neither experience nor a license
   waives one.
+- **Should wording that's now refused be hidden until it's mended?** Here an entry that was saved
+  before the check caught it is only logged, so it can still break rule 4. Hiding it would take
+  approved statements off résumés without notice.
+- **Should someone review a duty's wording?** The check accepts "Lic. electrician", "Chartered
+  engineer", "notaries" beside the license "Notary", "paramedic" beside "Paramedic License", and
+  look-alike letters. An alias catches each that a counselor thinks of. An alias that's also a plain
+  word, such as "DO", rules that word out.
+- **Should a rename cost veterans their record of a course or a license?** Here it does, even for a
+  typo, since a rename can't be told from a replacement. And a record takes the name that the entry
+  has at that moment, even if it was renamed since the veteran read it.
+- **Is a nearly shortest route enough?** From about ten gaps, with several courses for each, the
+  search often runs out of budget. Routes in trials were then up to 14% longer than the shortest.
 
 ## Rules that must always hold
 1. I'm credited with a skill only from a duty that I confirmed. My job title, a duty that I denied

@@ -88,7 +88,7 @@ Independence is `assisted`, `supervised`, `independent` or `led`, from least to 
   A skill's months are the calendar months that those duties cover, each once.
 - A requirement is met by experience exactly if confirmed work that was independent enough covers
   enough months, one of them recent enough. Otherwise it's a gap, unless it accepts training and the
-  veteran finished a course in the skill recently enough.
+  veteran finished a course in the skill recently enough, and it hasn't been renamed since.
 - A required license is a gap unless the veteran recorded it under its current name and it hasn't
   expired. They're shown as qualified exactly if there's no gap.
 - A route has a course for every gap that some course would close, and lists just the others in
@@ -102,12 +102,14 @@ Independence is `assisted`, `supervised`, `independent` or `led`, from least to 
 
 **Only tested:**
 - Which wording reads as a license. The check goes by words, so it misses a protected title that no
-  counselor has listed, or a disguised spelling.
-- That the routes pass those functions the right data and report their answers. src/model.tests
-  compares the whole server with a plain model.
+  counselor has listed, a short form, an irregular plural or a disguised spelling.
+- That the routes pass those functions the right data, such as which courses are finished, and report
+  their answers. src/model.tests and src/course_model.tests compare the server's skills, gaps, routes
+  and résumés with plain models.
 - That the catalog accepts every edit that keeps its rules, and a profile the valid ones.
-- That a route takes the fewest hours, and that a course that's taken again also comes before one
-  that only builds on it through a finished course.
+- That a route has no course that could be left out, and takes the fewest hours if it says
+  `is_shortest`. Also that a course that's taken again comes before one that only builds on it
+  through a finished course.
 - Which questions, occupations and suggested courses are chosen, and their order.
 - How a statement words recency and independence.
 - That no reply tells anyone else of a veteran's record.
