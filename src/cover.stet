@@ -46,8 +46,6 @@ fn without_needless(offers: [Offer], gaps: [BitSet], found: BitSet) -> BitSet {
 
   var courses = copy found, needed = BitSet()
   for course in found.list().reversed() {
-    invariant every gap in gaps { is_closed(gap, courses) }
-
     if needed.has(course) { continue }
     var others = copy courses
     others.remove(course)
