@@ -68,3 +68,8 @@ test "a course that was saved without its name still counts, while it's listed" 
   courses = Map.of([CourseId("cpr"), CourseId("removed")], id => (id, this_month))
   expect finished_courses(sample_catalog(), Profile { courses }) == ["cpr"]
 }
+
+// Leaves a finished course as it was saved before records had names.
+pub fn drop_course_name(edit profile: Profile, id: CourseId) {
+  _ = profile.course_names.swap_remove(id)
+}

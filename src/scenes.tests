@@ -3,17 +3,20 @@ import server/scenarios { TestClient, anonymous, as_user }
 import ./fixtures
 import ./main
 
-pub fn with_server(scene: fn()) {
-  scenarios.run(main.main, settings: ["ADMIN_NAME=admin", "ADMIN_PASSWORD=admin password"], scene)
+pub const admin_settings = ["ADMIN_NAME=admin", "ADMIN_PASSWORD=admin password"]
+
+pub fn with_server(scene: fn()) { scenarios.run(main.main, settings: admin_settings, scene) }
+
+pub fn load_sample_catalog() {
+  admin = logged_in("admin")
+  for (path, body) in fixtures.sample_entries() {
+    expect admin.put("/catalog/{path}", body).status() == 200
+  }
 }
 
 pub fn with_sample_catalog(scene: fn()) {
   with_server(() => {
-    admin = logged_in("admin")
-    for (path, body) in fixtures.sample_entries() {
-      expect admin.put("/catalog/{path}", body).status() == 200
-    }
-
+    load_sample_catalog()
     scene()
   })
 }

@@ -1,4 +1,5 @@
 import server/scenarios { day, wait }
+import /src/earlier { save_without_name, with_earlier_version }
 import /src/scenes { logged_in, signed_up, with_sample_catalog }
 
 with scenarios
@@ -49,5 +50,37 @@ test "a finished course is recorded, and gives neither a skill nor a license" {
     expect ann.get("/me/licenses").int_at("items.size") == 0
     expect ann.delete("/me/courses/cdl-prep").status() == 204
     expect ann.get("/me/courses").int_at("items.size") == 0
+  })
+}
+
+test "a record with no name doesn't count as the course that has its id now" {
+  with_earlier_version(() => {
+    (admin, ann) = (logged_in("admin"), signed_up("ann"))
+    expect admin.put("/catalog/courses/intro", `{"name":"Typing","hours":2}`).status() == 200
+    expect ann.put("/me/courses/intro", `{"finished":"2026-01"}`).status() == 204
+    save_without_name(ann, "intro")
+    expect admin.delete("/catalog/courses/intro").status() == 204
+    basics = `{"name":"Hydraulics Basics","hours":20,"teaches":["hydraulics"]}`
+    expect admin.put("/catalog/courses/intro", basics).status() == 200
+    expect ann.get("/me/occupations/equipment-technician").json_at("met_by_training") == "[]"
+  })
+}
+
+test "a record with no name is listed, and counts once it's recorded again" {
+  with_earlier_version(() => {
+    (cy, path) = (signed_up("cy"), "/me/occupations/equipment-technician")
+    expect cy.put("/me/courses/safety", `{"finished":"2026-01"}`).status() == 204
+    save_without_name(cy, "safety")
+    expect cy.get("/me/courses").json_at("items")
+      == `[{"id":"safety","finished":"2026-01","counts":false}]`
+    before = cy.get(path)
+    expect before.text_at("route.courses.0.id") == "safety"
+    expect before.text_at("route.courses.1.id") == "equipment"
+    expect before.int_at("route.hours") == 70
+
+    expect cy.put("/me/courses/safety", `{"finished":"2026-01"}`).status() == 204
+    expect cy.get("/me/courses").json_at("items.0.counts") == "true"
+    after = cy.get(path)
+    expect after.text_at("route.courses.0.id") == "equipment" and after.int_at("route.hours") == 60
   })
 }

@@ -1,0 +1,60 @@
+// A stand-in for earlier versions of the server, which saved data that this one wouldn't.
+import server/auth
+import server/http { Request, Response }
+import server/members
+import server/saved_state
+import server/scenarios { TestClient, send_sigterm, start }
+import server/verbs { Verbs }
+import ./entries { CourseId }
+import ./main as current
+import ./profile { drop_course_name }
+import ./routes/own { Veteran }
+import ./scenes { admin_settings, load_sample_catalog }
+import ./state { counselor_role, database }
+
+// Like `with_sample_catalog`, but the scene may use the steps below.
+pub fn with_earlier_version(scene: fn()) {
+  scenarios.run(main, settings: admin_settings, () => {
+    load_sample_catalog()
+    scene()
+  })
+}
+
+// Leaves the veteran's record of this course as it was saved before records had names.
+pub fn save_without_name(veteran: TestClient, course: Str) {
+  on_earlier_version(() => expect veteran.delete("/course-names/{course}").status() == 204)
+}
+
+fn on_earlier_version(step: fn()) {
+  _ = send_sigterm()
+  start(["VERSION=earlier"])
+  step()
+  _ = send_sigterm()
+  start(["VERSION=current"])
+}
+
+fn main() -> u8 {
+  if Env.get("VERSION") != "earlier" { return current.main() }
+  with saved_state.Store = database.open() {
+    config = http.Config { staff_role: counselor_role }
+    upkeep = database.upkeep()
+    http.serve("127.0.0.1", 8090, config, sign_in, http.coded_errors, add_routes, store: upkeep)
+  }
+
+  0
+}
+
+fn sign_in(request: http.SignInRequest) -> auth.SignIn<Text> {
+  members.identify_caller(request, database.members())
+}
+
+fn add_routes(edit router: http.Router<Text>) {
+  router.write("DELETE /course-names/:course", remove_course_name)
+}
+
+fn remove_course_name(caller: Veteran, request: Request, course: CourseId) -> Response {
+  own.write(caller, request, (_, profile, _) => {
+    drop_course_name(edit profile, course)
+    http.empty(204)
+  })
+}
