@@ -2,7 +2,8 @@
 import json
 import random
 import server/scenarios { TestClient }
-import ./scenes { logged_in, signed_up, with_server }
+import ./earlier { save_without_name, with_earlier_version }
+import ./scenes { logged_in, signed_up }
 
 with scenarios
 
@@ -36,7 +37,7 @@ fn put_final(admin: TestClient, prerequisites: [Text]) {
 
 fn Model.take_step(edit self, edit rng: random.Rng, ann: TestClient, admin: TestClient) {
   course = rng.below(3)
-  match rng.below(6) {
+  match rng.below(7) {
     0 => {
       @hours[course] += 1
       @put_course(admin, course)
@@ -55,6 +56,10 @@ fn Model.take_step(edit self, edit rng: random.Rng, ann: TestClient, admin: Test
     3 => if @finished.has(@name(course)) {
       _ = @finished.swap_remove(@name(course))
       expect ann.delete("/me/courses/{ids[course]}").status() == 204
+    }
+    4 => if @finished.has(@name(course)) {
+      _ = @finished.swap_remove(@name(course))  // Nothing says which course it was any more.
+      save_without_name(ann, ids[course])
     }
     else => {
       @finished.add(@name(course))
@@ -79,7 +84,7 @@ fn Model.check(self, ann: TestClient) {
 
 test "a course counts as finished exactly if it's one that the veteran recorded" (seed: u64) {
   set_time_limit(5m)
-  with_server(() => {
+  with_earlier_version(() => {
     (admin, ann) = (logged_in("admin"), signed_up("ann"))
     for (path, body) in [
       ("skills/known", `{"name":"N"}`),
@@ -101,7 +106,7 @@ test "a course counts as finished exactly if it's one that the veteran recorded"
     var rng = random.new(seed), model = Model {}
     for course in 0..3 { model.put_course(admin, course) }
     put_final(admin, ["basics"])
-    for _ in 0..15 {
+    for _ in 0..18 {
       model.take_step(edit rng, ann, admin)
       model.check(ann)
     }

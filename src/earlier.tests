@@ -9,16 +9,11 @@ import ./entries { CourseId }
 import ./main as current
 import ./profile { drop_course_name }
 import ./routes/own { Veteran }
-import ./scenes { admin_settings, load_sample_catalog }
+import ./scenes { admin_settings }
 import ./state { counselor_role, database }
 
-// Like `with_sample_catalog`, but the scene may use the steps below.
-pub fn with_earlier_version(scene: fn()) {
-  scenarios.run(main, settings: admin_settings, () => {
-    load_sample_catalog()
-    scene()
-  })
-}
+// Like `with_server`, but the scene may use the steps below.
+pub fn with_earlier_version(scene: fn()) { scenarios.run(main, settings: admin_settings, scene) }
 
 // Leaves the veteran's record of this course as it was saved before records had names.
 pub fn save_without_name(veteran: TestClient, course: Str) {

@@ -3,10 +3,11 @@ import ./catalog { Catalog }
 import ./entries { CourseId }
 import ./profile { Profile }
 
+// The veteran recorded this very course, and not just one that had its id.
 pub spec fn is_finished(catalog: Catalog, profile: Profile, id: CourseId) -> Bool {
   profile.courses.has(id)
     and catalog.courses.row(id) is some(course)
-    and if profile.course_names.get(id) is some(recorded) { recorded == course.name }
+    and profile.course_names.get(id) == course.name
 }
 
 // A course that a counselor has renamed has to be recorded again, since the id may now stand for
@@ -19,5 +20,7 @@ pub fn has_finished(catalog: Catalog, profile: Profile, id: CourseId) -> Bool {
 }
 
 pub fn finished_courses(catalog: Catalog, profile: Profile) -> List<CourseId> {
+  claim every id: CourseId { result.has(id) == is_finished(catalog, profile, id) }
+
   profile.courses.keys().filter(id => has_finished(catalog, profile, id))
 }

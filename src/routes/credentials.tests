@@ -1,6 +1,6 @@
 import server/scenarios { day, wait }
 import /src/earlier { save_without_name, with_earlier_version }
-import /src/scenes { logged_in, signed_up, with_sample_catalog }
+import /src/scenes { load_sample_catalog, logged_in, signed_up, with_sample_catalog }
 
 with scenarios
 
@@ -55,6 +55,7 @@ test "a finished course is recorded, and gives neither a skill nor a license" {
 
 test "a record with no name doesn't count as the course that has its id now" {
   with_earlier_version(() => {
+    load_sample_catalog()
     (admin, ann) = (logged_in("admin"), signed_up("ann"))
     expect admin.put("/catalog/courses/intro", `{"name":"Typing","hours":2}`).status() == 200
     expect ann.put("/me/courses/intro", `{"finished":"2026-01"}`).status() == 204
@@ -68,6 +69,7 @@ test "a record with no name doesn't count as the course that has its id now" {
 
 test "a record with no name is listed, and counts once it's recorded again" {
   with_earlier_version(() => {
+    load_sample_catalog()
     (cy, path) = (signed_up("cy"), "/me/occupations/equipment-technician")
     expect cy.put("/me/courses/safety", `{"finished":"2026-01"}`).status() == 204
     save_without_name(cy, "safety")
