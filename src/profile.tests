@@ -64,9 +64,9 @@ test "a full profile takes corrections, but nothing new" {
   expect profile.put_answer(answer_for("0", "2020-01", "2020-02"), this_month) succeeds
 }
 
-test "a course that was saved without its name still counts, while it's listed" {
+test "a course that was saved without its name doesn't count, even if it's listed" {
   courses = Map.of([CourseId("cpr"), CourseId("removed")], id => (id, this_month))
-  expect finished_courses(sample_catalog(), Profile { courses }) == ["cpr"]
+  expect finished_courses(sample_catalog(), Profile { courses }).is_empty()
 }
 
 // Leaves a finished course as it was saved before records had names.

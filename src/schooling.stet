@@ -11,12 +11,12 @@ pub spec fn is_finished(catalog: Catalog, profile: Profile, id: CourseId) -> Boo
 }
 
 // A course that a counselor has renamed has to be recorded again, since the id may now stand for
-// another one.
+// another one. So does one whose record has no name.
 pub fn has_finished(catalog: Catalog, profile: Profile, id: CourseId) -> Bool {
   claim result == is_finished(catalog, profile, id)
 
   course = catalog.courses.get(id) else return false
-  profile.courses.has(id) and (profile.course_names.get(id) else course.name) == course.name
+  profile.courses.has(id) and profile.course_names.get(id) == course.name
 }
 
 pub fn finished_courses(catalog: Catalog, profile: Profile) -> List<CourseId> {
