@@ -98,3 +98,8 @@ test "a certificate such as A+ doesn't rule out the plain word" {
   duty = Duty { question: "Q?", statement, specialties: [], skills: [] }
   expect Duty.put(edit catalog, "new", duty) succeeds
 }
+
+// Saves a license as a version with a weaker check of wording could have.
+pub fn put_license_unchecked(edit catalog: Catalog, id: LicenseId, license: License) {
+  catalog.licenses.put(id, license)
+}

@@ -1,11 +1,12 @@
 // A stand-in for earlier versions of the server, which saved data that this one wouldn't.
 import server/auth
-import server/http { Request, Response }
+import server/http { Request, Response, Staff }
 import server/members
 import server/saved_state
 import server/scenarios { TestClient, send_sigterm, start }
 import server/verbs { Verbs }
-import ./entries { CourseId }
+import ./catalog { put_license_unchecked }
+import ./entries { CourseId, License, LicenseId }
 import ./main as current
 import ./profile { drop_course_name }
 import ./routes/own { Veteran }
@@ -18,6 +19,11 @@ pub fn with_earlier_version(scene: fn()) { scenarios.run(main, settings: admin_s
 // Leaves the veteran's record of this course as it was saved before records had names.
 pub fn save_without_name(veteran: TestClient, course: Str) {
   on_earlier_version(() => expect veteran.delete("/course-names/{course}").status() == 204)
+}
+
+// Lists a license, even if a skill's name or a duty's statement mentions it.
+pub fn save_license_unchecked(admin: TestClient, id: Str, body: Str) {
+  on_earlier_version(() => expect admin.put("/licenses/{id}", body).status() == 204)
 }
 
 fn on_earlier_version(step: fn()) {
@@ -45,6 +51,14 @@ fn sign_in(request: http.SignInRequest) -> auth.SignIn<Text> {
 
 fn add_routes(edit router: http.Router<Text>) {
   router.write("DELETE /course-names/:course", remove_course_name)
+  router.write("PUT /licenses/:id", put_license)
+}
+
+fn put_license(by: Staff<Text>, request: Request, id: LicenseId, license: License) -> Response {
+  database.write(request, by, (state, _) => {
+    put_license_unchecked(edit state.catalog, id, license)
+    http.empty(204)
+  })
 }
 
 fn remove_course_name(caller: Veteran, request: Request, course: CourseId) -> Response {
