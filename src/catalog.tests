@@ -99,7 +99,12 @@ test "a certificate such as A+ doesn't rule out the plain word" {
   expect Duty.put(edit catalog, "new", duty) succeeds
 }
 
-// Saves a license as a version with a weaker check of wording could have.
-pub fn put_license_unchecked(edit catalog: Catalog, id: LicenseId, license: License) {
-  catalog.licenses.put(id, license)
+// Saves an entry as a version with a weaker check of wording could have.
+pub fn put_unchecked(edit catalog: Catalog, kind: Str, id: Str, body: [u8]) {
+  match kind {
+    "skills" => catalog.skills.put(SkillId(id), json.decode<Skill>(body))
+    "licenses" => catalog.licenses.put(LicenseId(id), json.decode<License>(body))
+    "duties" => catalog.duties.put(DutyId(id), json.decode<Duty>(body))
+    else => panic("that kind's wording isn't checked")
+  }
 }

@@ -1,12 +1,13 @@
 // A stand-in for earlier versions of the server, which saved data that this one wouldn't.
+import json
 import server/auth
 import server/http { Request, Response, Staff }
 import server/members
 import server/saved_state
 import server/scenarios { TestClient, send_sigterm, start }
 import server/verbs { Verbs }
-import ./catalog { put_license_unchecked }
-import ./entries { CourseId, License, LicenseId }
+import ./catalog { put_unchecked }
+import ./entries { CourseId, DutyId }
 import ./main as current
 import ./profile { drop_course_name }
 import ./routes/own { Veteran }
@@ -23,10 +24,11 @@ pub fn save_without_name(veteran: TestClient, course: Str) {
 
 // Lists a license, even if a skill's name or a duty's statement mentions it.
 pub fn save_license_unchecked(admin: TestClient, id: Str, body: Str) {
-  on_earlier_version(() => expect admin.put("/licenses/{id}", body).status() == 204)
+  on_earlier_version(() => expect admin.put("/catalog/licenses/{id}", body).status() == 200)
 }
 
-fn on_earlier_version(step: fn()) {
+// That version saves any skill, license, duty or approval that it's sent.
+pub fn on_earlier_version(step: fn()) {
   _ = send_sigterm()
   start(["VERSION=earlier"])
   step()
@@ -51,12 +53,22 @@ fn sign_in(request: http.SignInRequest) -> auth.SignIn<Text> {
 
 fn add_routes(edit router: http.Router<Text>) {
   router.write("DELETE /course-names/:course", remove_course_name)
-  router.write("PUT /licenses/:id", put_license)
+  router.write("PUT /catalog/:kind/:id", put_entry)
+  router.write("PUT /me/statements/:duty/approval", approve)
 }
 
-fn put_license(by: Staff<Text>, request: Request, id: LicenseId, license: License) -> Response {
+fn put_entry(by: Staff<Text>, request: Request, kind: Str, id: Str, body: http.Body) -> Response {
   database.write(request, by, (state, _) => {
-    put_license_unchecked(edit state.catalog, id, license)
+    put_unchecked(edit state.catalog, kind, id, body.bytes) catch _ { panic("that isn't an entry") }
+    http.empty(200)
+  })
+}
+
+data Approval is json.Json { text: Text }
+
+fn approve(caller: Veteran, request: Request, duty: DutyId, sent: Approval) -> Response {
+  own.write(caller, request, (_, profile, _) => {
+    profile.approve(duty, sent.text)
     http.empty(204)
   })
 }

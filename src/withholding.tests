@@ -1,7 +1,8 @@
 // Wording that an earlier version saved, and that the catalog would now refuse.
 import json
-import server/scenarios { TestClient, checkpoint }
-import ./earlier { save_license_unchecked, with_earlier_version }
+import random
+import server/scenarios { Reply, TestClient, checkpoint }
+import ./earlier { on_earlier_version, save_license_unchecked, with_earlier_version }
 import ./scenes { load_sample_catalog, logged_in, signed_up }
 
 with scenarios
@@ -18,13 +19,17 @@ fn with_emt_unlisted(scene: fn(TestClient)) {
   })
 }
 
-fn put_duty(admin: TestClient, id: Str, statement: Str, skills: [Text]) {
-  body = json.object()
+fn duty_json(statement: Str, skills: [Text]) -> Text {
+  json.object()
     .put("question", "Did you?")
     .put("statement", statement)
     .put("specialties", List<Text>())
     .put("skills", skills)
-  expect admin.put("/catalog/duties/{id}", body.finish()).status() == 200
+    .finish()
+}
+
+fn put_duty(admin: TestClient, id: Str, statement: Str, skills: [Text]) {
+  expect admin.put("/catalog/duties/{id}", duty_json(statement, skills)).status() == 200
 }
 
 fn confirm(veteran: TestClient, duty: Str) {
@@ -105,5 +110,113 @@ test "a saved skill that names a license has no name until it's renamed" {
     expect admin.put("/catalog/skills/triage", `{"name":"Triage"}`).status() == 200
     expect bo.get("/me/resume").json_at("skills") == `["Triage","Trauma care"]`
     expect bo.get("/me/skills").text_at("items.0.name") == "Triage"
+  })
+}
+
+const phrases = [
+  "Welded", "Drove a truck", "Led EMTs", "Was a flight medic", "Did A+ work", "Relicensed drivers",
+]
+
+const licenses = [
+  emt,
+  `{"name":"Flight Medic"}`,
+  `{"name":"A+"}`,
+  `{"name":"Pilot","aliases":["medic","E.M.T."]}`,
+]
+
+// Each id is a skill's, a license's and a duty's. They're confirmed in this order.
+const ids: List<Text> = ["c", "a", "b"]
+
+fn skills_of(duty: Str) -> List<Text> {
+  if duty == "a" { ["a", "b"] } else { [duty] }
+}
+
+type Model {
+  words: Map<Text, Text> = Map(),     // by the entry's path
+  approved: Map<Text, Text> = Map(),  // by duty
+}
+
+// Returns whether the catalog accepted these words.
+fn send(admin: TestClient, kind: Str, id: Str, words: Str) -> Bool {
+  body = if kind == "duties" {
+    duty_json(words, skills_of(id))
+  } else {
+    json.object().put("name", words).finish()
+  }
+
+  reply = admin.put("/catalog/{kind}/{id}", body)
+  expect reply.status() == 200 or reply.text_at("error") == "names_license"
+  reply.status() == 200
+}
+
+fn Model.reword(edit self, admin: TestClient, kind: Str, id: Str, words: Str) {
+  if send(admin, kind, id, words) { @words["{kind}/{id}"] = words }
+}
+
+fn Model.passes(self, admin: TestClient, kind: Str, id: Str) -> Bool {
+  send(admin, kind, id, @words["{kind}/{id}"])
+}
+
+fn Model.take_step(edit self, edit rng: random.Rng, ann: TestClient, admin: TestClient) {
+  (id, words) = (ids[rng.below(3)], phrases[rng.below(6)])
+  match rng.below(5) {
+    0 => @reword(admin, "skills", id, words)
+    1 => @reword(admin, "duties", id, words)
+    2 => _ = admin.put("/catalog/licenses/{id}", licenses[rng.below(4)])
+    3 => _ = admin.delete("/catalog/licenses/{id}")
+    else => {
+      statement = @words["duties/{id}"]
+      status = approve(ann, id, statement)
+      expect status == if @passes(admin, "duties", id) { 204 } else { 404 }
+      if status == 204 { @approved[id] = statement }
+    }
+  }
+}
+
+// Each of a list's items has this field, which is returned for them all.
+fn column(reply: Reply, list: Str, field: Str) -> List<Text> {
+  List.filled_by(reply.int_at("{list}.size"), i => Text(reply.text_at("{list}.{i}.{field}")))
+}
+
+fn Model.check(self, ann: TestClient, admin: TestClient) {
+  (drafts, skills, resume) =
+    (ann.get("/me/statements"), ann.get("/me/skills"), ann.get("/me/resume"))
+  drafted = ids.filter(id => @passes(admin, "duties", id))
+  named = ids.filter(id => @passes(admin, "skills", id))
+  shown = drafted.filter(id => @approved.get(id) == @words["duties/{id}"])
+
+  expect column(resume, "statements", "text") == shown.map(id => draft_of(@words["duties/{id}"]))
+  listed = named.filter(skill => shown.any(duty => skills_of(duty).has(skill)))
+  expect resume.json_at("skills") == json.encode(listed.map(id => @words["skills/{id}"]))
+  expect column(drafts, "items", "text") == drafted.map(id => draft_of(@words["duties/{id}"]))
+  expect drafts.json_at("withheld") == json.encode(ids.filter(id => not drafted.has(id)).sorted())
+
+  expect column(skills, "items", "id") == ids
+  for at, id in ids {
+    expect skills.int_at("items.{at}.experience.0.months") == 48
+    expect json.parse(skills.json_at("items.{at}")).at("name").opt_text()
+      == if named.has(id) { some(@words["skills/{id}"]) } else { none }
+  }
+}
+
+test "saved wording is shown exactly if the catalog would accept it now" (seed: u64) {
+  set_time_limit(5m)
+  with_earlier_version(() => {
+    (admin, ann) = (logged_in("admin"), signed_up("ann"))
+    var rng = random.new(seed), model = Model {}
+    on_earlier_version(
+      () => for id in ids {
+        expect admin.put("/catalog/licenses/{id}", licenses[rng.below(4)]).status() == 200
+        for kind in ["skills", "duties"] { model.reword(admin, kind, id, phrases[rng.below(6)]) }
+        model.approved[id] = model.words["duties/{id}"]
+        expect approve(ann, id, model.approved[id]) == 204
+      }
+    )
+
+    for id in ids + ["a"] { confirm(ann, id) }
+    for _ in 0..10 {
+      model.check(ann, admin)
+      model.take_step(edit rng, ann, admin)
+    }
   })
 }
