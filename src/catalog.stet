@@ -12,20 +12,29 @@ import ./entries {
 import ./integrity {
   avoids_license, describes_work, has_no_cycle, names_no_license, saving_adds_no_cycle,
 }
-import ./wording { Title, TitleIndex, Words }
+import ./wording { Title, Words }
 
 const max_entries = 5_000  // of each kind
 
 pub type Catalog {
   pub readonly specialties: Table<SpecialtyId, Specialty> = Table(),
   pub readonly skills: Table<SkillId, Skill> = Table(),
-  pub readonly licenses: Table<LicenseId, License> = Table(),
+  pub readonly licenses: LicenseTable = Table(),
   pub readonly duties: Table<DutyId, Duty> = Table(),
   pub readonly courses: Table<CourseId, Course> = Table(),
   pub readonly occupations: Table<OccupationId, Occupation> = Table(),
 }
 
 pub Catalog is store.Tables
+
+pub type LicenseTable = Table<LicenseId, License, store.InMemory, LicenseIndexes>
+pub data LicenseIndexes { title: store.Index<Text> }
+
+pub LicenseIndexes is store.Indexes<LicenseId, License> {
+  fn add_keys(edit self, _id: LicenseId, license: License) {
+    for key in titles_of(license).flat_map(title => title.keys()) { @title.add(key) }
+  }
+}
 
 pub fn Catalog.new() -> Catalog { Catalog {} }
 
@@ -43,7 +52,8 @@ pub fn Catalog.is_unchanged_from(self, before: Catalog) -> Bool {
 // A kind of entry: where it's kept, and what has to be checked to save or remove one.
 pub trait Entry: Json + Copy + Owned {
   type Id: store.SavedKey + Json
-  table(catalog: Catalog) -> read Table<Self.Id, Self>
+  type Indexes: store.Indexes<Self.Id, Self> = store.NoIndexes
+  table(catalog: Catalog) -> read Table<Self.Id, Self, store.InMemory, Self.Indexes>
   put(edit catalog: Catalog, id: Self.Id, entry: Self) fails error.Error
   remove(edit catalog: Catalog, id: Self.Id) fails error.Error
 }
@@ -83,8 +93,9 @@ pub Skill is Entry {
 
 pub License is Entry {
   Id = LicenseId
+  Indexes = LicenseIndexes
 
-  fn table(catalog: Catalog) -> read Table<LicenseId, License> { catalog.licenses }
+  fn table(catalog: Catalog) -> read LicenseTable { catalog.licenses }
 
   fn put(edit catalog: Catalog, id: LicenseId, entry: License) {
     claim if names_no_license(old catalog) { names_no_license(catalog) }
@@ -208,24 +219,28 @@ fn Catalog.check_claims_no_license(self, field: Str, text: Str) {
   }
 }
 
+// Whether that check would refuse this text now. This goes by the index, so it's quick enough to
+// ask of everything on a résumé.
+pub fn Catalog.refuses(self, text: Str) -> Bool {
+  words = Words(text)
+  words.speaks_of_credentials() or words.mentions_indexed(from => {
+    for row in @licenses.all_by(it => it.title).from(from) { return row.walk_key() }
+    none
+  })
+}
+
 // The entries that read as a license, which were saved before the check of wording caught them.
 pub fn Catalog.misworded_entries(self) -> List<Text> {
-  titles = TitleIndex(@licenses.all().values().flat_map(license => titles_of(license)))
   var paths = List<Text>()
   for row in @skills.all() {
-    if is_misworded(row.value().name, titles) { paths.push("skills/{row.key()}") }
+    if @refuses(row.value().name) { paths.push("skills/{row.key()}") }
   }
 
   for row in @duties.all() {
-    if is_misworded(row.value().statement, titles) { paths.push("duties/{row.key()}") }
+    if @refuses(row.value().statement) { paths.push("duties/{row.key()}") }
   }
 
   paths
-}
-
-fn is_misworded(text: Str, titles: TitleIndex) -> Bool {
-  words = Words(text)
-  words.speaks_of_credentials() or titles.has_any_in(words)
 }
 
 fn titles_of(license: License) -> List<Title> {
@@ -236,7 +251,11 @@ fn mentions_any(words: Words, titles: [Title]) -> Bool {
   titles.any(title => words.mentions(title))
 }
 
-fn put_if_room<K: store.SavedKey, V: Copy + Owned>(edit rows: Table<K, V>, id: K, entry: V) {
+fn put_if_room<K: store.SavedKey, V: Copy + Owned, By: store.Indexes<K, V>>(
+  edit rows: Table<K, V, store.InMemory, By>,
+  id: K,
+  entry: V,
+) {
   if rows.size() >= max_entries and not rows.has(id) {
     fail error.conflict("the catalog holds at most {max_entries} of these", code: "full")
   }
@@ -244,7 +263,11 @@ fn put_if_room<K: store.SavedKey, V: Copy + Owned>(edit rows: Table<K, V>, id: K
   rows.put(id, entry)
 }
 
-fn check_listed<K: store.SavedKey, V: Copy + Owned>(field: Str, ids: [K], rows: Table<K, V>) {
+fn check_listed<K: store.SavedKey, V: Copy + Owned, By: store.Indexes<K, V>>(
+  field: Str,
+  ids: [K],
+  rows: Table<K, V, store.InMemory, By>,
+) {
   if ids.find_where(id => not rows.has(id)) is some(at) { fail unlisted("{field}[{at}]") }
 }
 

@@ -1,4 +1,6 @@
+import random
 import ./fixtures { put_entry, sample_catalog }
+import ./wording { Name, draw_text }
 
 test "a course or an occupation can't require what isn't listed" {
   (path, body) = each(
@@ -106,5 +108,30 @@ pub fn put_unchecked(edit catalog: Catalog, kind: Str, id: Str, body: [u8]) {
     "licenses" => catalog.licenses.put(LicenseId(id), json.decode<License>(body))
     "duties" => catalog.duties.put(DutyId(id), json.decode<Duty>(body))
     else => panic("that kind's wording isn't checked")
+  }
+}
+
+test "`refuses` says whether a text would be refused, as licenses come and go" (seed: u64) {
+  var rng = random.new(seed), catalog = Catalog()
+  for _ in 0..10 {
+    id = LicenseId("{rng.below(3)}")
+    (name, alias) = (Name.of(draw_text(edit rng, 7)), Name.of(draw_text(edit rng, 3)))
+    if name is some(full) and alias is some(short) and rng.below(4) > 0 {
+      License.put(edit catalog, id, License { name: full, aliases: [short] })
+    } else {
+      License.remove(edit catalog, id)
+    }
+
+    for _ in 0..10 {
+      text = draw_text(edit rng, 8) + ["", "", "", " certified"][rng.below(4)]
+      is_refused = {
+        catalog.check_claims_no_license("name", text)
+        false
+      } catch _ {
+        true
+      }
+
+      expect catalog.refuses(text) == is_refused
+    }
   }
 }

@@ -1,7 +1,7 @@
 // The catalog's own rules. A new catalog obeys them, and `State.rules` proves that no change to it,
 // by any route, stops that being so. None of this code runs.
 import server/store { Table }
-import ./catalog { Catalog }
+import ./catalog { Catalog, LicenseTable }
 import ./entries { CourseId, DutyId, License, LicenseId, OccupationId, SkillId }
 import ./wording { Name, Title, Words }
 
@@ -44,7 +44,10 @@ spec fn occupations_refer_to_listed(catalog: Catalog) -> Bool {
   }
 }
 
-spec fn are_listed<K: store.SavedKey, V: Copy + Owned>(ids: [K], rows: Table<K, V>) -> Bool {
+spec fn are_listed<K: store.SavedKey, V: Copy + Owned, By: store.Indexes<K, V>>(
+  ids: [K],
+  rows: Table<K, V, store.InMemory, By>,
+) -> Bool {
   every id in ids { rows.row(id) is not none }
 }
 
@@ -69,7 +72,7 @@ spec fn duties_describe_work(catalog: Catalog) -> Bool {
   }
 }
 
-pub spec fn describes_work(licenses: Table<LicenseId, License>, words: Words) -> Bool {
+pub spec fn describes_work(licenses: LicenseTable, words: Words) -> Bool {
   (if words.speaks_of_credentials() returns does { not does }) and every id: LicenseId {
     if licenses.row(id) is some(license) { avoids_license(words, license) }
   }

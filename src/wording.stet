@@ -99,25 +99,30 @@ fn Words.spells(self, start: Size, spelling: Words) -> Bool {
     and (@pluses.has(end) or not spelling.pluses.has(spelling.letters.size))
 }
 
-const key_size = 4
+// What to file a title under in an index: each spelling's letters, and any final plus sign.
+pub fn Title.keys(self) -> List<Text> {
+  @spellings.filter(spelling => not spelling.letters.is_empty()).map(spelling => {
+    ending = if spelling.pluses.has(spelling.letters.size) { "+" } else { "" }
+    "{spelling.letters.utf8_lossy()}{ending}"
+  })
+}
 
-// Many titles, filed by their first few letters so that a text needn't be compared with them all.
-pub type TitleIndex { spellings: Map<List<u8>, List<Words>> }
+// Whether this mentions any title in such an index, without comparing it with them all. `next_key`
+// returns the index's first key that isn't before the given text.
+pub fn Words.mentions_indexed(self, next_key: fn(Str) -> Text?) -> Bool {
+  var breaks = copy @breaks
+  breaks.dedup()
+  for at, start in breaks {
+    for end in breaks[at + 1..] {
+      run = @letters[start..end].utf8_lossy()
+      if run.strip_suffix("s") is some(singular) and next_key(singular) == singular { return true }
+      key = next_key(run) else break
 
-pub fn TitleIndex.new(titles: [Title]) -> TitleIndex {
-  var spellings = Map<List<u8>, List<Words>>()
-  for title in titles {
-    for spelling in title.spellings {
-      spellings.get_or_insert(spelling.letters.first_items(key_size), []).push(spelling)
+      // A plus sign sorts before every letter and digit, so no other key comes between.
+      if key == run or (key == "{run}+" and @pluses.has(end)) { return true }
+      if not key.starts_with(run) { break }  // No title goes on from here.
     }
   }
 
-  TitleIndex { spellings }
-}
-
-pub fn TitleIndex.has_any_in(self, words: Words) -> Bool {
-  words.breaks.any(start => any size in 1..=key_size {
-    @spellings.get(words.letters[start..].first_items(size)) is some(filed)
-      and filed.any(spelling => words.spells(start, spelling))
-  })
+  false
 }

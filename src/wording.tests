@@ -85,7 +85,7 @@ test "a title that ends in a plus sign is found exactly if the plus is there too
   }
 }
 
-fn draw_text(edit rng: random.Rng, size: Size) -> Text {
+pub fn draw_text(edit rng: random.Rng, size: Size) -> Text {
   pieces = ["a", "a", "b", "ab", "s", "é", " ", " ", "+", "&", " and ", "("]
   List.filled_by(size, _ => Text(pieces[rng.below(pieces.size)])).join("")
 }
@@ -93,8 +93,10 @@ fn draw_text(edit rng: random.Rng, size: Size) -> Text {
 test "the index finds a title exactly if comparing them one by one would" (seed: u64) {
   var rng = random.new(seed)
   titles = List.filled_by(3, i => Title(draw_text(edit rng, 3 + 2 * i)))
+  keys = titles.flat_map(title => title.keys()).sorted()
   for _ in 0..50 {
     words = Words(draw_text(edit rng, 20))
-    expect TitleIndex(titles).has_any_in(words) == titles.any(title => words.mentions(title))
+    expect words.mentions_indexed(from => keys.filter(key => key >= from).min())
+      == titles.any(title => words.mentions(title))
   }
 }
