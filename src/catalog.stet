@@ -229,6 +229,10 @@ pub fn Catalog.refuses(self, text: Str) -> Bool {
   })
 }
 
+pub spec fn is_refused(catalog: Catalog, text: Str) -> Bool {
+  if catalog.refuses(text) returns does { does }
+}
+
 // The entries that read as a license, which were saved before the check of wording caught them.
 pub fn Catalog.misworded_entries(self) -> List<Text> {
   var paths = List<Text>()

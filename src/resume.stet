@@ -1,7 +1,7 @@
 // Résumé statements, and the résumé that's made of the approved ones.
 import json { Json }
 import time
-import ./catalog { Catalog }
+import ./catalog { Catalog, is_refused }
 import ./credit { confirmed_duty, confirms_duty, confirms_skill, credited_skills }
 import ./entries { DutyId, Independence, LicenseId, SkillId }
 import ./experience { calendar_count, tally }
@@ -41,20 +41,37 @@ fn confirmed_work(catalog: Catalog, answers: [Answer]) -> Work {
   work
 }
 
-// One statement for each confirmed duty.
-pub fn draft_statements(catalog: Catalog, profile: Profile) -> List<Statement> {
+spec fn is_withheld(catalog: Catalog, id: DutyId) -> Bool {
+  catalog.duties.row(id) is some(duty) and is_refused(catalog, duty.statement)
+}
+
+// One statement for each confirmed duty, unless the catalog would now refuse its words.
+pub fn draft_statements(catalog: Catalog, answers: [Answer]) -> List<Statement> {
   claim every id: DutyId {
     (any draft in result { draft.duty == id })
-      == any answer in profile.answers { confirms_duty(catalog, answer, id) }
+      == ((any answer in answers { confirms_duty(catalog, answer, id) })
+        and not is_withheld(catalog, id))
   }
 
   claim every draft in result {
-    confirmed_work(catalog, profile.answers).get(draft.duty) is some((words, stints))
+    confirmed_work(catalog, answers).get(draft.duty) is some((words, stints))
       and draft.text == statement_text(words, stints)
   }
 
-  confirmed_work(catalog, profile.answers)
+  confirmed_work(catalog, answers)
+    .filter((_, (words, _)) => not catalog.refuses(words))
     .map((duty, (words, stints)) => Statement { duty, text: statement_text(words, stints) })
+}
+
+// The other confirmed duties, in order of id.
+pub fn withheld_duties(catalog: Catalog, answers: [Answer]) -> List<DutyId> {
+  claim every id: DutyId {
+    result.has(id)
+      == ((any answer in answers { confirms_duty(catalog, answer, id) })
+        and is_withheld(catalog, id))
+  }
+
+  confirmed_work(catalog, answers).filter((_, (words, _)) => catalog.refuses(words)).keys().sorted()
 }
 
 fn statement_text(words: Str, stints: [Stint]) -> Text {
@@ -116,12 +133,14 @@ pub fn write_resume(catalog: Catalog, profile: Profile, today: time.Date) -> Res
   claim every shown in result.statements { profile.approved.get(shown.duty) == shown.text }
   claim every statement: Statement {
     result.statements.has(statement)
-      == (draft_statements(catalog, profile).has(statement)
+      == (draft_statements(catalog, profile.answers).has(statement)
         and profile.approved.get(statement.duty) == statement.text)
   }
 
   claim every name: Text {
-    result.skills.has(name) == backs_skill(catalog, profile.answers, result.statements, name)
+    result.skills.has(name)
+      == (backs_skill(catalog, profile.answers, result.statements, name)
+        and not is_refused(catalog, name))
   }
 
   claim every shown in result.licenses {
@@ -136,8 +155,10 @@ pub fn write_resume(catalog: Catalog, profile: Profile, today: time.Date) -> Res
       == is_held(catalog, profile.licenses, id, today)
   }
 
-  statements = draft_statements(catalog, profile).filter(draft => is_approved(profile, draft))
-  skills = skill_names(catalog, profile.answers, statements)
+  statements =
+    draft_statements(catalog, profile.answers).filter(draft => is_approved(profile, draft))
+  skills =
+    skill_names(catalog, profile.answers, statements).filter(name => not catalog.refuses(name))
   var licenses = List<HeldLicense>()
   for id, holding in profile.licenses {
     invariant every done: LicenseId {

@@ -2,7 +2,7 @@
 import json { Json }
 import server/http { Request }
 import server/verbs { Verbs }
-import /src/catalog { Catalog }
+import /src/catalog { Catalog, is_refused }
 import /src/credit {
   confirmed_duty, confirmed_months, confirms_skill, is_confirmed_month, skill_tallies,
 }
@@ -16,7 +16,7 @@ import ./replies { Items }
 pub fn add_routes(edit router: http.Router<Text>) { router.read("GET /me/skills", list) }
 
 data Level { at_least: Independence, months: Int, last: Month }
-data SkillView is Json { id: SkillId, name: Text, duties: List<DutyId>, experience: List<Level> }
+data SkillView is Json { id: SkillId, name: Text?, duties: List<DutyId>, experience: List<Level> }
 
 fn list(caller: Veteran, request: Request) -> Items<SkillView> {
   own.read(caller, request, (catalog, profile, _) => {
@@ -37,13 +37,25 @@ fn skill_views(catalog: Catalog, answers: [Answer]) -> List<SkillView> {
     }
   }
 
+  claim every view in result { is_shown_as(catalog, view.id, view.name) }
+
   sources = duties_by_skill(catalog, answers)
   skill_tallies(catalog, answers).map((id, tallies) => SkillView {
     id,
-    name: catalog.skill(id).name,
+    name: shown_name(catalog, id),
     duties: sources[id].keys(),
     experience: levels(tallies),
   })
+}
+
+spec fn is_shown_as(catalog: Catalog, id: SkillId, name: Text?) -> Bool {
+  catalog.skills.row(id) is some(skill)
+    and if is_refused(catalog, skill.name) { name is none } else { name == skill.name }
+}
+
+fn shown_name(catalog: Catalog, id: SkillId) -> Text? {
+  name = catalog.skill(id).name
+  if catalog.refuses(name) { none } else { name }
 }
 
 fn duties_by_skill(catalog: Catalog, answers: [Answer]) -> Map<SkillId, Set<DutyId>> {

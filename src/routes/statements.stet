@@ -5,9 +5,8 @@ import server/http { Request, Response }
 import server/verbs { Verbs }
 import /src/entries { DutyId }
 import /src/profile { Profile }
-import /src/resume { Resume, draft_statements, is_approved, write_resume }
+import /src/resume { Resume, draft_statements, is_approved, withheld_duties, write_resume }
 import ./own { Veteran }
-import ./replies { Items }
 
 pub fn add_routes(edit router: http.Router<Text>) {
   router.read("GET /me/statements", list)
@@ -17,14 +16,15 @@ pub fn add_routes(edit router: http.Router<Text>) {
 }
 
 data DraftView is Json { duty: DutyId, text: Text, is_approved: Bool }
+data Drafts is Json { items: List<DraftView>, withheld: List<DutyId> }
 
-fn list(caller: Veteran, request: Request) -> Items<DraftView> {
+fn list(caller: Veteran, request: Request) -> Drafts {
   own.read(caller, request, (catalog, profile, _) => {
-    items = draft_statements(catalog, profile).map(draft => {
+    items = draft_statements(catalog, profile.answers).map(draft => {
       DraftView { duty: draft.duty, text: draft.text, is_approved: is_approved(profile, draft) }
     })
 
-    Items { items }
+    Drafts { items, withheld: withheld_duties(catalog, profile.answers) }
   })
 }
 
@@ -34,8 +34,8 @@ fn approve(caller: Veteran, request: Request, duty: DutyId, sent: Approval) -> R
   claim before Profile.approve(_, approved, text) { approved == duty and text == sent.text }
 
   own.write(caller, request, (catalog, profile, _) => {
-    drafts = draft_statements(catalog, profile)
-    if error.found(drafts.first_where(draft => draft.duty == duty)).text != sent.text {
+    drafts = draft_statements(catalog, profile.answers.filter(answer => answer.duty == duty))
+    if error.found(drafts.first()).text != sent.text {
       fail error.conflict("that isn't this duty's current statement", code: "changed")
     }
 
