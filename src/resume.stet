@@ -58,9 +58,14 @@ pub fn draft_statements(catalog: Catalog, answers: [Answer]) -> List<Statement> 
       and draft.text == statement_text(words, stints)
   }
 
-  confirmed_work(catalog, answers)
-    .filter((_, (words, _)) => not catalog.refuses(words))
-    .map((duty, (words, stints)) => Statement { duty, text: statement_text(words, stints) })
+  var drafts = List<Statement>()
+  for duty, (words, stints) in confirmed_work(catalog, answers) {
+    if not catalog.refuses(words) {
+      drafts.push(Statement { duty, text: statement_text(words, stints) })
+    }
+  }
+
+  drafts
 }
 
 // The other confirmed duties, in order of id.
@@ -71,7 +76,8 @@ pub fn withheld_duties(catalog: Catalog, answers: [Answer]) -> List<DutyId> {
         and is_withheld(catalog, id))
   }
 
-  confirmed_work(catalog, answers).filter((_, (words, _)) => catalog.refuses(words)).keys().sorted()
+  work = confirmed_work(catalog, answers)
+  work.keys().filter(duty => catalog.refuses(work[duty].0)).sorted()
 }
 
 fn statement_text(words: Str, stints: [Stint]) -> Text {
