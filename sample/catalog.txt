@@ -21,5 +21,5 @@ courses/cpr {"name":"CPR","hours":6}
 courses/emt-bridge {"name":"EMT Bridge","hours":80,"prepares_for":["emt"],"prerequisites":["cpr"]}
 occupations/diesel-mechanic {"name":"Diesel Mechanic","skills":[{"skill":"diesel","months":24,"independence":"independent","within_months":120}]}
 occupations/equipment-technician {"name":"Heavy Equipment Technician","skills":[{"skill":"diesel","months":12},{"skill":"hydraulics"},{"skill":"electrical"}]}
-occupations/truck-driver {"name":"Truck Driver","skills":[{"skill":"driving","months":6}],"licenses":["cdl"]}
+occupations/truck-driver {"name":"Truck Driver","skills":[{"skill":"driving","months":6,"accepts_training":true}],"licenses":["cdl"]}
 occupations/ambulance-crew {"name":"Ambulance Crew Member","skills":[{"skill":"trauma","within_months":36}],"licenses":["emt"]}

@@ -82,7 +82,7 @@ pub data Requirement is Json {
   months: MonthCount = 1,
   independence: Independence = :assisted,
   within_months: MonthCount? = none,
-  accepts_training: Bool = true,  // whether a course that teaches the skill will do instead
+  accepts_training: Bool,  // whether a course that teaches the skill will do instead
 }
 
 pub type Requirements = List<Requirement>
@@ -90,3 +90,53 @@ pub type Requirements = List<Requirement>
     "must be 1 to 30 different skills"
 
 pub data Occupation is Json { name: Name, skills: Requirements, licenses: Licenses = [] }
+
+// A requirement as a counselor sends it. Only `within_months` may be null.
+pub data SentRequirement {
+  skill: SkillId,
+  months: MonthCount = 1,
+  independence: Independence = :assisted,
+  within_months: MonthCount?? = none,
+  accepts_training: Bool? = none,
+}
+
+pub SentRequirement is Json { null_is_none = false }
+
+// Unless the counselor says otherwise, a course only stands in for a month of assisting.
+pub fn SentRequirement.in_force(self) -> Requirement {
+  claim result.skill == @skill and result.months == @months and result.independence == @independence
+  claim result.within_months == (@within_months else none)
+  claim if @accepts_training is some(said) {
+    result.accepts_training == said
+  } else {
+    result.accepts_training == (@months == 1 and @independence is :assisted)
+  }
+
+  Requirement {
+    skill: @skill,
+    months: @months,
+    independence: @independence,
+    within_months: @within_months else none,
+    accepts_training: @accepts_training else (@months == 1 and @independence is :assisted),
+  }
+}
+
+pub type SentRequirements = List<SentRequirement>
+  where 1 <= it.size <= 30 and has_no_repeats(it.map(sent => sent.skill)),
+    "must be 1 to 30 different skills"
+
+pub data SentOccupation is Json { name: Name, skills: SentRequirements, licenses: Licenses = [] }
+
+pub fn SentOccupation.in_force(self) -> Occupation {
+  // No course stands in for longer or more independent work unless the counselor said so.
+  claim every required in result.skills {
+    if required.accepts_training
+        and (required.months > 1 or required.independence.is_at_least(:supervised)) {
+      any sent in @skills {
+        sent.skill == required.skill and sent.accepts_training == true
+      }
+    }
+  }
+
+  Occupation { name: @name, skills: @skills.map(sent => sent.in_force()), licenses: @licenses }
+}

@@ -1,4 +1,6 @@
-import ./fixtures { answer_duty, mechanic, month, sample_catalog, stint_of, test_day, this_month }
+import ./fixtures {
+  answer_duty, mechanic, month, sample_catalog, stint_of, teachable, test_day, this_month,
+}
 import ./profile { Holding, Stint }
 
 const seasoned = Requirement {
@@ -6,6 +8,7 @@ const seasoned = Requirement {
   months: 12,
   independence: :independent,
   within_months: 24,
+  accepts_training: true,
 }
 
 fn is_seasoned(stints: [Stint]) -> Bool {
@@ -42,10 +45,10 @@ test "a course meets a requirement that accepts training, while it's recent enou
   profile.put_course("equipment", "Heavy Equipment Systems", month("2026-03"), this_month)
   profile.put_course("fluid-power", "Fluid Power", month("2001-01"), this_month)
   candidate = Candidate(catalog, profile, test_day)
-  expect candidate.meets(Requirement { skill: "hydraulics", within_months: 12 }) == :training
-  expect candidate.meets(Requirement { skill: "hydraulics", within_months: 11 }) is none
+  expect candidate.meets(Requirement { ..teachable("hydraulics"), within_months: 12 }) == :training
+  expect candidate.meets(Requirement { ..teachable("hydraulics"), within_months: 11 }) is none
   expect candidate.meets(Requirement { skill: "hydraulics", accepts_training: false }) is none
-  expect candidate.meets(Requirement { skill: "diesel" }) is none
+  expect candidate.meets(teachable("diesel")) is none
 }
 
 test "years of driving and the course for a license still leave the license to get" {

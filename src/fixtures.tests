@@ -3,8 +3,8 @@ import json
 import time
 import ./catalog { Catalog, Entry }
 import ./entries {
-  Course, CourseId, Duty, DutyId, Independence, License, LicenseId, Occupation, OccupationId, Skill,
-  SkillId, Specialty, SpecialtyId,
+  Course, CourseId, Duty, DutyId, Independence, License, LicenseId, Occupation, OccupationId,
+  Requirement, SentOccupation, Skill, SkillId, Specialty, SpecialtyId,
 }
 import ./months { Month }
 import ./profile { Answer, Posting, PostingId, Profile, Stint }
@@ -34,10 +34,13 @@ pub fn put_entry(edit catalog: Catalog, path: Str, body: Str) {
     ["duties", id] => Duty.put(edit catalog, DutyId(id), json.decode<Duty>(body))
     ["courses", id] => Course.put(edit catalog, CourseId(id), json.decode<Course>(body))
     ["occupations", id] =>
-      Occupation.put(edit catalog, OccupationId(id), json.decode<Occupation>(body))
+      Occupation.put(edit catalog, OccupationId(id), json.decode<SentOccupation>(body).in_force())
     else => panic("that isn't an entry's path")
   }
 }
+
+// A requirement that any course in the skill meets.
+pub fn teachable(skill: SkillId) -> Requirement { Requirement { skill, accepts_training: true } }
 
 // The day on which scenes start, too.
 pub const test_day = time.Date { year: 2027, month: 3, day: 1 }

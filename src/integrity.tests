@@ -4,7 +4,7 @@ import json
 import random
 import ./catalog { Entry }
 import ./entries { Course, Duty, Occupation, Skill, Specialty }
-import ./fixtures { put_entry }
+import ./fixtures { put_entry, teachable }
 
 // An entry as the model sees it: its words, and the paths of the entries that it refers to.
 data Plain { words: Text, refers_to: List<Text> }
@@ -42,7 +42,7 @@ fn draw_entry(edit rng: random.Rng, kind: Str) -> (Text, Plain) {
 
   if kind == "occupations" {
     skill = ids[rng.below(3)]
-    body = body.put("skills", [entries.Requirement { skill: SkillId(skill) }])
+    body = body.put("skills", [teachable(SkillId(skill))])
     refers_to.push("skills/{skill}")
   }
 

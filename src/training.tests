@@ -2,13 +2,12 @@ import graph
 import random
 import ./catalog { Entry }
 import ./entries { Course, Requirement, Skill }
-import ./fixtures { put_entry, sample_catalog }
+import ./fixtures { put_entry, sample_catalog, teachable }
 
 fn route_for(skills: [SkillId], licenses: [LicenseId] = [], finished: [CourseId] = []) -> Route {
   var catalog = sample_catalog()
   put_entry(edit catalog, "licenses/pilot", `{"name":"Pilot"}`)
-  Planner(catalog, finished)
-    .route(Gaps { skills: skills.map(skill => Requirement { skill }), licenses })
+  Planner(catalog, finished).route(Gaps { skills: skills.map(skill => teachable(skill)), licenses })
 }
 
 test "one course that closes two gaps beats two that close one each" {
@@ -72,7 +71,7 @@ test "a route through any catalog closes its gaps, in order, in the hours that i
   var rng = random.new(seed)
   (skills, (catalog, ids)) = (drawn_skills, draw_courses(edit rng))
   finished = ids.filter(_ => rng.below(3) == 0)
-  gaps = Gaps { skills: skills.map(skill => Requirement { skill }), licenses: [] }
+  gaps = Gaps { skills: skills.map(skill => teachable(skill)), licenses: [] }
   route = Planner(catalog, finished).route(gaps)
   taken = route.courses.map(id => catalog.course(id))
   expect route.hours == taken.sum(course => course.hours)
@@ -110,7 +109,7 @@ test "no set of courses closes the same gaps in fewer hours" (seed: u64) {
     }
   }
 
-  gaps = Gaps { skills: wanted.map(skill => Requirement { skill }), licenses: [] }
+  gaps = Gaps { skills: wanted.map(skill => teachable(skill)), licenses: [] }
   route = Planner(catalog, finished).route(gaps)
   expect route.is_shortest and route.hours == valid_hours.min()
 }
@@ -120,7 +119,7 @@ test "a course that's taken again comes before all that builds on it, however fa
 ) {
   var rng = random.new(seed)
   (catalog, ids) = draw_courses(edit rng)
-  gaps = Gaps { skills: drawn_skills.map(skill => Requirement { skill }), licenses: [] }
+  gaps = Gaps { skills: drawn_skills.map(skill => teachable(skill)), licenses: [] }
   route = Planner(catalog, ids.filter(_ => rng.below(4) > 0)).route(gaps).courses
   for at, id in route {
     builds_on = graph.reachable([id], other => catalog.course(other).prerequisites)
@@ -144,6 +143,6 @@ test "a route has no course that a longer one in it makes pointless" {
     }
   }
 
-  gaps = Gaps { skills: skills.map(skill => Requirement { skill }), licenses: [] }
+  gaps = Gaps { skills: skills.map(skill => teachable(skill)), licenses: [] }
   expect Planner(catalog, []).route(gaps).hours == 100 + 7 * 40
 }

@@ -89,7 +89,8 @@ fn load_catalog(admin: web.Client, count: Int) {
   }
 
   for i in 0..count {
-    skills = some_ids(edit rng, 30, 35).map(skill => Requirement { skill, months: 1_200 })
+    skills = some_ids(edit rng, 30, 35)
+      .map(skill => Requirement { skill, months: 1_200, accepts_training: true })
     job = json.object()
       .put("name", name)
       .put("skills", skills)
@@ -98,7 +99,7 @@ fn load_catalog(admin: web.Client, count: Int) {
   }
 }
 
-data Requirement is json.Json { skill: Text, months: Int }
+data Requirement is json.Json { skill: Text, months: Int, accepts_training: Bool }
 data Stint is json.Json { from: Text, to: Text, independence: Text }
 
 fn fill_profile(veteran: web.Client, count: Int) {

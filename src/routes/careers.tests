@@ -1,4 +1,4 @@
-import server/scenarios
+import server/scenarios { TestClient }
 import /src/scenes { add_posting, engines_answer, logged_in, signed_up, with_sample_catalog }
 
 with scenarios
@@ -50,9 +50,34 @@ test "the shortlist comes with courses that close several of its gaps" {
   })
 }
 
+fn let_mechanics_train(admin: TestClient) {
+  mechanic = `{"name":"Diesel Mechanic","skills":[{"skill":"diesel","months":24,`
+    + `"independence":"independent","within_months":120,"accepts_training":true}]}`
+  expect admin.put("/catalog/occupations/diesel-mechanic", mechanic).status() == 200
+}
+
+test "a short course replaces years of work only once a counselor says so" {
+  with_sample_catalog(() => {
+    (admin, di, path) = (logged_in("admin"), signed_up("di"), "/me/occupations/diesel-mechanic")
+    open_day = `{"name":"Open Day","hours":1,"teaches":["diesel"]}`
+    expect admin.put("/catalog/courses/open-day", open_day).status() == 200
+    expect di.get(path).json_at("route")
+      == `{"courses":[],"hours":0,"is_shortest":true,"no_course_for":[{"skill":"diesel"}]}`
+
+    expect di.put("/me/courses/open-day", `{"finished":"2027-02"}`).status() == 204
+    expect di.get(path).json_at("is_qualified") == "false"
+    expect di.get(path).json_at("met_by_training") == "[]"
+
+    let_mechanics_train(admin)
+    expect di.get(path).json_at("is_qualified") == "true"
+    expect di.get(path).json_at("met_by_training") == `["diesel"]`
+  })
+}
+
 test "a new course under a removed one's id isn't finished by those who took the old one" {
   with_sample_catalog(() => {
     (admin, ann) = (logged_in("admin"), signed_up("ann"))
+    let_mechanics_train(admin)
     expect admin.put("/catalog/courses/intro", `{"name":"Typing","hours":2}`).status() == 200
     expect ann.put("/me/courses/intro", `{"finished":"2026-01"}`).status() == 204
     expect admin.delete("/catalog/courses/intro").status() == 204

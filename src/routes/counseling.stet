@@ -4,8 +4,8 @@ import server/http { Request, Response, SignedIn, Staff }
 import server/verbs { Verbs }
 import /src/catalog { Entry }
 import /src/entries {
-  Course, CourseId, Duty, DutyId, License, LicenseId, Occupation, OccupationId, Skill, SkillId,
-  Specialty, SpecialtyId,
+  Course, CourseId, Duty, DutyId, License, LicenseId, Occupation, OccupationId, SentOccupation,
+  Skill, SkillId, Specialty, SpecialtyId,
 }
 import /src/state { database }
 import ./replies { Items, PageSize, with_id }
@@ -106,8 +106,11 @@ fn add_occupation_routes(edit router: http.Router<Text>) {
   // allow(mass-assignment): a counselor sets every field.
   router.write(
     "PUT /catalog/occupations/:id",
-    (by: Counselor, request: Request, id: OccupationId, entry: Occupation) => put(
-      by, request, id, entry,
+    (by: Counselor, request: Request, id: OccupationId, sent: SentOccupation) => put(
+      by,
+      request,
+      id,
+      sent.in_force(),
     ),
   )
   router.write(

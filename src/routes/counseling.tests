@@ -1,4 +1,4 @@
-import server/scenarios { anonymous }
+import server/scenarios { anonymous, kill, start }
 import /src/scenes { logged_in, signed_up, with_sample_catalog, with_server }
 
 with scenarios
@@ -91,5 +91,41 @@ test "an occupation's requirements have defaults, and name each skill once" {
     for skills in ["", `{"skill":"diesel"},{"skill":"diesel"}`, `{"skill":"diesel","months":0}`] {
       expect admin.put(path, `{"name":"N","skills":[LIST]}`.replace("LIST", skills)).status() == 400
     }
+  })
+}
+
+fn job_with(requirement: Str) -> Text { `{"name":"N","skills":[ONE]}`.replace("ONE", requirement) }
+
+test "a requirement accepts training as it's sent, or else if it's one month of assisting" {
+  with_sample_catalog(() => {
+    (admin, path) = (logged_in("admin"), "/catalog/occupations/new")
+    for (requirement, accepts) in [
+      (`{"skill":"diesel"}`, true),
+      (`{"skill":"diesel","months":1,"independence":"assisted"}`, true),
+      (`{"skill":"diesel","within_months":12}`, true),
+      (`{"skill":"diesel","within_months":null}`, true),
+      (`{"skill":"diesel","months":2}`, false),
+      (`{"skill":"diesel","independence":"supervised"}`, false),
+      (`{"skill":"diesel","accepts_training":false}`, false),
+      (`{"skill":"diesel","months":24,"independence":"led","accepts_training":true}`, true),
+    ] {
+      saved = admin.put(path, job_with(requirement))
+      expect saved.json_at("skills.0.accepts_training") == "{accepts}"
+      expect admin.get(path).body == saved.body
+    }
+
+    expect admin.put(path, job_with(`{"skill":"diesel","accepts_training":null}`)).status() == 400
+  })
+}
+
+// An earlier version saved the value that it showed, just as this one saves a value that's sent.
+test "a saved occupation goes on accepting training after a restart" {
+  with_sample_catalog(() => {
+    (admin, path) = (logged_in("admin"), "/catalog/occupations/old")
+    job = job_with(`{"skill":"diesel","months":24,"accepts_training":true}`)
+    expect admin.put(path, job).status() == 200
+    kill()
+    start([])
+    expect admin.get(path).json_at("skills.0.accepts_training") == "true"
   })
 }
