@@ -113,13 +113,14 @@ pub fn Words.mentions_indexed(self, next_key: fn(Str) -> Text?) -> Bool {
   var breaks = copy @breaks
   breaks.dedup()
   for at, start in breaks {
+    var key = ""
     for end in breaks[at + 1..] {
-      run = @letters[start..end].utf8_lossy()
+      run = @letters[start..end].utf8() else panic("a break is between two characters")
       if run.strip_suffix("s") is some(singular) and next_key(singular) == singular { return true }
-      key = next_key(run) else break
+      if key < run { key = next_key(run) else break }
 
       // A plus sign sorts before every letter and digit, so no other key comes between.
-      if key == run or (key == "{run}+" and @pluses.has(end)) { return true }
+      if key == run or (key.strip_suffix("+") == run and @pluses.has(end)) { return true }
       if not key.starts_with(run) { break }  // No title goes on from here.
     }
   }
