@@ -60,14 +60,28 @@ letters, digits or hyphens.
 | `GET /me/questions?limit=5` | The next questions, and the postings to answer each for |
 | `GET /me/answers`; `PUT`, `DELETE /me/postings/:id/answers/:duty` | The `question` as asked, and `performed`: stints of `from`, `to`, `independence`, or `[]` for no |
 | `GET /me/licenses`; `PUT`, `DELETE /me/licenses/:id` | `expires?`, a date |
-| `GET /me/courses`; `PUT`, `DELETE /me/courses/:id` | `finished`, a month. The list says whether each still `counts` |
-| `GET /me/skills` | Credited skills, with their duties, months and recency |
+| `GET /me/courses`; `PUT`, `DELETE /me/courses/:id` | `finished`, a month. The list says whether each `counts` |
+| `GET /me/skills` | Credited skills, with their duties, months and recency. A withheld `name` is left out |
 | `GET /me/shortlist` | Suitable occupations with their routes, and courses that close several gaps |
 | `GET /me/occupations/:id` | The gaps and the route for any one occupation |
-| `GET /me/statements`; `PUT`, `DELETE /me/statements/:duty/approval` | Drafts, each approved by sending back its `text` |
+| `GET /me/statements`; `PUT`, `DELETE /me/statements/:duty/approval` | Drafts, each approved by sending back its `text`. `withheld` lists the confirmed duties that have none |
 | `GET /me/resume` | Approved statements, their skills, and the licenses held |
 
 Independence is `assisted`, `supervised`, `independent` or `led`, from least to most.
+
+## For counselors
+
+- **List a bare title as an alias,** such as "paramedic" for "Paramedic License". A skill's name or a
+  duty's statement is refused if it has a license's name or alias, but the check doesn't guess at
+  part of a name, a short form or an irregular plural.
+- **Mend the wording that the log names** as the server starts. It was saved before it was refused,
+  and is withheld from veterans' drafts, skills and résumés until it passes. Veterans have to approve
+  a reworded statement again.
+- **Say when a course will do.** If you leave out `accepts_training`, it's true for one month at
+  `assisted`, which is what a requirement asks by default, and otherwise false.
+- **Look over the occupations that an earlier version saved.** There `accepts_training` was true
+  unless you said otherwise, and they keep that value. So a short course may still stand in for
+  years of work. Save each such requirement again with `accepts_training` false or left out.
 
 ## How sure it is
 
@@ -88,21 +102,29 @@ Independence is `assisted`, `supervised`, `independent` or `led`, from least to 
   A skill's months are the calendar months that those duties cover, each once.
 - A requirement is met by experience exactly if confirmed work that was independent enough covers
   enough months, one of them recent enough. Otherwise it's a gap, unless it accepts training and the
-  veteran finished a course in the skill recently enough, and it hasn't been renamed since.
+  veteran finished a course in the skill recently enough.
+- A course counts as finished exactly if the veteran's record has its id and its current name.
+- A requirement that a counselor sends accepts training if they said so. If they said nothing, it
+  does exactly if it asks for one month of assisting.
 - A required license is a gap unless the veteran recorded it under its current name and it hasn't
   expired. They're shown as qualified exactly if there's no gap.
 - A route has a course for every gap that some course would close, and lists just the others in
   `no_course_for`. It leaves out a license that the veteran has already finished a course for.
 - In every route, including a suggested course's, no course comes twice, and the hours are the sum
   of its courses'. Each prerequisite comes earlier, unless it's finished and isn't taken again.
-- Every confirmed duty has a draft, and no other does. It starts with the duty's statement and the
-  months that the duty covers, each once.
+- Every confirmed duty is withheld if its statement is found to read as a license, and otherwise has
+  a draft. No other duty has either. A draft starts with the duty's statement and the months that
+  the duty covers, each once.
 - A résumé has exactly the current drafts that were approved word for word, the skills of those
-  duties, and the licenses that are held today.
+  duties, and the licenses that are held today. But a skill's name that's found to read as a license
+  is left out, there and in the list of skills. Finding such wording is only tested.
 
 **Only tested:**
 - Which wording reads as a license. The check goes by words, so it misses a protected title that no
   counselor has listed, a short form, an irregular plural or a disguised spelling.
+- That saved wording is withheld exactly if the catalog would refuse it now. Withholding looks titles
+  up in an index, which is compared with the check that an edit gets. src/withholding.tests tries it
+  on data from a stand-in for an earlier version.
 - That the routes pass those functions the right data, such as which courses are finished, and report
   their answers. src/model.tests and src/course_model.tests compare the server's skills, gaps, routes
   and résumés with plain models.
