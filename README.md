@@ -71,8 +71,8 @@ Independence is `assisted`, `supervised`, `independent` or `led`, from least to 
 
 ## For counselors
 
-- **List a bare title as an alias,** such as "paramedic" for "Paramedic License". A skill's name or a
-  duty's statement is refused if it has a license's name or alias, but the check doesn't guess at
+- **List a bare title as an alias,** such as "paramedic" for "Paramedic License". A skill's name or
+  a duty's statement is refused if it has a license's name or alias, but the check doesn't guess at
   part of a name, a short form or an irregular plural.
 - **Mend the wording that the log names** as the server starts. It was saved before it was refused,
   and is withheld from veterans' drafts, skills and résumés until it passes. Veterans have to approve
@@ -122,9 +122,9 @@ Independence is `assisted`, `supervised`, `independent` or `led`, from least to 
 **Only tested:**
 - Which wording reads as a license. The check goes by words, so it misses a protected title that no
   counselor has listed, a short form, an irregular plural or a disguised spelling.
-- That saved wording is withheld exactly if the catalog would refuse it now. Withholding looks titles
-  up in an index, which is compared with the check that an edit gets. src/withholding.tests tries it
-  on data from a stand-in for an earlier version.
+- That saved wording is withheld exactly if the catalog would refuse it now. Withholding looks
+  titles up in an index, which is compared with the check that an edit gets. src/withholding.tests
+  tries it, and the order of `withheld`, on data from a stand-in for an earlier version.
 - That the routes pass those functions the right data, such as which courses are finished, and report
   their answers. src/model.tests and src/course_model.tests compare the server's skills, gaps, routes
   and résumés with plain models.

@@ -229,6 +229,7 @@ pub fn Catalog.refuses(self, text: Str) -> Bool {
   })
 }
 
+// The same, for claims.
 pub spec fn is_refused(catalog: Catalog, text: Str) -> Bool {
   if catalog.refuses(text) returns does { does }
 }
