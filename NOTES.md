@@ -7,8 +7,9 @@ None.
 1. I'm credited with a skill only from a duty that I confirmed. My job title, a duty that I denied
    and a course that I took credit nothing.
 2. No month of my experience is counted twice, however my postings and duties overlap.
-3. A training route never sends me to a course before its prerequisites, even one that I'm taking
-   again, and leaves none out. It closes every gap that a course can, in the hours that it says.
+3. A training route never sends me to a course before a prerequisite that's in the route, even one
+   that's waived or that I'm taking again. It closes every gap that an open course can, in the hours
+   that it says.
 4. My experience is never presented as a license that I don't hold.
 5. My résumé has no statement that I didn't approve, word for word, and no skill but theirs.
 6. Only I can see or change my record, and only counselors can change the catalog.
@@ -18,6 +19,10 @@ None.
 9. A course that I recorded never counts as a different course.
 10. In an occupation that's saved from now on, a course stands in for more than a month of work, or
     for more than assisting, only if a counselor said so.
+11. I'm never sent to a course whose `requires` I don't meet today.
+12. A route skips a prerequisite only if I finished it, or if my confirmed work or a license that I
+    hold waives it, and it names each waiver.
+13. A waiver never closes a gap.
 
 ## Other rules
 - Everything is on the veteran's word. Nobody verifies a duty, a license or a finished course.
@@ -35,14 +40,28 @@ None.
   It's still listed, with `counts: false`.
 - An approval counts only while the draft has the same words.
 - Questions are ordered by what the best answer would do: the occupations that it would leave with
-  no gap, then the share of gaps that it would close. Those that help with none are asked last.
+  no gap, then the share of gaps that it would close, then whether it would meet a skill condition
+  that's now unmet, in either list of any course. Those that help with none are asked last.
 - For a requirement, only work that was independent enough counts, toward both its months and its
   recency. `within_months` limits how long ago the latest such month, or the course, may be.
 - A finished course may meet a requirement that has `accepts_training`, which is then shown as met
   by training. It never credits a skill, and never reaches the résumé.
 - If a counselor leaves out `accepts_training`, it's true only for a requirement of one month at
   `assisted`, whatever its `within_months`. A value that's sent stands, and a saved one is kept.
-- A course requires only other courses, and neither experience nor a license waives one.
+- A course's conditions are judged afresh at each request. Only confirmed work meets a skill
+  condition, and only holding a license meets one for a license. No course meets either, finished or
+  planned. A list may repeat a condition, or name a skill twice.
+- A course is open to a veteran who meets its `requires`, if each prerequisite is finished, waived or
+  open. A closed course is in no route or suggestion, and a gap that only closed courses would close
+  is in `no_course_for`. Anyone may record one as finished, and it counts, but it isn't taken again.
+- A waived prerequisite is skipped even if it's closed, and its own prerequisites aren't needed on
+  its account. Waived isn't finished: it meets no requirement, prepares for no license, and puts no
+  occupation on the shortlist. A route that uses that course to close a gap takes it in full.
+- `waived` has each direct prerequisite of a route's courses that's neither finished nor in the
+  route, once, in order of id, with the first condition in its `waived_by` that the veteran meets.
+- `blocked_by` looks at the course and all that would have to be taken first, even behind a closed
+  one. It has those whose own `requires` fail, in order of id, with their unmet conditions in the
+  counselor's order.
 - The shortlist has up to ten occupations that ask for a skill in which the veteran has some
   experience or training. Of the 50 closest by gaps, it prefers those with the fewest gaps that no
   course closes, and then the fewest hours.
