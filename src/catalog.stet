@@ -6,8 +6,8 @@ import graph
 import json { Json }
 import server/store { Table }
 import ./entries {
-  Course, CourseId, Duty, DutyId, License, LicenseId, Occupation, OccupationId, Skill, SkillId,
-  Specialty, SpecialtyId,
+  Condition, Course, CourseId, Duty, DutyId, License, LicenseId, Occupation, OccupationId, Skill,
+  SkillId, Specialty, SpecialtyId,
 }
 import ./integrity {
   avoids_license, describes_work, has_no_cycle, names_no_license, saving_adds_no_cycle,
@@ -85,7 +85,10 @@ pub Skill is Entry {
 
   fn remove(edit catalog: Catalog, id: SkillId) {
     check_unused("duties", catalog.duties, duty => duty.skills.has(id))
-    check_unused("courses", catalog.courses, course => course.teaches.has(id))
+    check_unused("courses", catalog.courses, course => {
+      course.teaches.has(id) or course.has_condition(it => it is :work(work) and work.skill == id)
+    })
+
     check_unused("occupations", catalog.occupations, job => job.skills.any(it => it.skill == id))
     catalog.skills.remove(id)
   }
@@ -129,7 +132,10 @@ pub License is Entry {
   }
 
   fn remove(edit catalog: Catalog, id: LicenseId) {
-    check_unused("courses", catalog.courses, course => course.prepares_for.has(id))
+    check_unused("courses", catalog.courses, course => {
+      course.prepares_for.has(id) or course.has_condition(it => it == :license(id))
+    })
+
     check_unused("occupations", catalog.occupations, job => job.licenses.has(id))
     catalog.licenses.remove(id)
   }
@@ -161,6 +167,8 @@ pub Course is Entry {
     check_listed("teaches", entry.teaches, catalog.skills)
     check_listed("prepares_for", entry.prepares_for, catalog.licenses)
     check_listed("prerequisites", entry.prerequisites, catalog.courses)
+    catalog.check_conditions("requires", entry.requires)
+    catalog.check_conditions("waived_by", entry.waived_by)
     earlier = graph.reachable(entry.prerequisites, other => catalog.prerequisites_of(other))
     if earlier.has(id) {
       fail error.conflict("a course can't come before itself", code: "cycle")
@@ -204,6 +212,17 @@ pub fn Catalog.course(self, id: CourseId) -> Course {
 
 fn Catalog.prerequisites_of(self, id: CourseId) -> List<CourseId> {
   @courses.get(id)?.prerequisites else []
+}
+
+fn Catalog.check_conditions(self, field: Str, conditions: [Condition]) {
+  for at, condition in conditions {
+    is_listed = match condition {
+      :license(license) => @licenses.has(license)
+      :work(work) => @skills.has(work.skill)
+    }
+
+    if not is_listed { fail unlisted("{field}[{at}]") }
+  }
 }
 
 // A skill's name and a duty's statement go on the résumé of anyone with that experience, whatever

@@ -59,6 +59,12 @@ pub data Course is Json {
   teaches: Skills = [],
   prepares_for: Licenses = [],
   prerequisites: Prerequisites = [],
+  requires: Conditions = [],   // All of these must be met to take it.
+  waived_by: Conditions = [],  // Any one of these excuses it as a prerequisite.
+}
+
+pub fn Course.has_condition(self, matches: fn(Condition) -> Bool) -> Bool {
+  @requires.any(matches) or @waived_by.any(matches)
 }
 
 // How independently a duty was performed, from least to most.
@@ -139,4 +145,53 @@ pub fn SentOccupation.in_force(self) -> Occupation {
   }
 
   Occupation { name: @name, skills: @skills.map(sent => sent.in_force()), licenses: @licenses }
+}
+
+// What a course may ask of a veteran, besides other courses.
+pub type Condition = license(LicenseId) | work(Work)
+
+pub type Conditions = List<Condition> where it.size <= 20, "must be at most 20 conditions"
+
+// A requirement that only confirmed work meets.
+pub type Work = Requirement where not it.accepts_training
+
+// A condition as it's sent, shown and saved. Only `within_months` may be null.
+pub data ConditionFields {
+  license: LicenseId? = none,
+  skill: SkillId? = none,
+  months: MonthCount? = none,
+  independence: Independence? = none,
+  within_months: MonthCount?? = none,
+}
+
+pub ConditionFields is Json { null_is_none = false }
+
+pub Condition is StandIn {
+  rejection = "must have either a skill, or a license and nothing else"
+
+  fn stand_in(self) -> ConditionFields {
+    match self {
+      :license(license) => ConditionFields { license }
+      :work(work) => ConditionFields {
+        skill: work.skill,
+        months: work.months,
+        independence: work.independence,
+        within_months: if work.within_months is some(limit) { some(some(limit)) } else { none },
+      }
+    }
+  }
+
+  fn from_stand_in(take fields: ConditionFields) -> Condition? {
+    if fields.license is some(license) {
+      return if fields == ConditionFields { license } { :license(license) } else { none }
+    }
+
+    :work(Requirement {
+      skill: try fields.skill,
+      months: fields.months else 1,
+      independence: fields.independence else :assisted,
+      within_months: fields.within_months else none,
+      accepts_training: false,
+    })
+  }
 }

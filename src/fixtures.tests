@@ -3,8 +3,8 @@ import json
 import time
 import ./catalog { Catalog, Entry }
 import ./entries {
-  Course, CourseId, Duty, DutyId, Independence, License, LicenseId, Occupation, OccupationId,
-  Requirement, SentOccupation, Skill, SkillId, Specialty, SpecialtyId,
+  Condition, Course, CourseId, Duty, DutyId, Independence, License, LicenseId, Occupation,
+  OccupationId, Requirement, SentOccupation, Skill, SkillId, Specialty, SpecialtyId,
 }
 import ./months { Month }
 import ./profile { Answer, Posting, PostingId, Profile, Stint }
@@ -41,6 +41,11 @@ pub fn put_entry(edit catalog: Catalog, path: Str, body: Str) {
 
 // A requirement that any course in the skill meets.
 pub fn teachable(skill: SkillId) -> Requirement { Requirement { skill, accepts_training: true } }
+
+// A condition that any confirmed work in the skill meets.
+pub fn work_in(skill: SkillId) -> Condition {
+  :work(Requirement { skill, accepts_training: false })
+}
 
 // The day on which scenes start, too.
 pub const test_day = time.Date { year: 2027, month: 3, day: 1 }

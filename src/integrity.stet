@@ -2,7 +2,7 @@
 // by any route, stops that being so. None of this code runs.
 import server/store { Table }
 import ./catalog { Catalog, LicenseTable }
-import ./entries { CourseId, DutyId, License, LicenseId, OccupationId, SkillId }
+import ./entries { Condition, CourseId, DutyId, License, LicenseId, OccupationId, SkillId }
 import ./wording { Name, Title, Words }
 
 pub proof fn new_catalog_obeys_them() {
@@ -31,6 +31,17 @@ spec fn courses_refer_to_listed(catalog: Catalog) -> Bool {
       are_listed(course.teaches, catalog.skills)
         and are_listed(course.prepares_for, catalog.licenses)
         and are_listed(course.prerequisites, catalog.courses)
+        and conditions_refer_to_listed(catalog, course.requires)
+        and conditions_refer_to_listed(catalog, course.waived_by)
+    }
+  }
+}
+
+spec fn conditions_refer_to_listed(catalog: Catalog, conditions: [Condition]) -> Bool {
+  every condition in conditions {
+    match condition {
+      :license(license) => catalog.licenses.row(license) is not none
+      :work(work) => catalog.skills.row(work.skill) is not none
     }
   }
 }

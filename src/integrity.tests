@@ -4,7 +4,7 @@ import json
 import random
 import ./catalog { Entry }
 import ./entries { Course, Duty, Occupation, Skill, Specialty }
-import ./fixtures { put_entry, teachable }
+import ./fixtures { put_entry, teachable, work_in }
 
 // An entry as the model sees it: its words, and the paths of the entries that it refers to.
 data Plain { words: Text, refers_to: List<Text> }
@@ -38,6 +38,16 @@ fn draw_entry(edit rng: random.Rng, kind: Str) -> (Text, Plain) {
     chosen = ids.filter(_ => rng.below(4) == 0)
     body = body.put(field, chosen)
     refers_to += chosen.map(id => "{other_kind}/{id}")
+  }
+
+  if kind == "courses" {
+    for field in ["requires", "waived_by"] {
+      (skills, licenses) = (ids.filter(_ => rng.below(8) == 0), ids.filter(_ => rng.below(8) == 0))
+      conditions = skills.map(id => work_in(SkillId(id)))
+        + licenses.map(id => Condition.license(LicenseId(id)))
+      body = body.put(field, conditions)
+      refers_to += skills.map(id => "skills/{id}") + licenses.map(id => "licenses/{id}")
+    }
   }
 
   if kind == "occupations" {

@@ -73,7 +73,8 @@ fn use_staff_routes(admin: TestClient, member: Str) {
     ("/catalog/licenses/spare", `{"name":"Spare"}`),
     (
       "/catalog/courses/spare",
-      `{"name":"Spare","hours":1,"teaches":["diesel","trauma"],"prepares_for":["cdl","emt"]}`,
+      `{"name":"Spare","hours":1,"teaches":["diesel","trauma"],"prepares_for":["cdl","emt"],`
+        + `"requires":[{"skill":"diesel","months":12}],"waived_by":[{"license":"cdl"}]}`,
     ),
     (
       "/catalog/occupations/spare",

@@ -129,3 +129,77 @@ test "a saved occupation goes on accepting training after a restart" {
     expect admin.get(path).json_at("skills.0.accepts_training") == "true"
   })
 }
+
+fn course_with(list: Str, conditions: [Str]) -> Text {
+  `{"name":"N","hours":1,"FIELD":[ITEMS]}`
+    .replace("FIELD", list)
+    .replace("ITEMS", conditions.join(","))
+}
+
+test "a course's conditions are shown with their defaults, and outlast a restart" {
+  (list, other) = each(("requires", "waived_by"), ("waived_by", "requires"))
+  with_sample_catalog(() => {
+    (admin, path) = (logged_in("admin"), "/catalog/courses/new")
+    full = `{"skill":"trauma","months":1200,"independence":"led","within_months":36}`
+    plain = `{"skill":"trauma","months":1,"independence":"assisted"}`
+    license = `{"license":"emt"}`
+    sent = [full, `{"skill":"trauma"}`, license, `{"skill":"trauma","within_months":null}`]
+    saved = admin.put(path, course_with(list, sent))
+    expect saved.json_at(list) == "[{full},{plain},{license},{plain}]"
+    expect saved.json_at(other) == "[]"
+
+    kill()
+    start([])
+    expect admin.get(path).body == saved.body
+  })
+}
+
+test "a course with a bad condition, or too many, isn't saved" {
+  list = each("requires", "waived_by")
+  with_sample_catalog(() => {
+    (admin, path) = (logged_in("admin"), "/catalog/courses/new")
+    for condition in [
+      `{}`,
+      `{"months":3}`,
+      `{"skill":"trauma","license":"emt"}`,
+      `{"license":"emt","months":3}`,
+      `{"license":"emt","months":1}`,
+      `{"license":"emt","independence":"assisted"}`,
+      `{"license":"emt","within_months":3}`,
+      `{"skill":"trauma","accepts_training":true}`,
+      `{"skill":"trauma","accepts_training":false}`,
+      `{"skill":"trauma","months":0}`,
+      `{"skill":"trauma","months":1201}`,
+      `{"skill":"trauma","months":null}`,
+      `{"skill":"trauma","within_months":0}`,
+      `{"skill":"nothing"}`,
+      `{"license":"nothing"}`,
+    ] {
+      refusal = admin.put(path, course_with(list, [`{"skill":"diesel"}`, condition]))
+      expect refusal.status() == 400 and refusal.text_at("field").starts_with("{list}[1]")
+    }
+
+    many = List<Str>.filled(21, `{"skill":"trauma"}`)
+    expect admin.put(path, course_with(list, many)).status() == 400
+    expect admin.get(path).status() == 404
+    expect admin.put(path, course_with(list, many[..20])).status() == 200
+  })
+}
+
+test "a skill or a license that only a condition names can't be removed" {
+  list = each("requires", "waived_by")
+  (path, condition) = each(
+    ("/catalog/licenses/forklift", `{"license":"forklift"}`),
+    ("/catalog/skills/forklift", `{"skill":"forklift"}`),
+  )
+
+  with_sample_catalog(() => {
+    admin = logged_in("admin")
+    expect admin.put(path, `{"name":"Forklift"}`).status() == 200
+    expect admin.put("/catalog/courses/new", course_with(list, [condition])).status() == 200
+    refusal = admin.delete(path)
+    expect refusal.status() == 409 and refusal.text_at("field") == "courses/new"
+    expect admin.put("/catalog/courses/new", course_with(list, [])).status() == 200
+    expect admin.delete(path).status() == 204
+  })
+}
