@@ -18,7 +18,8 @@ courses/circuits {"name":"Vehicle Circuits","hours":40,"teaches":["electrical"],
 courses/equipment {"name":"Heavy Equipment Systems","hours":60,"teaches":["hydraulics","electrical"],"prerequisites":["safety"]}
 courses/cdl-prep {"name":"CDL Preparation","hours":160,"teaches":["driving"],"prepares_for":["cdl"]}
 courses/cpr {"name":"CPR","hours":6}
-courses/emt-bridge {"name":"EMT Bridge","hours":80,"prepares_for":["emt"],"prerequisites":["cpr"]}
+courses/emt-bridge {"name":"EMT Bridge","hours":80,"prepares_for":["emt"],"prerequisites":["cpr"],"requires":[{"skill":"trauma","months":24,"independence":"independent"}]}
+courses/emt-basic {"name":"EMT Basic Course","hours":150,"teaches":["trauma"],"prepares_for":["emt"],"prerequisites":["cpr"]}
 occupations/diesel-mechanic {"name":"Diesel Mechanic","skills":[{"skill":"diesel","months":24,"independence":"independent","within_months":120}]}
 occupations/equipment-technician {"name":"Heavy Equipment Technician","skills":[{"skill":"diesel","months":12},{"skill":"hydraulics"},{"skill":"electrical"}]}
 occupations/truck-driver {"name":"Truck Driver","skills":[{"skill":"driving","months":6,"accepts_training":true}],"licenses":["cdl"]}

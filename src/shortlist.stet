@@ -1,7 +1,7 @@
 // The occupations that suit a veteran best, and the courses that help with several of their gaps.
 import ./entries { CourseId, Occupation, OccupationId }
 import ./fit { Candidate, Gaps }
-import ./sequence { can_be_followed, hours_of, route_hours }
+import ./sequence { hours_of, route_hours }
 import ./training { Gap, Planner, Route }
 
 const shortlist_size = 10
@@ -20,7 +20,7 @@ fn Prospect.met_count(self) -> Int {
 // if it took no hours.
 pub fn shortlist(candidate: Candidate, planner: Planner) -> List<(Prospect, Route)> {
   claim every listed in result {
-    can_be_followed(planner.catalog, planner.finished, listed.1.courses)
+    planner.admissions.allows(listed.1.courses)
       and listed.1.hours == hours_of(planner.catalog, listed.1.courses)
       and planner.is_complete(listed.0.gaps, listed.1)
       and listed.0.gaps == candidate.gaps(listed.0.occupation)
@@ -59,10 +59,10 @@ pub data Benefit { gaps: Set<Gap> = Set(), occupations: Set<OccupationId> = Set(
 // `route` is the course's prerequisites and then the course, and `hours` is for all of those.
 pub data Suggestion { course: CourseId, benefit: Benefit, route: List<CourseId>, hours: Int }
 
-// The courses that close two or more different gaps of these occupations.
+// The open courses that close two or more different gaps of these occupations.
 pub fn suggested_courses(planner: Planner, prospects: [Prospect]) -> List<Suggestion> {
   claim every suggestion in result {
-    can_be_followed(planner.catalog, planner.finished, suggestion.route)
+    planner.admissions.allows(suggestion.route)
       and suggestion.hours == hours_of(planner.catalog, suggestion.route)
       and suggestion.route.has(suggestion.course)
       and suggestion.benefit.gaps.size >= 2
@@ -87,7 +87,7 @@ pub fn suggested_courses(planner: Planner, prospects: [Prospect]) -> List<Sugges
   ranked.first_items(suggestion_count).map(((number, benefit, _)) => {
     route = planner.route_to_course(number)
     Suggestion {
-      course: planner.ids[number],
+      course: planner.admissions.open[number],
       benefit,
       route,
       hours: route_hours(planner.catalog, route),

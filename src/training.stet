@@ -1,11 +1,13 @@
 // Training routes that close a veteran's gaps.
 import bitset { BitSet }
 import json { Json }
+import ./admission { Admissions, is_admitted }
 import ./catalog { Catalog }
 import ./cover { Offer, is_closed, shortest_cover, total_hours }
 import ./entries { Course, CourseId, LicenseId, SkillId }
-import ./fit { Gaps }
-import ./sequence { can_be_followed, hours_of, route_hours, with_prerequisites }
+import ./fit { Candidate, Gaps }
+import ./schooling { finished_courses, is_finished }
+import ./sequence { hours_of, route_hours }
 
 const search_budget = 10_000
 
@@ -38,51 +40,56 @@ spec fn are_closers(catalog: Catalog, ids: [CourseId], closers: Closers) -> Bool
   }
 }
 
-// The catalog's courses as one veteran could take them. Each is numbered by its place in `ids`.
+// The courses that are open to one veteran. Each is numbered by its place in `admissions.open`.
 pub type Planner {
   pub readonly catalog: read Catalog,
-  pub readonly finished: Set<CourseId>,
-  pub readonly ids: List<CourseId>,
-  finished_numbers: BitSet,
+  pub readonly admissions: Admissions,
+  prepared_for: Set<LicenseId>,
   offers: List<Offer>,
   closers: Closers,
 }
-  claim every id: CourseId {
-    if @catalog.courses.row(id) is not none { @ids.has(id) }
-  }
-  claim every number: Int {
-    @finished_numbers.has(number) == (@ids.get(number) is some(id) and @finished.has(id))
+  claim identical(@catalog, @admissions.candidate.catalog)
+  claim every license: LicenseId {
+    @prepared_for.has(license) == is_prepared_for(@admissions.candidate, license)
   }
   claim every number, offer in @offers { offer.bundle.has(number) }
-  claim are_closers(@catalog, @ids, @closers)
+  claim are_closers(@catalog, @admissions.open, @closers)
 
-pub fn Planner.new(catalog: Catalog, finished_courses: [CourseId]) -> Planner {
-  claim identical(result.catalog, catalog)
-  claim every id: CourseId { result.finished.has(id) == finished_courses.has(id) }
+pub fn Planner.new(candidate: Candidate) -> Planner {
+  claim identical(result.admissions.candidate, candidate)
 
-  ids = with_prerequisites(catalog, Set(), catalog.courses.all().keys())
-  finished = Set.of(finished_courses)
-  var numbers = Map<CourseId, Size>(), offers = List<Offer>()
-  var closers: Closers = Map(), finished_numbers = BitSet()
-  for number, id in ids {
-    invariant are_closers(catalog, ids[..number], closers)
-    invariant every at: Int {
-      finished_numbers.has(at) == (ids[..number].get(at) is some(done) and finished.has(done))
-    }
+  (catalog, admissions) = (candidate.catalog, Admissions(candidate))
+  var numbers = Map<CourseId, Size>(), offers = List<Offer>(), closers: Closers = Map()
+  for number, id in admissions.open {
+    invariant are_closers(catalog, admissions.open[..number], closers)
 
     course = catalog.course(id)
     var bundle = BitSet.of([number])
     for needed in course.prerequisites {
-      if not finished.has(needed) { bundle.add_all(offers[numbers[needed]].bundle) }
+      if not admissions.skipped.has(needed) { bundle.add_all(offers[numbers[needed]].bundle) }
     }
 
     numbers[id] = number
     offers.push(Offer { hours: course.hours, bundle })
     add_closer(edit closers, course, number)
-    if finished.has(id) { finished_numbers.add(number) }
   }
 
-  Planner { catalog, finished, ids, finished_numbers, offers, closers }
+  Planner { catalog, admissions, prepared_for: licenses_prepared_for(candidate), offers, closers }
+}
+
+// A finished course counts here even if it's closed.
+spec fn is_prepared_for(candidate: Candidate, license: LicenseId) -> Bool {
+  any id: CourseId {
+    is_finished(candidate.catalog, candidate.profile, id)
+      and closes(candidate.catalog, id, :license(license))
+  }
+}
+
+fn licenses_prepared_for(candidate: Candidate) -> Set<LicenseId> {
+  claim every license: LicenseId { result.has(license) == is_prepared_for(candidate, license) }
+
+  finished = finished_courses(candidate.catalog, candidate.profile)
+  Set.of(finished.flat_map(id => candidate.catalog.course(id).prepares_for))
 }
 
 fn add_closer(edit closers: Closers, course: Course, number: Size) {
@@ -109,13 +116,7 @@ fn add_closer(edit closers: Closers, course: Course, number: Size) {
 }
 
 spec fn Planner.has_course_for(self, gap: Gap) -> Bool {
-  any id: CourseId { closes(@catalog, id, gap) }
-}
-
-spec fn Planner.is_prepared_for(self, license: LicenseId) -> Bool {
-  any id: CourseId {
-    @finished.has(id) and closes(@catalog, id, :license(license))
-  }
+  any id in @admissions.open { closes(@catalog, id, gap) }
 }
 
 // This is one of the gaps, and a course may close it.
@@ -124,7 +125,8 @@ spec fn Planner.calls_for_course(self, gaps: Gaps, gap: Gap) -> Bool {
     :skill(skill) => any required in gaps.skills {
       required.skill == skill and required.accepts_training
     }
-    :license(license) => gaps.licenses.has(license) and not @is_prepared_for(license)
+    :license(license) =>
+      gaps.licenses.has(license) and not is_prepared_for(@admissions.candidate, license)
   }
 }
 
@@ -141,8 +143,8 @@ spec fn has_none(numbers: BitSet) -> Bool {
   every number: Int { not numbers.has(number) }
 }
 
-// Each gap that calls for a course, with the courses that would close it, if there are any. A
-// license calls for none once the veteran has finished one that prepares for it.
+// Each gap that calls for a course, with the open courses that would close it, if there are any.
+// A license calls for none once the veteran has finished one that prepares for it.
 pub fn Planner.options(self, gaps: Gaps) -> List<(Gap, BitSet)> {
   claim every option in result {
     (@calls_for_course(gaps, option.0) and @are_closers_of(option.0, option.1))
@@ -168,7 +170,7 @@ pub fn Planner.options(self, gaps: Gaps) -> List<(Gap, BitSet)> {
   }
 
   for license in gaps.licenses {
-    if not @has_prepared_for(license) {
+    if not @prepared_for.has(license) {
       options.push((:license(license), @closers_of(:license(license))))
     }
   }
@@ -182,12 +184,6 @@ fn Planner.closers_of(self, gap: Gap) -> BitSet {
   @closers.get(gap) else BitSet()
 }
 
-fn Planner.has_prepared_for(self, license: LicenseId) -> Bool {
-  claim result == @is_prepared_for(license)
-
-  @closers.get(:license(license)) is some(courses) and courses.has_any(@finished_numbers)
-}
-
 pub data Route {
   courses: List<CourseId>,  // in the order to take them
   hours: Int,
@@ -195,7 +191,7 @@ pub data Route {
   no_course_for: List<Gap>,
 }
 
-// The route closes each gap that some course would, and names just the others.
+// The route closes each gap that some open course would, and names just the others.
 pub spec fn Planner.is_complete(self, gaps: Gaps, route: Route) -> Bool {
   (every gap: Gap {
     if @calls_for_course(gaps, gap) and @has_course_for(gap) {
@@ -210,9 +206,10 @@ pub spec fn Planner.is_complete(self, gaps: Gaps, route: Route) -> Bool {
 }
 
 pub fn Planner.route(self, gaps: Gaps) -> Route {
-  claim can_be_followed(@catalog, @finished, result.courses)
+  claim @admissions.allows(result.courses)
   claim result.hours == hours_of(@catalog, result.courses)
   claim @is_complete(gaps, result)
+  claim every id in result.courses { is_admitted(@admissions.candidate, id) }
 
   options = @options(gaps)
   closable = options.filter(((_, courses)) => not courses.is_empty()).map(((_, courses)) => courses)
@@ -242,8 +239,8 @@ pub fn Planner.route(self, gaps: Gaps) -> Route {
 }
 
 pub fn Planner.route_to_course(self, number: Size) -> List<CourseId> {
-  claim can_be_followed(@catalog, @finished, result)
-  claim @ids.get(number) is some(id) and result.has(id)
+  claim @admissions.allows(result)
+  claim @admissions.open.get(number) is some(id) and result.has(id)
 
   @in_order(@offers[number].bundle)
 }
@@ -253,10 +250,10 @@ pub fn Planner.hours_to_finish(self, number: Size) -> Int {
 }
 
 fn Planner.in_order(self, numbers: BitSet) -> List<CourseId> {
-  claim can_be_followed(@catalog, @finished, result)
+  claim @admissions.allows(result)
   claim every number: Int {
-    if numbers.has(number) { @ids.get(number) is some(id) and result.has(id) }
+    if numbers.has(number) { @admissions.open.get(number) is some(id) and result.has(id) }
   }
 
-  with_prerequisites(@catalog, @finished, numbers.list().map(number => @ids[number]))
+  @admissions.route_through(numbers.list().map(number => @admissions.open[number]))
 }

@@ -2,12 +2,24 @@ import graph
 import random
 import ./catalog { Entry }
 import ./entries { Course, Requirement, Skill }
-import ./fixtures { put_entry, sample_catalog, teachable }
+import ./fixtures { put_entry, sample_catalog, teachable, test_day, this_month }
+import ./profile { Profile }
+
+// The route for a veteran with no experience or licenses.
+fn plan(catalog: Catalog, finished: [CourseId], gaps: Gaps) -> Route {
+  var profile = Profile()
+  for id in finished {
+    profile.put_course(id, catalog.courses.get(id)?.name else "Gone", this_month, this_month)
+  }
+
+  candidate = Candidate(catalog, profile, test_day)
+  Planner(candidate).route(gaps)
+}
 
 fn route_for(skills: [SkillId], licenses: [LicenseId] = [], finished: [CourseId] = []) -> Route {
   var catalog = sample_catalog()
   put_entry(edit catalog, "licenses/pilot", `{"name":"Pilot"}`)
-  Planner(catalog, finished).route(Gaps { skills: skills.map(skill => teachable(skill)), licenses })
+  plan(catalog, finished, Gaps { skills: skills.map(skill => teachable(skill)), licenses })
 }
 
 test "one course that closes two gaps beats two that close one each" {
@@ -26,7 +38,7 @@ test "a course that was finished too long ago is taken again" {
 }
 
 test "the route to a license ends once its course is finished" {
-  expect route_for([], ["emt"]).courses == ["cpr", "emt-bridge"]
+  expect route_for([], ["emt"]).courses == ["cpr", "emt-basic"]
   expect route_for([], ["emt"], finished: ["emt-bridge"])
     == Route { courses: [], hours: 0, is_shortest: true, no_course_for: [] }
 }
@@ -40,7 +52,7 @@ test "a route names the gaps that no course closes, and closes the rest" {
 test "no course is offered where only experience will do" {
   catalog = sample_catalog()
   gaps = Gaps { skills: [Requirement { skill: "driving", accepts_training: false }], licenses: [] }
-  route = Planner(catalog, []).route(gaps)
+  route = plan(catalog, [], gaps)
   expect route.courses.is_empty() and route.no_course_for == [:skill("driving")]
 }
 
@@ -72,7 +84,7 @@ test "a route through any catalog closes its gaps, in order, in the hours that i
   (skills, (catalog, ids)) = (drawn_skills, draw_courses(edit rng))
   finished = ids.filter(_ => rng.below(3) == 0)
   gaps = Gaps { skills: skills.map(skill => teachable(skill)), licenses: [] }
-  route = Planner(catalog, finished).route(gaps)
+  route = plan(catalog, finished, gaps)
   taken = route.courses.map(id => catalog.course(id))
   expect route.hours == taken.sum(course => course.hours)
   for skill in skills {
@@ -110,7 +122,7 @@ test "no set of courses closes the same gaps in fewer hours" (seed: u64) {
   }
 
   gaps = Gaps { skills: wanted.map(skill => teachable(skill)), licenses: [] }
-  route = Planner(catalog, finished).route(gaps)
+  route = plan(catalog, finished, gaps)
   expect route.is_shortest and route.hours == valid_hours.min()
 }
 
@@ -120,7 +132,7 @@ test "a course that's taken again comes before all that builds on it, however fa
   var rng = random.new(seed)
   (catalog, ids) = draw_courses(edit rng)
   gaps = Gaps { skills: drawn_skills.map(skill => teachable(skill)), licenses: [] }
-  route = Planner(catalog, ids.filter(_ => rng.below(4) > 0)).route(gaps).courses
+  route = plan(catalog, ids.filter(_ => rng.below(4) > 0), gaps).courses
   for at, id in route {
     builds_on = graph.reachable([id], other => catalog.course(other).prerequisites)
     expect not builds_on.has_any(Set.of(route[at + 1..]))
@@ -144,5 +156,19 @@ test "a route has no course that a longer one in it makes pointless" {
   }
 
   gaps = Gaps { skills: skills.map(skill => teachable(skill)), licenses: [] }
-  expect Planner(catalog, []).route(gaps).hours == 100 + 7 * 40
+  expect plan(catalog, [], gaps).hours == 100 + 7 * 40
+}
+
+test "a closed course that's finished counts, but isn't taken again" {
+  var catalog = sample_catalog()
+  put_entry(
+    edit catalog,
+    "courses/cdl-prep",
+    `{"name":"N","hours":1,"teaches":["driving"],"prepares_for":["cdl"],`
+      + `"requires":[{"skill":"diesel"}]}`,
+  )
+  gaps = Gaps { skills: [teachable("driving")], licenses: ["cdl"] }
+  expect plan(catalog, [], gaps).no_course_for == [:skill("driving"), :license("cdl")]
+  route = plan(catalog, ["cdl-prep"], gaps)
+  expect route.courses.is_empty() and route.no_course_for == [:skill("driving")]
 }

@@ -7,7 +7,6 @@ import /src/catalog { Catalog }
 import /src/entries { CourseId, LicenseId, Occupation, OccupationId, Requirement, SkillId }
 import /src/fit { Basis, Candidate }
 import /src/licensing { is_held }
-import /src/schooling { finished_courses }
 import /src/shortlist { shortlist, suggested_courses }
 import /src/training { Gap, Planner, Route }
 import ./own { Veteran }
@@ -35,7 +34,7 @@ fn show_occupation(caller: Veteran, request: Request, occupation: OccupationId) 
   own.read(caller, request, (catalog, profile, today) => {
     listed = error.found(catalog.occupations.get(occupation))
     candidate = Candidate(catalog, profile, today)
-    route = Planner(catalog, finished_courses(catalog, profile)).route(candidate.gaps(listed))
+    route = Planner(candidate).route(candidate.gaps(listed))
     occupation_view(candidate, occupation, listed, route)
   })
 }
@@ -53,7 +52,7 @@ data ShortlistView is Json { occupations: List<OccupationView>, courses: List<Su
 fn show_shortlist(caller: Veteran, request: Request) -> ShortlistView {
   own.read(caller, request, (catalog, profile, today) => {
     candidate = Candidate(catalog, profile, today)
-    planner = Planner(catalog, finished_courses(catalog, profile))
+    planner = Planner(candidate)
     listed = shortlist(candidate, planner)
     occupations = listed.map(((prospect, route)) => {
       occupation_view(candidate, prospect.id, prospect.occupation, route)

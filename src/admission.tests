@@ -1,0 +1,118 @@
+// Conditions on courses, as veterans see them. The scenes are in January 2027.
+import json
+import server/scenarios { Reply, TestClient, move_clock }
+import ./scenes { load_sample_catalog, logged_in, signed_up, with_server }
+
+with scenarios
+
+// The scene is on 2027-01-09, and is given an admin.
+fn in_january(scene: fn(TestClient)) {
+  with_server(() => {
+    move_clock(-51 * 24h)
+    load_sample_catalog()
+    scene(logged_in("admin"))
+  })
+}
+
+fn put_entries(admin: TestClient, entries: [(Str, Str)]) {
+  for (path, body) in entries { expect admin.put("/catalog/{path}", body).status() == 200 }
+}
+
+fn posting_json(from: Str, to: Str) -> Text {
+  json.object()
+    .put("title", "T")
+    .put("specialty", "army-68w")
+    .put("from", from)
+    .put("to", to)
+    .finish()
+}
+
+fn answer(veteran: TestClient, posting: Str, duty: Str, from: Str, to: Str) {
+  question = veteran.get("/catalog/duties/{duty}").text_at("question")
+  body = `{"question":"Q","performed":[{"from":"FROM","to":"TO","independence":"independent"}]}`
+    .replace("Q", question)
+    .replace("FROM", from)
+    .replace("TO", to)
+  expect veteran.put("{posting}/answers/{duty}", body).status() == 200
+}
+
+// Adds a posting, all of which the veteran spent on this duty, and returns its path.
+fn confirm(veteran: TestClient, duty: Str, from: Str, to: Str) -> Text {
+  posting = "/me/postings/{veteran.post("/me/postings", posting_json(from, to)).text_at("id")}"
+  answer(veteran, posting, duty, from, to)
+  posting
+}
+
+fn finish(veteran: TestClient, course: Str) {
+  expect veteran.put("/me/courses/{course}", `{"finished":"2026-12"}`).status() == 204
+}
+
+fn ids_at(reply: Reply, path: Str) -> Text {
+  List.filled_by(reply.int_at("{path}.size"), i => Text(reply.text_at("{path}.{i}.id"))).join(" ")
+}
+
+// As in "cpr emt-basic: 156".
+fn route_to(veteran: TestClient, occupation: Str) -> Text {
+  reply = veteran.get("/me/occupations/{occupation}")
+  "{ids_at(reply, "route.courses")}: {reply.int_at("route.hours")}"
+}
+
+test "someone who never treated a patient isn't sent to the bridge course" {
+  in_january(_ => {
+    cy = signed_up("cy")
+    expect route_to(cy, "ambulance-crew") == "cpr emt-basic: 156"
+    finish(cy, "emt-basic")
+    expect cy.get("/me/occupations/ambulance-crew").json_at("met_by_training") == `["trauma"]`
+  })
+}
+
+test "overlapping postings don't open a course, and a correction does at once" {
+  in_january(_ => {
+    bo = signed_up("bo")
+    _ = confirm(bo, "casualties", "2025-01", "2026-06")
+    second = confirm(bo, "casualties", "2025-07", "2026-11")
+    expect route_to(bo, "ambulance-crew") == "cpr emt-basic: 156"
+
+    expect bo.put(second, posting_json("2025-07", "2026-12")).status() == 200
+    answer(bo, second, "casualties", "2025-07", "2026-12")
+    expect route_to(bo, "ambulance-crew") == "cpr emt-bridge: 86"
+  })
+}
+
+fn add_fuel_hauling(admin: TestClient) {
+  put_entries(admin, [
+    ("skills/fuel", `{"name":"Fuel handling"}`),
+    ("courses/tanker", `{"name":"Tanker","hours":8,"requires":[{"license":"cdl"}]}`),
+    (
+      "courses/hazmat",
+      `{"name":"Hazmat","hours":12,"teaches":["fuel"],"prerequisites":["tanker"]}`,
+    ),
+    ("occupations/fuel-hauler", `{"name":"N","skills":[{"skill":"fuel"}],"licenses":["cdl"]}`),
+  ])
+}
+
+test "a license opens a course through its last day, and preparing for one doesn't" {
+  in_january(admin => {
+    add_fuel_hauling(admin)
+    (ed, path) = (signed_up("ed"), "/me/occupations/fuel-hauler")
+    expect ed.put("/me/licenses/cdl", `{"expires":"2027-01-08"}`).status() == 204
+    expect route_to(ed, "fuel-hauler") == "cdl-prep: 160"
+    expect ed.get(path).json_at("route.no_course_for") == `[{"skill":"fuel"}]`
+    finish(ed, "cdl-prep")
+    expect route_to(ed, "fuel-hauler") == ": 0"
+
+    expect ed.put("/me/licenses/cdl", `{"expires":"2027-01-09"}`).status() == 204
+    expect route_to(ed, "fuel-hauler") == "tanker hazmat: 20"
+    move_clock(24h)
+    expect ed.get(path).json_at("route.no_course_for") == `[{"skill":"fuel"}]`
+  })
+}
+
+test "a closed course that's finished opens what builds on it" {
+  in_january(admin => {
+    add_fuel_hauling(admin)
+    flo = signed_up("flo")
+    finish(flo, "tanker")
+    expect route_to(flo, "fuel-hauler") == "cdl-prep hazmat: 172"
+  })
+}
