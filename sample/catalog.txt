@@ -17,7 +17,7 @@ courses/fluid-power {"name":"Fluid Power","hours":40,"teaches":["hydraulics"],"p
 courses/circuits {"name":"Vehicle Circuits","hours":40,"teaches":["electrical"],"prerequisites":["safety"]}
 courses/equipment {"name":"Heavy Equipment Systems","hours":60,"teaches":["hydraulics","electrical"],"prerequisites":["safety"]}
 courses/cdl-prep {"name":"CDL Preparation","hours":160,"teaches":["driving"],"prepares_for":["cdl"]}
-courses/cpr {"name":"CPR","hours":6}
+courses/cpr {"name":"CPR","hours":6,"waived_by":[{"skill":"trauma","months":12,"within_months":36},{"license":"emt"}]}
 courses/emt-bridge {"name":"EMT Bridge","hours":80,"prepares_for":["emt"],"prerequisites":["cpr"],"requires":[{"skill":"trauma","months":24,"independence":"independent"}]}
 courses/emt-basic {"name":"EMT Basic Course","hours":150,"teaches":["trauma"],"prepares_for":["emt"],"prerequisites":["cpr"]}
 occupations/diesel-mechanic {"name":"Diesel Mechanic","skills":[{"skill":"diesel","months":24,"independence":"independent","within_months":120}]}

@@ -51,10 +51,17 @@ fn ids_at(reply: Reply, path: Str) -> Text {
   List.filled_by(reply.int_at("{path}.size"), i => Text(reply.text_at("{path}.{i}.id"))).join(" ")
 }
 
-// As in "cpr emt-basic: 156".
+fn waived_at(reply: Reply, path: Str) -> Text {
+  List
+    .filled_by(reply.int_at("{path}.size"), i => " -{reply.text_at("{path}.{i}.course")}")
+    .join("")
+}
+
+// As in "emt-basic: 150 -cpr", where `cpr` is waived.
 fn route_to(veteran: TestClient, occupation: Str) -> Text {
   reply = veteran.get("/me/occupations/{occupation}")
   "{ids_at(reply, "route.courses")}: {reply.int_at("route.hours")}"
+    + waived_at(reply, "route.waived")
 }
 
 test "someone who never treated a patient isn't sent to the bridge course" {
@@ -71,11 +78,11 @@ test "overlapping postings don't open a course, and a correction does at once" {
     bo = signed_up("bo")
     _ = confirm(bo, "casualties", "2025-01", "2026-06")
     second = confirm(bo, "casualties", "2025-07", "2026-11")
-    expect route_to(bo, "ambulance-crew") == "cpr emt-basic: 156"
+    expect route_to(bo, "ambulance-crew") == "emt-basic: 150 -cpr"
 
     expect bo.put(second, posting_json("2025-07", "2026-12")).status() == 200
     answer(bo, second, "casualties", "2025-07", "2026-12")
-    expect route_to(bo, "ambulance-crew") == "cpr emt-bridge: 86"
+    expect route_to(bo, "ambulance-crew") == "emt-bridge: 80 -cpr"
   })
 }
 
@@ -114,5 +121,87 @@ test "a closed course that's finished opens what builds on it" {
     flo = signed_up("flo")
     finish(flo, "tanker")
     expect route_to(flo, "fuel-hauler") == "cdl-prep hazmat: 172"
+  })
+}
+
+const recent_trauma = `{"skill":"trauma","months":12,"independence":"assisted","within_months":36}`
+
+test "a medic skips CPR, and has a waiver to show for it until she's finished it" {
+  in_january(_ => {
+    (ann, path) = (signed_up("ann"), "/me/occupations/ambulance-crew")
+    _ = confirm(ann, "casualties", "2019-01", "2026-12")
+    expect route_to(ann, "ambulance-crew") == "emt-bridge: 80 -cpr"
+    expect ann.get(path).json_at("route.waived") == `[{"course":"cpr","by":` + recent_trauma + `}]`
+    expect ann.get(path).json_at("is_qualified") == "false"
+    expect ann.get(path).json_at("missing_licenses") == `["emt"]`
+    expect ann.get("/me/courses").body == `{"items":[]}`
+
+    finish(ann, "cpr")
+    expect route_to(ann, "ambulance-crew") == "emt-bridge: 80"
+  })
+}
+
+test "a waiver names the first condition that's met" {
+  in_january(admin => {
+    put_entries(admin, [
+      ("courses/stock", `{"name":"N","hours":1,"teaches":["inventory"],"prerequisites":["cpr"]}`),
+      ("occupations/clerk", `{"name":"N","skills":[{"skill":"inventory"}]}`),
+    ])
+
+    (ann, path) = (signed_up("ann"), "/me/occupations/clerk")
+    expect ann.put("/me/licenses/emt", `{}`).status() == 204
+    expect ann.get(path).json_at("route.waived") == `[{"course":"cpr","by":{"license":"emt"}}]`
+    _ = confirm(ann, "casualties", "2026-01", "2026-12")
+    expect ann.get(path).json_at("route.waived.0.by") == recent_trauma
+  })
+}
+
+// Returns Di, whose work waives `safety` and `fluid-power`.
+fn waive_shop_courses(admin: TestClient) -> TestClient {
+  waived = `"waived_by":[{"skill":"diesel","months":12}]}`
+  put_entries(admin, [
+    ("courses/safety", `{"name":"Shop Safety","hours":10,` + waived),
+    (
+      "courses/fluid-power",
+      `{"name":"N","hours":40,"teaches":["hydraulics"],"prerequisites":["safety"],` + waived,
+    ),
+    (
+      "courses/controls",
+      `{"name":"N","hours":10,"teaches":["electrical"],"prerequisites":["fluid-power"]}`,
+    ),
+  ])
+
+  di = signed_up("di")
+  _ = confirm(di, "engines", "2025-01", "2026-12")
+  di
+}
+
+test "a waived course closes no gap, so it's taken in full before what builds on it" {
+  in_january(admin => {
+    di = waive_shop_courses(admin)
+    standing = di.get("/me/occupations/equipment-technician")
+    expect standing.int_at("missing_skills.size") == 2
+    expect standing.text_at("missing_skills.0.skill") == "hydraulics"
+    expect standing.text_at("missing_skills.1.skill") == "electrical"
+    expect route_to(di, "equipment-technician") == "fluid-power controls: 50 -safety"
+
+    listed = di.get("/me/shortlist")
+    expect ids_at(listed, "courses") == "equipment"
+    expect ids_at(listed, "courses.0.route") == "equipment"
+    expect listed.int_at("courses.0.hours") == 60
+    expect waived_at(listed, "courses.0.waived") == " -safety"
+  })
+}
+
+test "a waived course prepares for no license, and puts no occupation on the shortlist" {
+  in_january(admin => {
+    prep = `{"name":"N","hours":160,"teaches":["driving"],"prepares_for":["cdl"],`
+      + `"waived_by":[{"skill":"inventory"}]}`
+    put_entries(admin, [("courses/cdl-prep", prep)])
+    ann = signed_up("ann")
+    _ = confirm(ann, "property", "2025-01", "2026-12")
+    expect ann.get("/me/shortlist").body == `{"occupations":[],"courses":[]}`
+    _ = confirm(ann, "recovery", "2025-01", "2026-12")
+    expect route_to(ann, "truck-driver") == "cdl-prep: 160"
   })
 }

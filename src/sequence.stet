@@ -2,14 +2,14 @@
 import ./catalog { Catalog }
 import ./entries { CourseId }
 
-// No course comes twice, and each one's prerequisites come earlier, unless they're finished already
-// and aren't taken again.
-pub spec fn can_be_followed(catalog: Catalog, finished: Set<CourseId>, route: [CourseId]) -> Bool {
+// No course comes twice, and each one's prerequisites come earlier, unless they may be skipped
+// and aren't in the route.
+pub spec fn can_be_followed(catalog: Catalog, skipped: Set<CourseId>, route: [CourseId]) -> Bool {
   every at in 0..route.size {
     catalog.courses.row(route[at]) is some(course)
       and not route[..at].has(route[at])
       and every needed in course.prerequisites {
-        route[..at].has(needed) or (finished.has(needed) and not route.has(needed))
+        route[..at].has(needed) or (skipped.has(needed) and not route.has(needed))
       }
   }
 }
@@ -17,15 +17,15 @@ pub spec fn can_be_followed(catalog: Catalog, finished: Set<CourseId>, route: [C
 // Returns the wanted courses, and all that has to be taken first, in an order that can be followed.
 pub fn with_prerequisites(
   catalog: Catalog,
-  finished: Set<CourseId>,
+  skipped: Set<CourseId>,
   wanted: [CourseId],
 ) -> List<CourseId> {
-  claim can_be_followed(catalog, finished, result)
+  claim can_be_followed(catalog, skipped, result)
   claim every id in wanted { result.has(id) }
   claim every at in 0..result.size { not result[..at].has(result[at]) }
 
-  // A finished course that has to be taken again comes before the courses that build on it.
-  passed = finished.difference(Set.of(wanted))
+  // A finished or waived course that's wanted anyway comes before the courses that build on it.
+  passed = skipped.difference(Set.of(wanted))
   var route = List<CourseId>(), placed = Set<CourseId>(), waiting = wanted.reversed()
   while waiting.last() is some(next) {
     invariant every id in waiting { not passed.has(id) }

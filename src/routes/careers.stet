@@ -3,6 +3,7 @@ import error
 import json { Json }
 import server/http { Request }
 import server/verbs { Verbs }
+import /src/admission { Waiver, are_waivers_of, waivers_in }
 import /src/catalog { Catalog }
 import /src/entries { CourseId, LicenseId, Occupation, OccupationId, Requirement, SkillId }
 import /src/fit { Basis, Candidate }
@@ -17,7 +18,14 @@ pub fn add_routes(edit router: http.Router<Text>) {
 }
 
 data Step { id: CourseId, name: Text, hours: Int }
-data RouteView { courses: List<Step>, hours: Int, is_shortest: Bool, no_course_for: List<Gap> }
+
+data RouteView {
+  courses: List<Step>,
+  hours: Int,
+  is_shortest: Bool,
+  no_course_for: List<Gap>,
+  waived: List<Waiver>,
+}
 
 data OccupationView is Json {
   id: OccupationId,
@@ -45,6 +53,7 @@ data SuggestionView {
   occupations: List<OccupationId>,
   route: List<Step>,
   hours: Int,
+  waived: List<Waiver>,
 }
 
 data ShortlistView is Json { occupations: List<OccupationView>, courses: List<SuggestionView> }
@@ -65,6 +74,7 @@ fn show_shortlist(caller: Veteran, request: Request) -> ShortlistView {
       occupations: suggestion.benefit.occupations.keys(),
       route: steps(catalog, suggestion.route),
       hours: suggestion.hours,
+      waived: waivers_in(candidate, suggestion.route),
     })
 
     ShortlistView { occupations, courses }
@@ -92,6 +102,7 @@ fn occupation_view(
 
   claim result.route.courses.map(step => step.id) == route.courses
   claim result.route.hours == route.hours and result.route.no_course_for == route.no_course_for
+  claim are_waivers_of(candidate, route.courses, result.route.waived)
 
   gaps = candidate.gaps(occupation)
   OccupationView {
@@ -107,6 +118,7 @@ fn occupation_view(
       hours: route.hours,
       is_shortest: route.is_shortest,
       no_course_for: route.no_course_for,
+      waived: waivers_in(candidate, route.courses),
     },
   }
 }

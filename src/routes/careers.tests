@@ -62,7 +62,8 @@ test "a short course replaces years of work only once a counselor says so" {
     open_day = `{"name":"Open Day","hours":1,"teaches":["diesel"]}`
     expect admin.put("/catalog/courses/open-day", open_day).status() == 200
     expect di.get(path).json_at("route")
-      == `{"courses":[],"hours":0,"is_shortest":true,"no_course_for":[{"skill":"diesel"}]}`
+      == `{"courses":[],"hours":0,"is_shortest":true,"no_course_for":[{"skill":"diesel"}],`
+        + `"waived":[]}`
 
     expect di.put("/me/courses/open-day", `{"finished":"2027-02"}`).status() == 204
     expect di.get(path).json_at("is_qualified") == "false"
