@@ -140,3 +140,21 @@ pub fn waivers_in(candidate: Candidate, route: [CourseId]) -> List<Waiver> {
     Waiver { course: id, by }
   })
 }
+
+pub data Blocker { course: CourseId, unmet: List<Condition> }
+
+// Of this course and all that would have to be taken first, those whose own `requires` the veteran
+// fails, in order of id.
+pub fn Admissions.blockers(self, wanted: CourseId) -> List<Blocker> {
+  claim every blocker in result {
+    @candidate.catalog.courses.row(blocker.course) is some(course)
+      and blocker.unmet == course.requires.filter(condition => not is_met(@candidate, condition))
+      and not is_admitted(@candidate, blocker.course)
+  }
+
+  catalog = @candidate.catalog
+  with_prerequisites(catalog, @skipped, [wanted]).sorted().filter_map(id => {
+    unmet = catalog.course(id).requires.filter(it => not meets_condition(@candidate, it))
+    if unmet.is_empty() { none } else { Blocker { course: id, unmet } }
+  })
+}

@@ -64,12 +64,23 @@ fn route_to(veteran: TestClient, occupation: Str) -> Text {
     + waived_at(reply, "route.waived")
 }
 
+// The same for one course, which has to be open.
+fn training_for(veteran: TestClient, course: Str) -> Text {
+  reply = veteran.get("/me/training/{course}")
+  expect reply.json_at("is_open") == "true"
+  "{ids_at(reply, "route")}: {reply.int_at("hours")}" + waived_at(reply, "waived")
+}
+
+const bridge_is_closed = `{"is_open":false,"blocked_by":[{"course":"emt-bridge",`
+  + `"unmet":[{"skill":"trauma","months":24,"independence":"independent"}]}]}`
+
 test "someone who never treated a patient isn't sent to the bridge course" {
   in_january(_ => {
     cy = signed_up("cy")
     expect route_to(cy, "ambulance-crew") == "cpr emt-basic: 156"
     finish(cy, "emt-basic")
     expect cy.get("/me/occupations/ambulance-crew").json_at("met_by_training") == `["trauma"]`
+    expect cy.get("/me/training/emt-bridge").body == bridge_is_closed
   })
 }
 
@@ -79,6 +90,7 @@ test "overlapping postings don't open a course, and a correction does at once" {
     _ = confirm(bo, "casualties", "2025-01", "2026-06")
     second = confirm(bo, "casualties", "2025-07", "2026-11")
     expect route_to(bo, "ambulance-crew") == "emt-basic: 150 -cpr"
+    expect bo.get("/me/training/emt-bridge").body == bridge_is_closed
 
     expect bo.put(second, posting_json("2025-07", "2026-12")).status() == 200
     answer(bo, second, "casualties", "2025-07", "2026-12")
@@ -105,6 +117,8 @@ test "a license opens a course through its last day, and preparing for one doesn
     expect ed.put("/me/licenses/cdl", `{"expires":"2027-01-08"}`).status() == 204
     expect route_to(ed, "fuel-hauler") == "cdl-prep: 160"
     expect ed.get(path).json_at("route.no_course_for") == `[{"skill":"fuel"}]`
+    expect ed.get("/me/training/hazmat").json_at("blocked_by")
+      == `[{"course":"tanker","unmet":[{"license":"cdl"}]}]`
     finish(ed, "cdl-prep")
     expect route_to(ed, "fuel-hauler") == ": 0"
 
@@ -121,6 +135,7 @@ test "a closed course that's finished opens what builds on it" {
     flo = signed_up("flo")
     finish(flo, "tanker")
     expect route_to(flo, "fuel-hauler") == "cdl-prep hazmat: 172"
+    expect flo.get("/me/training/tanker").json_at("is_open") == "false"
   })
 }
 
@@ -190,6 +205,7 @@ test "a waived course closes no gap, so it's taken in full before what builds on
     expect ids_at(listed, "courses.0.route") == "equipment"
     expect listed.int_at("courses.0.hours") == 60
     expect waived_at(listed, "courses.0.waived") == " -safety"
+    expect training_for(di, "controls") == "controls: 10 -fluid-power"
   })
 }
 
@@ -203,5 +219,41 @@ test "a waived course prepares for no license, and puts no occupation on the sho
     expect ann.get("/me/shortlist").body == `{"occupations":[],"courses":[]}`
     _ = confirm(ann, "recovery", "2025-01", "2026-12")
     expect route_to(ann, "truck-driver") == "cdl-prep: 160"
+  })
+}
+
+test "a veteran can ask about a course that's waived or finished, but not an unknown one" {
+  in_january(admin => {
+    di = waive_shop_courses(admin)
+    expect di.get("/me/training/nothing").status() == 404
+    expect training_for(di, "fluid-power") == "fluid-power: 40 -safety"
+    finish(di, "safety")
+    expect di.get("/me/training/safety").body
+      == `{"is_open":true,"route":[{"id":"safety","name":"Shop Safety","hours":10}],"hours":10,`
+        + `"waived":[]}`
+  })
+}
+
+test "a closed course lists all that blocks it, but not what's behind a waiver" {
+  in_january(admin => {
+    (cdl, emt, work) = (`{"license":"cdl"}`, `{"license":"emt"}`, `{"skill":"diesel"}`)
+    for (id, prerequisites, requires, waived_by) in [
+      ("hidden", "", cdl, ""),
+      ("waived", `"hidden"`, cdl, work),
+      ("z-first", "", "{emt},{work},{cdl}", ""),
+      ("between", `"z-first"`, work, ""),
+      ("last", `"waived","between"`, cdl, ""),
+    ] {
+      body = `{"name":"N","hours":1,`
+        + "\"prerequisites\":[{prerequisites}],\"requires\":[{requires}],"
+        + "\"waived_by\":[{waived_by}]}"
+      put_entries(admin, [("courses/{id}", body)])
+    }
+
+    ann = signed_up("ann")
+    _ = confirm(ann, "engines", "2026-01", "2026-01")
+    expect ann.get("/me/training/last").json_at("blocked_by")
+      == `[{"course":"last","unmet":[{"license":"cdl"}]},`
+        + `{"course":"z-first","unmet":[{"license":"emt"},{"license":"cdl"}]}]`
   })
 }

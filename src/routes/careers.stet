@@ -3,11 +3,12 @@ import error
 import json { Json }
 import server/http { Request }
 import server/verbs { Verbs }
-import /src/admission { Waiver, are_waivers_of, waivers_in }
+import /src/admission { Blocker, Waiver, are_waivers_of, waivers_in }
 import /src/catalog { Catalog }
 import /src/entries { CourseId, LicenseId, Occupation, OccupationId, Requirement, SkillId }
 import /src/fit { Basis, Candidate }
 import /src/licensing { is_held }
+import /src/sequence { route_hours }
 import /src/shortlist { shortlist, suggested_courses }
 import /src/training { Gap, Planner, Route }
 import ./own { Veteran }
@@ -15,6 +16,7 @@ import ./own { Veteran }
 pub fn add_routes(edit router: http.Router<Text>) {
   router.read("GET /me/occupations/:occupation", show_occupation)
   router.read("GET /me/shortlist", show_shortlist)
+  router.read("GET /me/training/:course", show_training)
 }
 
 data Step { id: CourseId, name: Text, hours: Int }
@@ -79,6 +81,35 @@ fn show_shortlist(caller: Veteran, request: Request) -> ShortlistView {
 
     ShortlistView { occupations, courses }
   })
+}
+
+// An open course has `route`, `hours` and `waived`, and a closed one has `blocked_by`.
+data TrainingView is Json {
+  is_open: Bool,
+  route: List<Step>? = none,
+  hours: Int? = none,
+  waived: List<Waiver>? = none,
+  blocked_by: List<Blocker>? = none,
+}
+
+fn show_training(caller: Veteran, request: Request, course: CourseId) -> TrainingView {
+  own.read(caller, request, (catalog, profile, today) => {
+    if not catalog.courses.has(course) { fail error.not_found() }
+    training_view(Candidate(catalog, profile, today), course)
+  })
+}
+
+fn training_view(candidate: Candidate, course: CourseId) -> TrainingView {
+  planner = Planner(candidate)
+  number = planner.admissions.open.find(course)
+    else return TrainingView { is_open: false, blocked_by: planner.admissions.blockers(course) }
+  route = planner.route_to_course(number)
+  TrainingView {
+    is_open: true,
+    route: steps(candidate.catalog, route),
+    hours: route_hours(candidate.catalog, route),
+    waived: waivers_in(candidate, route),
+  }
 }
 
 fn occupation_view(
