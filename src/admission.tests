@@ -257,3 +257,17 @@ test "a closed course lists all that blocks it, but not what's behind a waiver" 
         + `{"course":"z-first","unmet":[{"license":"emt"},{"license":"cdl"}]}]`
   })
 }
+
+test "a question that could open a course is asked before those that it ties with" {
+  in_january(admin => {
+    ammo =
+      `{"question":"Q?","statement":"Issued ammunition","specialties":[],"skills":["inventory"]}`
+    put_entries(admin, [("duties/ammo", ammo)])
+    gil = signed_up("gil")
+    expect gil.post("/me/postings", posting_json("2022-01", "2024-12")).status() == 201
+    _ = confirm(gil, "casualties", "2026-01", "2026-12")
+    questions = gil.get("/me/questions")
+    expect List.filled_by(3, i => Text(questions.text_at("items.{i}.duty")))
+      == ["casualties", "ammo", "property"]
+  })
+}

@@ -10,11 +10,18 @@ import ./experience { Tally, months_worked }
 import ./fit { Candidate, is_enough }
 import ./months { month_number }
 import ./profile { Posting, PostingId }
+import ./unmet { UnmetWork }
 
 pub data Worth {
-  could_open: Int = 0,    // occupations that would have no gap left
-  progress: F64 = 0.0,    // the share of its gaps that would close, summed over the occupations
+  could_open: Int = 0,  // occupations that would have no gap left
+  progress: F64 = 0.0,  // the share of its gaps that would close, summed over the occupations
+  meets_condition: Bool = false,  // whether a course's condition that's now unmet would be met
   related_gaps: Int = 0,  // gaps in one of the duty's skills, whether they'd close or not
+}
+
+// The lowest is asked first.
+fn Worth.rank(self) -> (Int, F64, Bool, Int) {
+  (-@could_open, -@progress, not @meets_condition, -@related_gaps)
 }
 
 pub data Question { duty: DutyId, text: Text, postings: List<PostingId>, worth: Worth }
@@ -40,7 +47,7 @@ pub fn open_questions(candidate: Candidate) -> List<Question> {
     }
   }
 
-  questions.sort_by(it => (-it.worth.could_open, -it.worth.progress, -it.worth.related_gaps))
+  questions.sort_by(it => it.worth.rank())
   questions
 }
 
@@ -59,13 +66,14 @@ fn add_months_served(edit numbers: BitSet, posting: Posting, now: Size) {
 // The veteran's gaps across all occupations, each of which is numbered by its place in the catalog.
 type Outlook {
   now: Size,
+  unmet: UnmetWork,
   gap_counts: List<Int> = [],
   gaps_by_skill: Map<SkillId, List<(Size, Requirement)>> = Map(),
   worked: Map<SkillId, List<BitSet>> = Map(),  // the months so far, at each level of independence
 }
 
 fn Outlook.new(candidate: Candidate) -> Outlook {
-  var outlook = Outlook { now: candidate.now }
+  var outlook = Outlook { now: candidate.now, unmet: UnmetWork(candidate) }
   for row in candidate.catalog.occupations.all() {
     (occupation, gaps) = (outlook.gap_counts.size, candidate.gaps(row.value()))
     outlook.gap_counts.push(gaps.count())
@@ -84,9 +92,11 @@ fn Outlook.new(candidate: Candidate) -> Outlook {
 fn Outlook.worth(self, skills: [SkillId], possible: BitSet) -> Worth {
   var worth = Worth {}, closed = List.filled(@gap_counts.size, 0)
   for skill in skills {
+    if not @gaps_by_skill.has(skill) and not @unmet.names(skill) { continue }
+    at_best = Independence.all.map(least => @best_tally(skill, least, possible))
+    worth.meets_condition = worth.meets_condition or @unmet.has_any_met_by(skill, at_best)
     gaps = @gaps_by_skill.get(skill) else continue
     worth.related_gaps += gaps.size
-    at_best = Independence.all.map(least => @best_tally(skill, least, possible))
     for (occupation, required) in gaps {
       if is_enough(required, at_best[Int(required.independence)], @now) { closed[occupation] += 1 }
     }

@@ -1,6 +1,10 @@
+import random
+import ./admission { meets_condition }
 import ./catalog { Catalog, Entry }
+import ./entries { Condition, Course, CourseId, MonthCount }
 import ./fixtures {
-  answer_duty, mechanic, month, posting_of, sample_catalog, stint_of, test_day, this_month,
+  answer_duty, mechanic, month, posting_of, put_entry, sample_catalog, stint_of, test_day,
+  this_month,
 }
 import ./profile { Holding, Profile }
 
@@ -63,4 +67,48 @@ test "an answered question isn't asked again, unless it changes" {
   duty = catalog.duties.get("casualties") else panic("it's in the sample")
   Duty.put(edit catalog, "casualties", Duty { ..duty, question: "Did you perform surgery?" })
   expect duties_asked(catalog, profile).has("casualties")
+}
+
+test "a condition only breaks a tie, and comes before gaps that wouldn't close" {
+  var catalog = sample_catalog(), profile = Profile()
+  profile.put_posting("a", posting_of("army-91b", "2026-01", "2026-05"), this_month)
+  put_entry(edit catalog, "occupations/x", `{"name":"N","skills":[{"skill":"diesel"}]}`)
+  expect duties_asked(catalog, profile) == ["engines", "recovery", "property"]
+  course = `{"name":"N","hours":1,"LIST":[{"skill":"inventory"}]}`
+  put_entry(edit catalog, "courses/x", course.replace("LIST", each("requires", "waived_by")))
+  expect duties_asked(catalog, profile) == ["engines", "property", "recovery"]
+}
+
+fn draw_work(edit rng: random.Rng) -> Condition {
+  :work(Requirement {
+    skill: if rng.below(4) == 0 { "driving" } else { "diesel" },
+    months: 1 + rng.below(24),
+    independence: Independence.all[rng.below(4)],
+    within_months: MonthCount.of(rng.below(24)),
+    accepts_training: false,
+  })
+}
+
+test "a question could meet a condition exactly if giving its best answer then does" (seed: u64) {
+  var rng = random.new(seed), catalog = sample_catalog(), profile = mechanic()
+  var conditions = List<Condition>()
+  for id in 0..3 {
+    requires = List.filled_by(rng.below(4), _ => draw_work(edit rng))
+    waived_by = List.filled_by(rng.below(4), _ => draw_work(edit rng))
+    Course.put(edit catalog, CourseId("{id}"), Course { name: "N", hours: 1, requires, waived_by })
+    conditions += requires + waived_by
+  }
+
+  earlier =
+    stint_of("2025-{(1 + rng.below(6)).zero_pad(2)}", "2025-06", Independence.all[rng.below(4)])
+  answer_duty(edit profile, catalog, "engines", [earlier])
+  end = "2026-{(1 + rng.below(12)).zero_pad(2)}"
+  profile.put_posting("depot", posting_of("army-91b", "2026-01", end), this_month)
+  var at_best = copy profile
+  answer_duty(edit at_best, catalog, "engines", [stint_of("2026-01", end, :led)], "depot")
+
+  (now, later) = (Candidate(catalog, profile, test_day), Candidate(catalog, at_best, test_day))
+  question = open_questions(now).first_where(it => it.duty == "engines") else panic("it's open")
+  expect question.worth.meets_condition
+    == conditions.any(it => not meets_condition(now, it) and meets_condition(later, it))
 }
