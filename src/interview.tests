@@ -1,10 +1,10 @@
 import random
 import ./admission { meets_condition }
 import ./catalog { Catalog, Entry }
-import ./entries { Condition, Course, CourseId, MonthCount }
+import ./entries { Condition, Course, CourseId, MonthCount, Occupation, OccupationId, Skill }
 import ./fixtures {
-  answer_duty, mechanic, month, posting_of, put_entry, sample_catalog, stint_of, test_day,
-  this_month,
+  answer_duty, mechanic, month, posting_of, put_entry, sample_catalog, stint_of, teachable, work_in,
+  test_day, this_month,
 }
 import ./profile { Holding, Profile }
 
@@ -111,4 +111,23 @@ test "a question could meet a condition exactly if giving its best answer then d
   question = open_questions(now).first_where(it => it.duty == "engines") else panic("it's open")
   expect question.worth.meets_condition
     == conditions.any(it => not meets_condition(now, it) and meets_condition(later, it))
+}
+
+expect List.filled_by(40, i => i + 1).all(gap_count => whole_share % gap_count == 0)
+
+test "a tenth and two tenths of the gaps tie with three tenths" {
+  var catalog = Catalog()
+  for id in ["a", "b", "c"] {
+    skills = List.filled_by(10, i => SkillId("{id}{i}"))
+    for skill in skills { Skill.put(edit catalog, skill, Skill { name: "N" }) }
+    job = Occupation { name: "N", skills: skills.map(skill => teachable(skill)) }
+    Occupation.put(edit catalog, OccupationId(id), job)
+  }
+
+  duty = Duty { question: "Q?", statement: "S", specialties: [], skills: ["a0", "b0", "b1"] }
+  Duty.put(edit catalog, "split", duty)
+  Duty.put(edit catalog, "whole", Duty { ..duty, skills: ["c0", "c1", "c2"] })
+  expect duties_asked(catalog, mechanic()) == ["split", "whole"]
+  Course.put(edit catalog, "x", Course { name: "N", hours: 1, requires: [work_in("c0")] })
+  expect duties_asked(catalog, mechanic()) == ["whole", "split"]
 }
