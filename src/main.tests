@@ -65,6 +65,24 @@ test "two counselors can't make two courses each other's prerequisite at once" {
   })
 }
 
+test "a license can't be removed just as a condition comes to name it" {
+  with_sample_catalog(() => {
+    (admin, cal, path) = (logged_in("admin"), signed_up("cal"), "/catalog/licenses/forklift")
+    expect admin.put("/counselors/cal", "").status() == 204
+    expect admin.put(path, `{"name":"Forklift"}`).status() == 200
+    course = `{"name":"N","hours":1,"waived_by":[{"license":"forklift"}]}`
+    statuses = simulate(only: [], () => tasks.map_index(2, i => {
+      if i == 0 {
+        admin.put("/catalog/courses/new", course).status()
+      } else {
+        cal.delete(path).status()
+      }
+    }))
+
+    expect statuses == [200, 409] or statuses == [400, 204]
+  })
+}
+
 // The searches below copy these requests, which they wouldn't hit on by chance.
 fn use_staff_routes(admin: TestClient, member: Str) {
   for (path, body) in [
