@@ -48,6 +48,17 @@ fn some_ids(edit rng: random.Rng, count: Size, pool: Size) -> List<Text> {
   all.first_items(count)
 }
 
+data Condition is json.Json { skill: Text, months: Int, within_months: Int }
+
+// Twenty conditions, of which the veteran meets the last `met_count`.
+fn conditions(edit rng: random.Rng, met_count: Int) -> List<Condition> {
+  List.filled_by(20, skill => Condition {
+    skill: "{skill}",
+    months: if skill >= 20 - met_count { 1 + rng.below(126) } else { 127 + rng.below(1_000) },
+    within_months: 1_200 - rng.below(600),
+  })
+}
+
 fn load_catalog(admin: web.Client, count: Int) {
   var rng = random.new(1)
   name = padded("Name", 120)
@@ -75,7 +86,8 @@ fn load_catalog(admin: web.Client, count: Int) {
 
   put(admin, "/catalog/duties/0", duty)  // This time it's checked against every license.
 
-  // The first half of the courses are one long chain, which each of the others needs.
+  // The first half of the courses are one long chain, which each of the others needs. The first
+  // that the veteran hasn't finished is waived, and only the very last is closed.
   for i in 0..count {
     chain_end = min(i, count / 2)
     course = json.object()
@@ -84,6 +96,8 @@ fn load_catalog(admin: web.Client, count: Int) {
       .put("teaches", some_ids(edit rng, if i < count / 2 { 0 } else { 20 }, 100))
       .put("prepares_for", some_ids(edit rng, if i < count / 2 { 0 } else { 10 }, 200))
       .put("prerequisites", ids(max(chain_end - 10, 0), min(chain_end, 10)))
+      .put("requires", conditions(edit rng, if i == count - 1 { 19 } else { 20 }))
+      .put("waived_by", conditions(edit rng, if i == count / 10 { 1 } else { 0 }))
 
     put(admin, "/catalog/courses/{i}", course.finish())
   }
@@ -130,9 +144,10 @@ fn fill_profile(veteran: web.Client, count: Int) {
   }
 }
 
-fn timed_get(veteran: web.Client, route: Str) -> json.Tree {
+fn timed_get(veteran: web.Client, route: Str, id: Int? = none) -> json.Tree {
+  path: Url = if id is some(it) { "/me/{route}/{it}" } else { "/me/{route}?limit=200" }
   began = Clock.monotonic()
-  reply = veteran.get_json<json.Tree>("/me/{route}?limit=200")
+  reply = veteran.get_json<json.Tree>(path)
   Console.print("{route}: {Clock.monotonic() - began}")
   reply
 }
@@ -150,6 +165,16 @@ fn check_replies(veteran: web.Client, count: Int) {
   listed = timed_get(veteran, "shortlist")
   steps = listed.at("occupations").item(9).at("route").at("courses").items().count()
   if steps <= count / 2 - count / 10 { panic("a route leaves out some of the chain") }
+
+  open = timed_get(veteran, "training", count - 2)
+  if open.at("route").items().count() != count / 2 - count / 10
+      or open.at("waived").items().count() != 1 {
+    panic("the way to a course isn't the chain, less the course that's waived")
+  }
+
+  if timed_get(veteran, "training", count - 1).at("blocked_by").items().count() != 1 {
+    panic("the last course isn't blocked by itself alone")
+  }
 
   statements = timed_get(veteran, "resume").at("statements").items().count()
   if statements != min(count, 1_000) { panic("an approved statement is missing") }

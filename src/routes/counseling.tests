@@ -203,3 +203,17 @@ test "a skill or a license that only a condition names can't be removed" {
     expect admin.delete(path).status() == 204
   })
 }
+
+// An earlier version saved neither list, so each takes its default, as it does when it's left out.
+test "a course that was saved with neither list shows both empty, and its routes waive nothing" {
+  with_sample_catalog(() => {
+    kill()
+    start([])
+    ann = signed_up("ann")
+    expect ann.get("/catalog/courses/safety").body
+      == `{"id":"safety","name":"Shop Safety","hours":10,"teaches":[],"prepares_for":[],`
+        + `"prerequisites":[],"requires":[],"waived_by":[]}`
+    route = ann.get("/me/occupations/equipment-technician")
+    expect route.int_at("route.hours") == 70 and route.json_at("route.waived") == "[]"
+  })
+}
