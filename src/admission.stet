@@ -4,7 +4,7 @@ import ./entries { Condition, CourseId }
 import ./fit { Candidate }
 import ./licensing { is_held }
 import ./schooling { finished_courses, has_finished, is_finished }
-import ./sequence { can_be_followed, with_prerequisites }
+import ./sequence { can_be_followed, is_self_contained, with_prerequisites }
 
 // No course has any part in this, whether it's finished or planned.
 pub spec fn is_met(candidate: Candidate, condition: Condition) -> Bool {
@@ -39,17 +39,28 @@ pub spec fn may_skip(candidate: Candidate, id: CourseId) -> Bool {
   is_finished(candidate.catalog, candidate.profile, id) or is_waived(candidate, id)
 }
 
+// The first condition in the course's `waived_by` that the veteran meets.
+fn waiving_condition(candidate: Candidate, id: CourseId) -> Condition? {
+  claim (result is not none) == is_waived(candidate, id)
+  claim if result is some(by) { is_first_met(candidate, id, by) }
+
+  candidate.catalog.course(id).waived_by.first_where(it => meets_condition(candidate, it))
+}
+
+spec fn is_first_met(candidate: Candidate, id: CourseId, by: Condition) -> Bool {
+  candidate.catalog.courses.row(id) is some(course) and any at, condition in course.waived_by {
+    condition == by
+      and is_met(candidate, by)
+      and every earlier in course.waived_by[..at] { not is_met(candidate, earlier) }
+  }
+}
+
 fn skipped_courses(candidate: Candidate) -> Set<CourseId> {
   claim every id: CourseId { result.has(id) == may_skip(candidate, id) }
 
-  var skipped = Set.of(finished_courses(candidate.catalog, candidate.profile))
-  for row in candidate.catalog.courses.all() {
-    if row.value().waived_by.any(condition => meets_condition(candidate, condition)) {
-      skipped.add(row.key())
-    }
-  }
-
-  skipped
+  listed = candidate.catalog.courses.all().keys()
+  waived = listed.filter(id => waiving_condition(candidate, id) is not none)
+  Set.of(finished_courses(candidate.catalog, candidate.profile) + waived)
 }
 
 // Since there's no cycle of prerequisites, only one set of courses is `open` by this rule.
@@ -77,7 +88,22 @@ pub fn Admissions.new(candidate: Candidate) -> Admissions {
 
   (catalog, skipped) = (candidate.catalog, skipped_courses(candidate))
   var open = List<CourseId>(), is_open = Set<CourseId>()
-  for id in with_prerequisites(catalog, Set(), catalog.courses.all().keys()) {
+  ids = with_prerequisites(catalog, Set(), catalog.courses.all().keys())
+  for at, id in ids {
+    invariant every other: CourseId { is_open.has(other) == open.has(other) }
+    invariant every other in open {
+      ids[..at].has(other) and can_take(candidate, skipped, open, other)
+    }
+
+    invariant every other in ids[..at] {
+      catalog.courses.row(other) is some(done)
+        and every needed in done.prerequisites { ids[..at].has(needed) }
+    }
+
+    invariant every other in ids[..at] {
+      open.has(other) or not can_take(candidate, skipped, open, other)
+    }
+
     course = catalog.course(id)
     if course.requires.all(condition => meets_condition(candidate, condition))
         and course.prerequisites.all(needed => skipped.has(needed) or is_open.has(needed)) {
@@ -100,6 +126,7 @@ pub fn Admissions.route_through(self, wanted: [CourseId]) -> List<CourseId> {
   claim @allows(result)
   claim every id in wanted { result.has(id) }
 
+  prove is_self_contained(@candidate.catalog, @skipped, @open)
   with_prerequisites(@candidate.catalog, @skipped, wanted)
 }
 
@@ -118,24 +145,47 @@ pub spec fn are_waivers_of(candidate: Candidate, route: [CourseId], waivers: [Wa
       == (is_prerequisite_in(candidate.catalog, route, id)
         and not route.has(id)
         and not is_finished(candidate.catalog, candidate.profile, id))
-  }) and every waiver in waivers { is_first_met(candidate, waiver) }
+  }) and every waiver in waivers { is_first_met(candidate, waiver.course, waiver.by) }
 }
 
-spec fn is_first_met(candidate: Candidate, waiver: Waiver) -> Bool {
-  candidate.catalog.courses.row(waiver.course) is some(course)
-    and course.waived_by.first_where(condition => is_met(candidate, condition)) == waiver.by
+fn prerequisites_in(catalog: Catalog, route: [CourseId]) -> Set<CourseId> {
+  claim every id: CourseId { result.has(id) == is_prerequisite_in(catalog, route, id) }
+
+  var needed = Set<CourseId>()
+  for at, next in route {
+    invariant every id: CourseId {
+      needed.has(id) == is_prerequisite_in(catalog, route[..at], id)
+    }
+
+    needed.extend(catalog.course(next).prerequisites)
+  }
+
+  needed
 }
 
 // The waivers that a route relies on, in order of id.
 pub fn waivers_in(candidate: Candidate, route: [CourseId]) -> List<Waiver> {
   claim are_waivers_of(candidate, route, result)
 
-  catalog = candidate.catalog
-  prerequisites = Set.of(route.flat_map(id => catalog.course(id).prerequisites))
-  left_out = prerequisites.difference(Set.of(route)).keys().sorted()
-  left_out.filter(id => not has_finished(catalog, candidate.profile, id)).map(id => {
-    by = catalog.course(id).waived_by
-        .first_where(condition => meets_condition(candidate, condition))
+  (catalog, profile) = (candidate.catalog, candidate.profile)
+  left_out = prerequisites_in(catalog, route).difference(Set.of(route)).keys()
+  prove every id: CourseId {
+    left_out.has(id) == (is_prerequisite_in(catalog, route, id) and not route.has(id))
+  }
+
+  var waived = left_out.filter(id => not has_finished(catalog, profile, id))
+  spec unsorted = waived
+  waived.sort()
+  prove every id: CourseId { waived.has(id) == unsorted.has(id) }
+  prove every id: CourseId {
+    waived.has(id)
+      == (is_prerequisite_in(catalog, route, id)
+        and not route.has(id)
+        and not is_finished(catalog, profile, id))
+  }
+
+  waived.map(id => {
+    by = waiving_condition(candidate, id)
       else panic("a route only leaves out a prerequisite that's finished or waived")
     Waiver { course: id, by }
   })
@@ -143,18 +193,28 @@ pub fn waivers_in(candidate: Candidate, route: [CourseId]) -> List<Waiver> {
 
 pub data Blocker { course: CourseId, unmet: List<Condition> }
 
+spec fn lists_unmet(candidate: Candidate, blocker: Blocker) -> Bool {
+  candidate.catalog.courses.row(blocker.course) is some(course) and every condition: Condition {
+    blocker.unmet.has(condition)
+      == (course.requires.has(condition) and not is_met(candidate, condition))
+  }
+}
+
+fn blocker_at(candidate: Candidate, id: CourseId) -> Blocker? {
+  claim (result is none) == is_admitted(candidate, id)
+  claim if result is some(blocker) { blocker.course == id and lists_unmet(candidate, blocker) }
+
+  unmet = candidate.catalog.course(id).requires.filter(it => not meets_condition(candidate, it))
+  if unmet.is_empty() { none } else { Blocker { course: id, unmet } }
+}
+
 // Of this course and all that would have to be taken first, those whose own `requires` the veteran
 // fails, in order of id.
 pub fn Admissions.blockers(self, wanted: CourseId) -> List<Blocker> {
   claim every blocker in result {
-    @candidate.catalog.courses.row(blocker.course) is some(course)
-      and blocker.unmet == course.requires.filter(condition => not is_met(@candidate, condition))
-      and not is_admitted(@candidate, blocker.course)
+    not is_admitted(@candidate, blocker.course) and lists_unmet(@candidate, blocker)
   }
 
-  catalog = @candidate.catalog
-  with_prerequisites(catalog, @skipped, [wanted]).sorted().filter_map(id => {
-    unmet = catalog.course(id).requires.filter(it => not meets_condition(@candidate, it))
-    if unmet.is_empty() { none } else { Blocker { course: id, unmet } }
-  })
+  to_take = with_prerequisites(@candidate.catalog, @skipped, [wanted])
+  to_take.sorted().filter_map(id => blocker_at(@candidate, id))
 }

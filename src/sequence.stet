@@ -14,6 +14,28 @@ pub spec fn can_be_followed(catalog: Catalog, skipped: Set<CourseId>, route: [Co
   }
 }
 
+// The group has all that has to be taken before any of its courses.
+pub spec fn is_self_contained(catalog: Catalog, skipped: Set<CourseId>, group: [CourseId]) -> Bool {
+  every id in group {
+    catalog.courses.row(id) is some(course)
+      and every needed in course.prerequisites { skipped.has(needed) or group.has(needed) }
+  }
+}
+
+// Every such group that has the wanted courses has these too.
+spec fn are_needed(
+  catalog: Catalog,
+  skipped: Set<CourseId>,
+  wanted: [CourseId],
+  courses: [CourseId],
+) -> Bool {
+  every group: List<CourseId> {
+    if is_self_contained(catalog, skipped, group) and (every id in wanted { group.has(id) }) {
+      every id in courses { group.has(id) }
+    }
+  }
+}
+
 // Returns the wanted courses, and all that has to be taken first, in an order that can be followed.
 pub fn with_prerequisites(
   catalog: Catalog,
@@ -22,6 +44,7 @@ pub fn with_prerequisites(
 ) -> List<CourseId> {
   claim can_be_followed(catalog, skipped, result)
   claim every id in wanted { result.has(id) }
+  claim are_needed(catalog, skipped, wanted, result)
   claim every at in 0..result.size { not result[..at].has(result[at]) }
 
   // A finished or waived course that's wanted anyway comes before the courses that build on it.
@@ -36,6 +59,8 @@ pub fn with_prerequisites(
 
     invariant every id: CourseId { placed.has(id) == route.has(id) }
     invariant every id in wanted { placed.has(id) or waiting.has(id) }
+    invariant are_needed(catalog, skipped, wanted, waiting)
+    invariant are_needed(catalog, skipped, wanted, route)
 
     // This ends because the catalog refuses a cycle of prerequisites.
     prerequisites = catalog.course(next).prerequisites

@@ -89,7 +89,17 @@ fn licenses_prepared_for(candidate: Candidate) -> Set<LicenseId> {
   claim every license: LicenseId { result.has(license) == is_prepared_for(candidate, license) }
 
   finished = finished_courses(candidate.catalog, candidate.profile)
-  Set.of(finished.flat_map(id => candidate.catalog.course(id).prepares_for))
+  var licenses = Set<LicenseId>()
+  for at, next in finished {
+    invariant every license: LicenseId {
+      licenses.has(license)
+        == any id in finished[..at] { closes(candidate.catalog, id, :license(license)) }
+    }
+
+    licenses.extend(candidate.catalog.course(next).prepares_for)
+  }
+
+  licenses
 }
 
 fn add_closer(edit closers: Closers, course: Course, number: Size) {

@@ -3,7 +3,7 @@ import error
 import json { Json }
 import server/http { Request }
 import server/verbs { Verbs }
-import /src/admission { Blocker, Waiver, are_waivers_of, waivers_in }
+import /src/admission { Blocker, Waiver, are_waivers_of, is_admitted, waivers_in }
 import /src/catalog { Catalog }
 import /src/entries { CourseId, LicenseId, Occupation, OccupationId, Requirement, SkillId }
 import /src/fit { Basis, Candidate }
@@ -100,6 +100,12 @@ fn show_training(caller: Veteran, request: Request, course: CourseId) -> Trainin
 }
 
 fn training_view(candidate: Candidate, course: CourseId) -> TrainingView {
+  claim if result.is_open {
+    result.route is some(listed)
+      and listed.any(step => step.id == course)
+      and every step in listed { is_admitted(candidate, step.id) }
+  }
+
   planner = Planner(candidate)
   number = planner.admissions.open.find(course)
     else return TrainingView { is_open: false, blocked_by: planner.admissions.blockers(course) }
