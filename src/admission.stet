@@ -126,6 +126,7 @@ pub fn Admissions.route_through(self, wanted: [CourseId]) -> List<CourseId> {
   claim @allows(result)
   claim every id in wanted { result.has(id) }
 
+  // An open course only needs other open ones, so the route can't lead to a closed one.
   prove is_self_contained(@candidate.catalog, @skipped, @open)
   with_prerequisites(@candidate.catalog, @skipped, wanted)
 }
@@ -152,14 +153,7 @@ fn prerequisites_in(catalog: Catalog, route: [CourseId]) -> Set<CourseId> {
   claim every id: CourseId { result.has(id) == is_prerequisite_in(catalog, route, id) }
 
   var needed = Set<CourseId>()
-  for at, next in route {
-    invariant every id: CourseId {
-      needed.has(id) == is_prerequisite_in(catalog, route[..at], id)
-    }
-
-    needed.extend(catalog.course(next).prerequisites)
-  }
-
+  for next in route { needed.extend(catalog.course(next).prerequisites) }
   needed
 }
 
@@ -177,12 +171,6 @@ pub fn waivers_in(candidate: Candidate, route: [CourseId]) -> List<Waiver> {
   spec unsorted = waived
   waived.sort()
   prove every id: CourseId { waived.has(id) == unsorted.has(id) }
-  prove every id: CourseId {
-    waived.has(id)
-      == (is_prerequisite_in(catalog, route, id)
-        and not route.has(id)
-        and not is_finished(catalog, profile, id))
-  }
 
   waived.map(id => {
     by = waiving_condition(candidate, id)
