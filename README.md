@@ -51,7 +51,7 @@ letters, digits or hyphens.
 | `specialties`, `skills` | `name` |
 | `licenses` | `name`, `aliases?` |
 | `duties` | `question`, `statement` for résumés, `specialties` to ask (empty for everyone), `skills` |
-| `courses` | `name`, `hours`, `teaches?` skills, `prepares_for?` licenses, `prerequisites?` courses |
+| `courses` | `name`, `hours`, `teaches?` skills, `prepares_for?` licenses, `prerequisites?` courses, and the conditions `requires?` and `waived_by?` |
 | `occupations` | `name`, `licenses?`, and `skills`, each with `skill`, `months?`, `independence?`, `within_months?`, `accepts_training?` |
 
 | The veteran's own | |
@@ -64,10 +64,15 @@ letters, digits or hyphens.
 | `GET /me/skills` | Credited skills, with their duties, months and recency. A withheld `name` is left out |
 | `GET /me/shortlist` | Suitable occupations with their routes, and courses that close several gaps |
 | `GET /me/occupations/:id` | The gaps and the route for any one occupation |
+| `GET /me/training/:course` | If it `is_open`, the `route`, `hours` and `waived` for taking it. If not, what it's `blocked_by` |
 | `GET /me/statements`; `PUT`, `DELETE /me/statements/:duty/approval` | Drafts, each approved by sending back its `text`. `withheld` lists the confirmed duties that have none |
 | `GET /me/resume` | Approved statements, their skills, and the licenses held |
 
 Independence is `assisted`, `supervised`, `independent` or `led`, from least to most.
+
+Every route comes with `waived`, to show the school. It has each prerequisite that's skipped without
+being finished, as `{"course": id, "by": condition}`. `blocked_by` has each course on the way whose
+own `requires` the veteran fails, as `{"course": id, "unmet": [conditions]}`.
 
 ## For counselors
 
@@ -79,6 +84,19 @@ Independence is `assisted`, `supervised`, `independent` or `led`, from least to 
   a reworded statement again.
 - **Say when a course will do.** If you leave out `accepts_training`, it's true for one month at
   `assisted`, which is what a requirement asks by default, and otherwise false.
+- **Say whom a course admits, in `requires`.** A veteran has to meet every condition in it. Otherwise
+  the course is closed to them, and so is any that needs it first, unless they've finished it or
+  it's waived. A closed course is in no route or suggestion, so list one that's open to beginners
+  too, as the sample does with `emt-basic` beside `emt-bridge`.
+- **Say who may skip a prerequisite, in its own `waived_by`.** Any one condition is enough, and the
+  first that's met is the one that the school is shown. The course's own prerequisites are skipped
+  with it. A waiver closes no gap, so a veteran who needs what it teaches still takes it in full.
+- **Write a condition in one of two ways,** with up to 20 in each list. `{"license":"emt"}` is met
+  while the veteran holds it. `{"skill":"trauma","months":12,"within_months":36}` is met by
+  confirmed work, and may have `independence`. Those fields are as in an occupation, so they default
+  to one month at `assisted`, however long ago. No course meets a condition, so there's no
+  `accepts_training`: use `prerequisites` for that. A skill or a license can't be removed while a
+  condition names it.
 - **Look over the occupations that an earlier version saved.** There `accepts_training` was true
   unless you said otherwise, and they keep that value. So a short course may still stand in for
   years of work. Save each such requirement again with `accepts_training` false or left out.
@@ -108,10 +126,19 @@ Independence is `assisted`, `supervised`, `independent` or `led`, from least to 
   does exactly if it asks for one month of assisting.
 - A required license is a gap unless the veteran recorded it under its current name and it hasn't
   expired. They're shown as qualified exactly if there's no gap.
-- A route has a course for every gap that some course would close, and lists just the others in
-  `no_course_for`. It leaves out a license that the veteran has already finished a course for.
-- In every route, including a suggested course's, no course comes twice, and the hours are the sum
-  of its courses'. Each prerequisite comes earlier, unless it's finished and isn't taken again.
+- A condition is met exactly if the veteran holds its license today, or has confirmed the work that
+  it asks for. A course is waived exactly if they meet one in its `waived_by`. It's open exactly if
+  they meet all of its `requires`, and each prerequisite is finished, waived or open.
+- A route has a course for every gap that some open course would close, and lists just the others in
+  `no_course_for`. It leaves out a license that the veteran has already finished a course for. A
+  waiver changes no gap, and doesn't stand in for such a course.
+- In every route, including a suggested course's, each course is open and comes once, and the hours
+  are the sum of its courses'. Each prerequisite comes earlier, unless it's finished or waived and
+  isn't in the route.
+- `waived` names exactly the direct prerequisites of a route's courses that are neither finished nor
+  in it, each with the first condition in its `waived_by` that's met.
+- Each course in `blocked_by` is one whose `requires` the veteran fails, with just the conditions
+  that they don't meet. That it has the right courses is only tested.
 - Every confirmed duty is withheld if its statement is found to read as a license, and otherwise has
   a draft. No other duty has either. A draft starts with the duty's statement and the months that
   the duty covers, each once.
@@ -125,13 +152,15 @@ Independence is `assisted`, `supervised`, `independent` or `led`, from least to 
 - That saved wording is withheld exactly if the catalog would refuse it now. Withholding looks
   titles up in an index, which is compared with the check that an edit gets. src/withholding.tests
   tries it, and the order of `withheld`, on data from a stand-in for an earlier version.
-- That the routes pass those functions the right data, such as which courses are finished, and report
-  their answers. src/model.tests and src/course_model.tests compare the server's skills, gaps, routes
-  and résumés with plain models.
+- That the routes pass those functions the right data, and report their answers. src/model.tests,
+  src/course_model.tests and src/admission_model.tests compare the server's skills, gaps, routes,
+  waivers, blocked courses and résumés with plain models.
+- How a condition is read and shown. Also the order of `waived`, `blocked_by` and `unmet`, and that
+  the first two name no course twice.
 - That the catalog accepts every edit that keeps its rules, and a profile the valid ones.
 - That a route has no course that could be left out, and takes the fewest hours if it says
-  `is_shortest`. Also that a course that's taken again comes before one that only builds on it
-  through a finished course.
+  `is_shortest`. Also that a course in a route comes before one that only builds on it through a
+  finished or waived course.
 - Which questions, occupations and suggested courses are chosen, and their order.
 - How a statement words recency and independence.
 - That no reply tells anyone else of a veteran's record.
