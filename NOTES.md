@@ -1,7 +1,9 @@
 # Notes
 
 ## Open questions
-None.
+- May a veteran's own words name a license that they hold? The ticket on rewording accepts any line,
+  but rules 4 and 8 outrank it. So for now their words get the same check as a counselor's, whatever
+  they hold. A license that's held is on the résumé anyway, in `licenses`.
 
 ## Rules that must always hold
 1. I'm credited with a skill only from a duty that I confirmed. My job title, a duty that I denied
@@ -23,6 +25,8 @@ None.
 12. A route skips a prerequisite only if I finished it, or if my confirmed work or a license that I
     hold waives it, and it names each waiver.
 13. A waiver never closes a gap.
+14. My own words reach my résumé only once I've approved them, and never reach anyone else's drafts.
+15. Rewording a statement changes none of my skills, months, questions, gaps or routes.
 
 ## Other rules
 - Everything is on the veteran's word. Nobody verifies a duty, a license or a finished course.
@@ -38,7 +42,11 @@ None.
 - A record of a license or a course takes the name that the entry has when it's recorded.
 - A finished course that was saved without its name counts for nothing until it's recorded again.
   It's still listed, with `counts: false`.
-- An approval counts only while the draft has the same words.
+- An approval counts only while the draft has the same text, whoever worded it. Sending or deleting
+  one's own words neither gives nor removes an approval, so it counts again if that text comes back.
+- A veteran's own words are kept while they have any answer about the duty, even a denial or one that
+  no longer counts, and are forgotten with the last one. They can be deleted while there's no draft.
+  A counselor's change to the statement doesn't replace them.
 - Questions are ordered by what the best answer would do: the occupations that it would leave with
   no gap, then the share of gaps that it would close, then whether it would meet a skill condition
   that's now unmet, in either list of any course. Those that help with none are asked last.
@@ -79,7 +87,11 @@ None.
   plus sign is part of the name, so "Security+" doesn't rule out "security".
 - Such wording may have been saved before it was refused. It's withheld for as long as the catalog
   would refuse it, and no longer. The catalog still shows it, and the server logs it as it starts.
-- A duty whose statement is withheld has no draft, so approving it gets 404, and it puts no skill on
+- A veteran's own words get 400 if the catalog would refuse them as a statement. They don't stop a
+  counselor from listing a license that they name. They're then withheld in the same way, but not
+  logged, and the counselor's words don't come back until the veteran deletes their own.
+- A duty is withheld by the words that its draft would have: the veteran's own, or else the
+  counselor's. It then has no draft, so approving or rewording it gets 404, and it puts no skill on
   the résumé. An earlier approval counts again if the same words come to pass.
 - A skill whose name is withheld is left off the résumé, and is listed without a `name`. Withholding
   changes no credit, months, questions, gaps or routes.
