@@ -60,6 +60,9 @@ pub data Holding {
   expires: time.Date?,  // its last valid day
 }
 
+// What a veteran has put in place of the counselor's statement, for each duty that they reworded.
+pub type OwnWords = Map<DutyId, Sentence>
+
 pub type Profile {
   pub readonly postings: Map<PostingId, Posting> = Map(),
   pub readonly answers: List<Answer> = [],
@@ -69,6 +72,7 @@ pub type Profile {
 
   // What each of those courses was called when it was recorded. Older records don't say.
   pub readonly course_names: Map<CourseId, Name> = Map(),
+  pub readonly own_words: OwnWords = Map(),
 }
   // No duty is performed outside its posting.
   claim every answer in @answers {
@@ -115,7 +119,7 @@ pub fn Profile.remove_posting(edit self, id: PostingId) {
   if not @postings.has(id) { fail error.not_found() }
   @postings.retain((other, _) => other != id)
   @answers.retain(answer => answer.posting != id)
-  @forget_unanswered_approvals()
+  @forget_unanswered_duties()
 }
 
 // Replaces any earlier answer about the same duty in the same posting.
@@ -137,7 +141,7 @@ pub fn Profile.put_answer(edit self, answer: Answer, now: Month) {
 
 pub fn Profile.remove_answer(edit self, posting: PostingId, duty: DutyId) {
   @answers.remove(error.found(@find_answer(posting, duty)))
-  @forget_unanswered_approvals()
+  @forget_unanswered_duties()
 }
 
 fn Profile.find_answer(self, posting: PostingId, duty: DutyId) -> Size? {
@@ -183,10 +187,13 @@ pub fn Profile.withdraw_approval(edit self, duty: DutyId) {
   _ = error.found(@approved.swap_remove(duty))
 }
 
-// This also keeps the approvals within the quota of answers.
-fn Profile.forget_unanswered_approvals(edit self) {
+pub fn Profile.reword(edit self, duty: DutyId, words: Sentence) { @own_words[duty] = words }
+
+// This also keeps the approvals and the veteran's own words within the quota of answers.
+fn Profile.forget_unanswered_duties(edit self) {
   answered = Set.of(@answers.map(answer => answer.duty))
   @approved.retain((duty, _) => answered.has(duty))
+  @own_words.retain((duty, _) => answered.has(duty))
 }
 
 fn check_not_future(field: Str, month: Month, now: Month) {

@@ -7,19 +7,25 @@ import ./entries { DutyId, Independence, LicenseId, SkillId }
 import ./experience { calendar_count, tally }
 import ./licensing { holds_license, is_held }
 import ./months { numbered_month }
-import ./profile { Answer, Profile, Stint }
+import ./profile { Answer, OwnWords, Profile, Stint }
 
 pub data Statement is Json { duty: DutyId, text: Text }
 
 // Each confirmed duty's words, with its stints from all the postings that it was performed in.
 type Work = Map<DutyId, (Text, List<Stint>)>
 
-spec fn is_work_of(catalog: Catalog, answers: [Answer], work: Work) -> Bool {
+// The veteran's own words for a listed duty, or else the counselor's.
+spec fn is_worded(catalog: Catalog, own_words: OwnWords, id: DutyId, words: Text) -> Bool {
+  catalog.duties.row(id) is some(duty)
+    and if own_words.get(id) is some(own) { words == own } else { words == duty.statement }
+}
+
+spec fn is_work_of(catalog: Catalog, answers: [Answer], own_words: OwnWords, work: Work) -> Bool {
   (every id: DutyId {
     work.has(id) == any answer in answers { confirms_duty(catalog, answer, id) }
   })
     and every id, done in work {
-      catalog.duties.row(id) is some(duty) and duty.statement == done.0 and every stint: Stint {
+      is_worded(catalog, own_words, id, done.0) and every stint: Stint {
         done.1.has(stint) == any answer in answers {
           confirms_duty(catalog, answer, id) and answer.performed.has(stint)
         }
@@ -27,39 +33,45 @@ spec fn is_work_of(catalog: Catalog, answers: [Answer], work: Work) -> Bool {
     }
 }
 
-fn confirmed_work(catalog: Catalog, answers: [Answer]) -> Work {
-  claim is_work_of(catalog, answers, result)
+fn confirmed_work(catalog: Catalog, answers: [Answer], own_words: OwnWords) -> Work {
+  claim is_work_of(catalog, answers, own_words, result)
 
   var work: Work = Map()
   for at, answer in answers {
-    invariant is_work_of(catalog, answers[..at], work)
+    invariant is_work_of(catalog, answers[..at], own_words, work)
 
     duty = confirmed_duty(catalog, answer) else continue
-    work.get_or_insert(answer.duty, (duty.statement, [])).1.extend(answer.performed)
+    words = own_words.get(answer.duty) else duty.statement
+    work.get_or_insert(answer.duty, (words, [])).1.extend(answer.performed)
   }
 
   work
 }
 
-spec fn is_withheld(catalog: Catalog, id: DutyId) -> Bool {
-  catalog.duties.row(id) is some(duty) and is_refused(catalog, duty.statement)
+spec fn is_withheld(catalog: Catalog, own_words: OwnWords, id: DutyId) -> Bool {
+  catalog.duties.row(id) is some(duty)
+    and is_refused(catalog, own_words.get(id) else duty.statement)
 }
 
 // One statement for each confirmed duty, unless the catalog would now refuse its words.
-pub fn draft_statements(catalog: Catalog, answers: [Answer]) -> List<Statement> {
+pub fn draft_statements(
+  catalog: Catalog,
+  answers: [Answer],
+  own_words: OwnWords,
+) -> List<Statement> {
   claim every id: DutyId {
     (any draft in result { draft.duty == id })
       == ((any answer in answers { confirms_duty(catalog, answer, id) })
-        and not is_withheld(catalog, id))
+        and not is_withheld(catalog, own_words, id))
   }
 
   claim every draft in result {
-    confirmed_work(catalog, answers).get(draft.duty) is some((words, stints))
+    confirmed_work(catalog, answers, own_words).get(draft.duty) is some((words, stints))
       and draft.text == statement_text(words, stints)
   }
 
   var drafts = List<Statement>()
-  for duty, (words, stints) in confirmed_work(catalog, answers) {
+  for duty, (words, stints) in confirmed_work(catalog, answers, own_words) {
     if not catalog.refuses(words) {
       drafts.push(Statement { duty, text: statement_text(words, stints) })
     }
@@ -69,14 +81,14 @@ pub fn draft_statements(catalog: Catalog, answers: [Answer]) -> List<Statement> 
 }
 
 // The other confirmed duties, in order of id.
-pub fn withheld_duties(catalog: Catalog, answers: [Answer]) -> List<DutyId> {
+pub fn withheld_duties(catalog: Catalog, answers: [Answer], own_words: OwnWords) -> List<DutyId> {
   claim every id: DutyId {
     result.has(id)
       == ((any answer in answers { confirms_duty(catalog, answer, id) })
-        and is_withheld(catalog, id))
+        and is_withheld(catalog, own_words, id))
   }
 
-  work = confirmed_work(catalog, answers)
+  work = confirmed_work(catalog, answers, own_words)
   work.keys().filter(duty => catalog.refuses(work[duty].0)).sorted()
 }
 
@@ -139,7 +151,7 @@ pub fn write_resume(catalog: Catalog, profile: Profile, today: time.Date) -> Res
   claim every shown in result.statements { profile.approved.get(shown.duty) == shown.text }
   claim every statement: Statement {
     result.statements.has(statement)
-      == (draft_statements(catalog, profile.answers).has(statement)
+      == (draft_statements(catalog, profile.answers, profile.own_words).has(statement)
         and profile.approved.get(statement.duty) == statement.text)
   }
 
@@ -161,8 +173,8 @@ pub fn write_resume(catalog: Catalog, profile: Profile, today: time.Date) -> Res
       == is_held(catalog, profile.licenses, id, today)
   }
 
-  statements =
-    draft_statements(catalog, profile.answers).filter(draft => is_approved(profile, draft))
+  statements = draft_statements(catalog, profile.answers, profile.own_words)
+    .filter(draft => is_approved(profile, draft))
   skills =
     skill_names(catalog, profile.answers, statements).filter(name => not catalog.refuses(name))
   var licenses = List<HeldLicense>()

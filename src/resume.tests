@@ -15,7 +15,7 @@ test "a statement claims independence only for the months that had it" {
 test "an approved statement leaves the résumé when its facts or its words change" {
   var catalog = sample_catalog(), profile = mechanic()
   answer_duty(edit profile, catalog, "engines", [stint_of("2020-01", "2020-12")])
-  profile.approve("engines", draft_statements(catalog, profile.answers)[0].text)
+  profile.approve("engines", draft_statements(catalog, profile.answers, profile.own_words)[0].text)
   expect write_resume(catalog, profile, test_day).statements.size == 1
 
   duty = catalog.duties.get("engines") else panic("it's in the sample")
@@ -40,7 +40,7 @@ test "a résumé has the skills of its own statements, and of no other duty" {
     answer_duty(edit profile, catalog, duty, [stint_of("2020-01", "2020-12")])
   }
 
-  profile.approve("recovery", draft_statements(catalog, profile.answers)[1].text)
+  profile.approve("recovery", draft_statements(catalog, profile.answers, profile.own_words)[1].text)
   expect write_resume(catalog, profile, test_day).skills == ["Heavy vehicle operation"]
 }
 

@@ -1,30 +1,53 @@
-// Approving résumé statements, and reading the résumé.
+// Rewording and approving résumé statements, and reading the résumé.
 import error
 import json { Json }
 import server/http { Request, Response }
 import server/verbs { Verbs }
+import /src/catalog { Catalog }
 import /src/entries { DutyId }
 import /src/profile { Profile }
-import /src/resume { Resume, draft_statements, is_approved, withheld_duties, write_resume }
+import /src/resume {
+  Resume, Statement, draft_statements, is_approved, withheld_duties, write_resume,
+}
+import /src/wording { Sentence }
 import ./own { Veteran }
 
 pub fn add_routes(edit router: http.Router<Text>) {
   router.read("GET /me/statements", list)
+  router.write("PUT /me/statements/:duty/wording", reword)
   router.write("PUT /me/statements/:duty/approval", approve)
   router.write("DELETE /me/statements/:duty/approval", withdraw)
   router.read("GET /me/resume", show_resume)
 }
 
-data DraftView is Json { duty: DutyId, text: Text, is_approved: Bool }
+data DraftView is Json { duty: DutyId, text: Text, is_approved: Bool, is_own: Bool }
 data Drafts is Json { items: List<DraftView>, withheld: List<DutyId> }
 
 fn list(caller: Veteran, request: Request) -> Drafts {
   own.read(caller, request, (catalog, profile, _) => {
-    items = draft_statements(catalog, profile.answers).map(draft => {
-      DraftView { duty: draft.duty, text: draft.text, is_approved: is_approved(profile, draft) }
+    items = draft_statements(catalog, profile.answers, profile.own_words).map(draft => DraftView {
+      duty: draft.duty,
+      text: draft.text,
+      is_approved: is_approved(profile, draft),
+      is_own: profile.own_words.has(draft.duty),
     })
 
-    Drafts { items, withheld: withheld_duties(catalog, profile.answers) }
+    Drafts { items, withheld: withheld_duties(catalog, profile.answers, profile.own_words) }
+  })
+}
+
+fn find_draft(catalog: Catalog, profile: Profile, duty: DutyId) -> Statement? {
+  answers = profile.answers.filter(answer => answer.duty == duty)
+  draft_statements(catalog, answers, profile.own_words).first()
+}
+
+data Wording is Json { words: Sentence }
+
+fn reword(caller: Veteran, request: Request, duty: DutyId, sent: Wording) -> Response {
+  own.write(caller, request, (catalog, profile, _) => {
+    if find_draft(catalog, profile, duty) is none { fail error.not_found() }
+    profile.reword(duty, sent.words)
+    http.empty(204)
   })
 }
 
@@ -34,8 +57,7 @@ fn approve(caller: Veteran, request: Request, duty: DutyId, sent: Approval) -> R
   claim before Profile.approve(_, approved, text) { approved == duty and text == sent.text }
 
   own.write(caller, request, (catalog, profile, _) => {
-    drafts = draft_statements(catalog, profile.answers.filter(answer => answer.duty == duty))
-    if error.found(drafts.first()).text != sent.text {
+    if error.found(find_draft(catalog, profile, duty)).text != sent.text {
       fail error.conflict("that isn't this duty's current statement", code: "changed")
     }
 

@@ -1,0 +1,172 @@
+// A veteran's own words for a résumé statement.
+import json
+import server/scenarios { Reply, TestClient }
+import ./scenes { add_posting, engines_answer, logged_in, signed_up, with_sample_catalog }
+
+with scenarios
+
+const empty_resume = `{"statements":[],"skills":[],"licenses":[]}`
+const counselors_words = "Diagnosed and repaired diesel engines"
+const fleet = "Kept a fleet of 40 diesel trucks running"
+const engines_question = "Did you diagnose and repair diesel engines?"
+
+fn draft_of(words: Str, months: Int = 36) -> Text {
+  "{words} ({months} months working independently, most recently in December 2023)"
+}
+
+fn reword(veteran: TestClient, words: Str, duty: Str = "engines") -> Reply {
+  veteran.put("/me/statements/{duty}/wording", json.object().put("words", words).finish())
+}
+
+fn approve(veteran: TestClient, words: Str) -> Reply {
+  veteran.put(
+    "/me/statements/engines/approval",
+    json.object().put("text", draft_of(words)).finish(),
+  )
+}
+
+// The text of the veteran's only draft, whether it's in their own words, and whether it's approved.
+fn only_draft(veteran: TestClient) -> (Text, Bool, Bool) {
+  drafts = veteran.get("/me/statements")
+  expect drafts.int_at("items.size") == 1
+  draft = json.parse(drafts.json_at("items.0"))
+  (draft.at("text").text(), draft.at("is_own").bool(), draft.at("is_approved").bool())
+}
+
+// The résumé that has just the statement about engines, in these words.
+fn resume_with(words: Str) -> Text {
+  `{"statements":[{"duty":"engines","text":TEXT}],"skills":["Diesel engine repair"],"licenses":[]}`.replace(
+    "TEXT",
+    json.quote(draft_of(words)),
+  )
+}
+
+// Adds a posting, and returns the path of its answer.
+fn confirm_engines(veteran: TestClient) -> Text {
+  path = "{add_posting(veteran)}/answers/engines"
+  expect veteran.put(path, engines_answer).status() == 200
+  path
+}
+
+// The scene is given Ann, who confirmed `engines`, and the path of that answer.
+fn with_ann(scene: fn(TestClient, Str)) {
+  with_sample_catalog(() => {
+    ann = signed_up("ann")
+    scene(ann, confirm_engines(ann))
+  })
+}
+
+// The same, once she has sent and approved her own words.
+fn with_own_words(scene: fn(TestClient, Str)) {
+  with_ann((ann, answer_path) => {
+    expect reword(ann, fleet).status() == 204 and approve(ann, fleet).status() == 204
+    scene(ann, answer_path)
+  })
+}
+
+fn change_engines(question: Str = engines_question, statement: Str = counselors_words) {
+  duty = json.object()
+    .put("question", question)
+    .put("statement", statement)
+    .put("specialties", ["army-91b"])
+    .put("skills", ["diesel"])
+  expect logged_in("admin").put("/catalog/duties/engines", duty.finish()).status() == 200
+}
+
+test "own words take the counselor's place, and reach the résumé once they're approved" {
+  with_ann((ann, _) => {
+    expect only_draft(ann) == (draft_of(counselors_words), false, false)
+    expect reword(ann, fleet).status() == 204
+    expect only_draft(ann) == (draft_of(fleet), true, false)
+    expect ann.get("/me/resume").body == empty_resume
+    expect approve(ann, fleet).status() == 204
+    expect ann.get("/me/resume").body == resume_with(fleet)
+
+    expect reword(ann, "Kept 50 trucks running").status() == 204
+    expect only_draft(ann) == (draft_of("Kept 50 trucks running"), true, false)
+    expect ann.get("/me/resume").body == empty_resume
+  })
+}
+
+test "own words outlast a new statement and a correction, and are nobody else's" {
+  with_own_words((ann, answer_path) => {
+    bo = signed_up("bo")
+    _ = confirm_engines(bo)
+    change_engines(statement: "Repaired diesel engines")
+    expect only_draft(ann) == (draft_of(fleet), true, true)
+    expect ann.get("/me/resume").body == resume_with(fleet)
+    expect only_draft(bo) == (draft_of("Repaired diesel engines"), false, false)
+
+    expect ann.put(answer_path, engines_answer.replace("2021-01", "2020-01")).status() == 200
+    expect only_draft(ann) == (draft_of(fleet, 48), true, false)
+  })
+}
+
+test "own words outlast a new question, and are forgotten with the answer" {
+  with_own_words((ann, answer_path) => {
+    change_engines(question: "Did you fix diesels?")
+    expect ann.get("/me/statements").body == `{"items":[],"withheld":[]}`
+    expect reword(ann, "Other words").status() == 404
+
+    answer = engines_answer.replace(engines_question, "Did you fix diesels?")
+    expect ann.put(answer_path, answer).status() == 200
+    expect only_draft(ann) == (draft_of(fleet), true, true)
+
+    expect ann.delete(answer_path).status() == 204 and ann.put(answer_path, answer).status() == 200
+    expect only_draft(ann) == (draft_of(counselors_words), false, false)
+  })
+}
+
+test "a denial keeps own words, until its posting is removed" {
+  with_own_words((ann, answer_path) => {
+    posting = add_posting(ann)
+    denial = json.object().put("question", engines_question).put("performed", List<Int>()).finish()
+    expect ann.put("{posting}/answers/engines", denial).status() == 200
+    expect ann.delete(answer_path).status() == 204
+    expect ann.put(answer_path, engines_answer).status() == 200
+    expect only_draft(ann) == (draft_of(fleet), true, true)
+
+    expect ann.delete(answer_path).status() == 204 and ann.delete(posting).status() == 204
+    expect ann.put(answer_path, engines_answer).status() == 200
+    expect only_draft(ann) == (draft_of(counselors_words), false, false)
+  })
+}
+
+test "own words are one line of 1 to 300 characters" {
+  with_own_words((ann, _) => {
+    for words in ["", "   ", "Two\nlines", "Two\u{2028}lines", "x".repeat(301)] {
+      expect reword(ann, words).status() == 400
+      expect ann.get("/me/resume").body == resume_with(fleet)
+    }
+
+    for words in ["x", "x".repeat(300), "é".repeat(300)] {
+      expect reword(ann, words).status() == 204
+      expect only_draft(ann) == (draft_of(words), true, false)
+    }
+  })
+}
+
+test "only a duty that has a draft can be reworded" {
+  with_own_words((ann, answer_path) => {
+    denial = `{"question":"Did you sign for and inventory equipment?","performed":[]}`
+    expect ann.put(answer_path.replace("engines", "property"), denial).status() == 200
+    for duty in ["property", "recovery", "nothing"] {
+      expect reword(ann, "Did it well", duty).status() == 404
+    }
+
+    expect ann.get("/me/resume").body == resume_with(fleet)
+  })
+}
+
+test "own words change no skill, question, gap or route" {
+  with_ann((ann, _) => {
+    words = "Repaired hydraulic pumps and diesel engines"
+    job = "occupations/equipment-technician"
+    routes = ["skills", "questions", "shortlist", "answers", "training/equipment", job]
+    before = routes.map(route => ann.get("/me/{route}").body)
+    expect reword(ann, words).status() == 204 and approve(ann, words).status() == 204
+    expect routes.map(route => ann.get("/me/{route}").body) == before
+    expect ann.get("/me/{job}").json_at("missing_skills").contains(`"hydraulics"`)
+    expect ann.get("/me/resume").body == resume_with(words)
+  })
+}
