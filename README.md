@@ -66,7 +66,7 @@ letters, digits or hyphens.
 | `GET /me/occupations/:id` | The gaps and the route for any one occupation |
 | `GET /me/training/:course` | If it `is_open`, the `route`, `hours` and `waived` for taking it. If not, what it's `blocked_by` |
 | `GET /me/statements`; `PUT`, `DELETE /me/statements/:duty/approval` | Drafts, each approved by sending back its `text`. `withheld` lists the confirmed duties that have none |
-| `PUT /me/statements/:duty/wording` | `words`, one line of up to 300 characters, to replace the counselor's in that draft, which then `is_own`. It still has to be approved |
+| `PUT`, `DELETE /me/statements/:duty/wording` | `words`, one line of up to 300 characters, to replace the counselor's in that draft, which then `is_own`. It still has to be approved. Deleting them brings the counselor's back |
 | `GET /me/resume` | Approved statements, their skills, and the licenses held |
 
 Independence is `assisted`, `supervised`, `independent` or `led`, from least to most.

@@ -189,6 +189,10 @@ pub fn Profile.withdraw_approval(edit self, duty: DutyId) {
 
 pub fn Profile.reword(edit self, duty: DutyId, words: Sentence) { @own_words[duty] = words }
 
+pub fn Profile.forget_own_words(edit self, duty: DutyId) {
+  _ = error.found(@own_words.swap_remove(duty))
+}
+
 // This also keeps the approvals and the veteran's own words within the quota of answers.
 fn Profile.forget_unanswered_duties(edit self) {
   answered = Set.of(@answers.map(answer => answer.duty))

@@ -5,6 +5,7 @@ import ./scenes { add_posting, engines_answer, logged_in, signed_up, with_sample
 
 with scenarios
 
+const wording_path = "/me/statements/engines/wording"
 const empty_resume = `{"statements":[],"skills":[],"licenses":[]}`
 const counselors_words = "Diagnosed and repaired diesel engines"
 const fleet = "Kept a fleet of 40 diesel trucks running"
@@ -85,6 +86,28 @@ test "own words take the counselor's place, and reach the résumé once they're 
     expect reword(ann, "Kept 50 trucks running").status() == 204
     expect only_draft(ann) == (draft_of("Kept 50 trucks running"), true, false)
     expect ann.get("/me/resume").body == empty_resume
+  })
+}
+
+test "deleting own words brings back the counselor's, with their approval" {
+  with_ann((ann, _) => {
+    expect approve(ann, counselors_words).status() == 204 and reword(ann, fleet).status() == 204
+    expect ann.get("/me/resume").body == empty_resume
+    expect approve(ann, counselors_words).status() == 409
+
+    expect ann.delete(wording_path).status() == 204
+    expect only_draft(ann) == (draft_of(counselors_words), false, true)
+    expect ann.get("/me/resume").body == resume_with(counselors_words)
+    expect ann.delete(wording_path).status() == 404
+  })
+}
+
+test "own words can be deleted while their duty has no draft" {
+  with_own_words((ann, _) => {
+    change_engines(question: "Did you fix diesels?")
+    expect ann.delete(wording_path).status() == 204
+    change_engines(question: engines_question)
+    expect only_draft(ann) == (draft_of(counselors_words), false, false)
   })
 }
 

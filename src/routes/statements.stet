@@ -15,6 +15,7 @@ import ./own { Veteran }
 pub fn add_routes(edit router: http.Router<Text>) {
   router.read("GET /me/statements", list)
   router.write("PUT /me/statements/:duty/wording", reword)
+  router.write("DELETE /me/statements/:duty/wording", forget_wording)
   router.write("PUT /me/statements/:duty/approval", approve)
   router.write("DELETE /me/statements/:duty/approval", withdraw)
   router.read("GET /me/resume", show_resume)
@@ -47,6 +48,13 @@ fn reword(caller: Veteran, request: Request, duty: DutyId, sent: Wording) -> Res
   own.write(caller, request, (catalog, profile, _) => {
     if find_draft(catalog, profile, duty) is none { fail error.not_found() }
     profile.reword(duty, sent.words)
+    http.empty(204)
+  })
+}
+
+fn forget_wording(caller: Veteran, request: Request, duty: DutyId) -> Response {
+  own.write(caller, request, (_, profile, _) => {
+    profile.forget_own_words(duty)
     http.empty(204)
   })
 }
