@@ -69,6 +69,10 @@ letters, digits or hyphens.
 | `PUT`, `DELETE /me/statements/:duty/wording` | `words`, one line of up to 300 characters, to replace the counselor's in that draft, which then `is_own`. It still has to be approved. Deleting them brings the counselor's back |
 | `GET /me/resume` | Approved statements, their skills, and the licenses held |
 
+A veteran's own words get the same check as a counselor's statement, so those that read as a license
+get 400. If a license that they name is listed later, the duty is `withheld`, and the veteran has to
+delete those words before sending others.
+
 Independence is `assisted`, `supervised`, `independent` or `led`, from least to most.
 
 Every route comes with `waived`, to show the school. It has each prerequisite that's skipped without

@@ -233,9 +233,13 @@ fn Catalog.check_claims_no_license(self, field: Str, text: Str) {
   words = Words(text)
   if words.speaks_of_credentials()
       or @licenses.all().any(row => mentions_any(words, titles_of(row.value()))) {
-    refusal = error.bad_request("must describe work, and not a license", code: "names_license")
-    fail error.with_field(refusal, field)
+    fail reads_as_license(field)
   }
+}
+
+pub fn reads_as_license(field: Str) -> error.Error {
+  refusal = error.bad_request("must describe work, and not a license", code: "names_license")
+  error.with_field(refusal, field)
 }
 
 // Whether that check would refuse this text now. This goes by the index, so it's quick enough to

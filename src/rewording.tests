@@ -193,3 +193,40 @@ test "own words change no skill, question, gap or route" {
     expect ann.get("/me/resume").body == resume_with(words)
   })
 }
+
+test "own words that read as a license are refused, even if it's held" {
+  with_own_words((ann, _) => {
+    expect ann.put("/me/licenses/cdl", "\{}").status() == 204
+    before = ann.get("/me/resume").body
+    for words in ["Licensed diesel mechanic", "Served as an E.M.T.", "Drove with a CDL"] {
+      refusal = reword(ann, words)
+      expect refusal.status() == 400
+      expect refusal.text_at("error") == "names_license" and refusal.text_at("field") == "words"
+      expect only_draft(ann) == (draft_of(fleet), true, true)
+      expect ann.get("/me/resume").body == before
+    }
+  })
+}
+
+test "own words are withheld for as long as a license that they name is listed" {
+  with_ann((ann, _) => {
+    (admin, license) = (logged_in("admin"), "/catalog/licenses/master")
+    words = "Was the shop's master technician"
+    expect reword(ann, words).status() == 204 and approve(ann, words).status() == 204
+    skills = ann.get("/me/skills").body
+
+    expect admin.put(license, `{"name":"Master Technician"}`).status() == 200
+    expect ann.get("/me/statements").body == `{"items":[],"withheld":["engines"]}`
+    expect ann.get("/me/resume").body == empty_resume
+    expect ann.get("/me/skills").body == skills
+    expect approve(ann, words).status() == 404 and reword(ann, fleet).status() == 404
+
+    expect admin.delete(license).status() == 204
+    expect ann.get("/me/resume").body == resume_with(words)
+
+    expect admin.put(license, `{"name":"Master Technician"}`).status() == 200
+    expect ann.delete(wording_path).status() == 204
+    expect only_draft(ann) == (draft_of(counselors_words), false, false)
+    expect reword(ann, fleet).status() == 204
+  })
+}

@@ -3,7 +3,7 @@ import error
 import json { Json }
 import server/http { Request, Response }
 import server/verbs { Verbs }
-import /src/catalog { Catalog }
+import /src/catalog { Catalog, reads_as_license }
 import /src/entries { DutyId }
 import /src/profile { Profile }
 import /src/resume {
@@ -47,6 +47,7 @@ data Wording is Json { words: Sentence }
 fn reword(caller: Veteran, request: Request, duty: DutyId, sent: Wording) -> Response {
   own.write(caller, request, (catalog, profile, _) => {
     if find_draft(catalog, profile, duty) is none { fail error.not_found() }
+    if catalog.refuses(sent.words) { fail reads_as_license("words") }
     profile.reword(duty, sent.words)
     http.empty(204)
   })
