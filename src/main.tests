@@ -1,9 +1,11 @@
 // Tests of the whole server: who may do what, and what survives a fault.
+import json
 import tasks
 import server/access_test { Customer }
 import server/request_search
 import server/scenarios { Reply, TestClient, anonymous, power_loss, start }
 import server/two_worlds
+import ./fixtures { sample_entries }
 import ./scenes {
   add_posting, engines_answer, engines_approval, logged_in, mechanic_posting, signed_up,
   with_sample_catalog, with_server,
@@ -11,9 +13,17 @@ import ./scenes {
 
 with scenarios
 
+fn approve_own_words(veteran: TestClient, words: Str) {
+  wording = json.object().put("words", words).finish()
+  expect veteran.put("/me/statements/engines/wording", wording).status() == 204
+  approval = engines_approval.replace("Diagnosed and repaired diesel engines", words)
+  expect veteran.put("/me/statements/engines/approval", approval).status() == 204
+}
+
 fn fill_profile(veteran: TestClient, name: Str) -> Reply {
   expect veteran.put("{add_posting(veteran)}/answers/engines", engines_answer).status() == 200
   expect veteran.put("/me/statements/engines/approval", engines_approval).status() == 204
+  approve_own_words(veteran, "Kept the trucks of {name} running")
   expect veteran.put("/me/licenses/cdl", `{"expires":"2030-01-01"}`).status() == 204
   expect veteran.put("/me/courses/safety", `{"finished":"2026-01"}`).status() == 204
   veteran.post("/me/postings", mechanic_posting.replace("Motor pool", name))
@@ -23,7 +33,10 @@ test "a profile and the catalog outlast a power failure" {
   with_sample_catalog(() => {
     ann = signed_up("ann")
     _ = fill_profile(ann, "ann")
-    paths = ["/me/postings", "/me/questions", "/me/shortlist", "/me/resume", "/catalog/courses"]
+    paths = [
+      "/me/postings", "/me/questions", "/me/shortlist", "/me/statements", "/me/resume",
+      "/catalog/courses",
+    ]
     before = paths.map(path => ann.get(path).body)
     power_loss()
     start([])
@@ -109,6 +122,12 @@ fn use_staff_routes(admin: TestClient, member: Str) {
 fn set_up_veteran(name: Str) -> Customer {
   (veteran, spare, admin) = (signed_up(name), logged_in(name), logged_in("admin"))
   use_staff_routes(admin, name)
+
+  // The access test acts as staff too, and may have removed the duties since the last set-up.
+  for (path, body) in sample_entries() {
+    if path.starts_with("duties/") { expect admin.put("/catalog/{path}", body).status() == 200 }
+  }
+
   _ = fill_profile(veteran, name)
   Customer {
     people: [veteran],

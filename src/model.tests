@@ -19,6 +19,9 @@ type Model {
   postings: List<Text>,                      // their paths
   versions: List<Int> = [0, 0, 0],           // of each duty's question
   confirmed: Map<(Int, Int), Span> = Map(),  // by posting and duty
+  answered: Set<(Int, Int)> = Set(),         // the same, with denials and answers to old questions
+  statements: List<Text> = ["Did duty 0", "Did duty 1", "Did duty 2"],
+  own_words: Map<Int, Text> = Map(),
   approved: Map<Int, Text> = Map(),
   is_licensed: Bool = false,
 }
@@ -40,7 +43,7 @@ fn Model.skill_months(self, skill: Str, level: Int) -> List<Int> {
 fn Model.put_duty(self, admin: TestClient, duty: Int) {
   body = json.object()
     .put("question", @question(duty))
-    .put("statement", "Did duty {duty}")
+    .put("statement", @statements[duty])
     .put("specialties", List<Text>())
     .put("skills", duty_skills[duty])
   expect admin.put("/catalog/duties/{duty}", body.finish()).status() == 200
@@ -48,6 +51,7 @@ fn Model.put_duty(self, admin: TestClient, duty: Int) {
 
 fn Model.answer(edit self, ann: TestClient, posting: Int, duty: Int, span: Span?) {
   var performed = List<SentStint>()
+  @answered.add((posting, duty))
   _ = @confirmed.swap_remove((posting, duty))
   if span is some(it) {
     @confirmed[(posting, duty)] = it
@@ -60,6 +64,45 @@ fn Model.answer(edit self, ann: TestClient, posting: Int, duty: Int, span: Span?
 
   body = json.object().put("question", @question(duty)).put("performed", performed).finish()
   expect ann.put("{@postings[posting]}/answers/{duty}", body).status() == 200
+}
+
+fn Model.remove_answer(edit self, ann: TestClient, posting: Int, duty: Int) {
+  expect ann.delete("{@postings[posting]}/answers/{duty}").status()
+    == if @answered.has((posting, duty)) { 204 } else { 404 }
+  _ = @answered.swap_remove((posting, duty))
+  _ = @confirmed.swap_remove((posting, duty))
+  if not @answered.has((1 - posting, duty)) {
+    _ = @own_words.swap_remove(duty)
+    _ = @approved.swap_remove(duty)
+  }
+}
+
+// The counselor and the veteran both choose from these, so their words are sometimes the same.
+const wordings = ["Did duty 0", "Kept it running", "Did a and b (12 months leading others)"]
+
+fn Model.change_wording(edit self, edit rng: random.Rng, ann: TestClient, admin: TestClient) {
+  (duty, words) = (rng.below(3), wordings[rng.below(3)])
+  path = "/me/statements/{duty}/wording"
+  match rng.below(8) {
+    0 => {
+      @statements[duty] = words
+      @put_duty(admin, duty)
+    }
+    1 => expect ann.delete(path).status()
+      == if @own_words.swap_remove(duty) is none { 404 } else { 204 }
+    2 => @remove_answer(ann, rng.below(2), duty)
+    3 => expect ann.put(path, `{"words":"Flew as a pilot"}`).status()
+      == if @has_draft(duty) { 400 } else { 404 }
+    else => {
+      expect ann.put(path, json.object().put("words", words).finish()).status()
+        == if @has_draft(duty) { 204 } else { 404 }
+      if @has_draft(duty) { @own_words[duty] = words }
+    }
+  }
+}
+
+fn Model.has_draft(self, duty: Int) -> Bool {
+  @confirmed.has((0, duty)) or @confirmed.has((1, duty))
 }
 
 fn drafts(ann: TestClient) -> Map<Int, Text> {
@@ -147,8 +190,15 @@ fn Model.check_resume(self, ann: TestClient) {
     count = @months((other, _) => other == duty).size
     expect current.has(duty) == (count > 0)
     if count > 0 {
-      expect current[duty].starts_with("Did duty {duty} ({count} month")
+      words = @own_words.get(duty) else @statements[duty]
+      expect current[duty].starts_with("{words} ({count} month")
     }
+  }
+
+  listed = ann.get("/me/statements")
+  for at, duty in current.keys() {
+    expect listed.json_at("items.{at}.is_own") == "{@own_words.has(duty)}"
+    expect listed.json_at("items.{at}.is_approved") == "{@approved.get(duty) == current[duty]}"
   }
 
   kept = current.filter((duty, text) => @approved.get(duty) == text)
@@ -180,6 +230,7 @@ test "skills, standing and the résumé agree with a plain model" (seed: u64) {
     for duty in 0..3 { model.put_duty(admin, duty) }
     for _ in 0..25 {
       model.take_step(edit rng, ann, admin)
+      if rng.below(2) == 0 { model.change_wording(edit rng, ann, admin) }
       model.check_skills(ann)
       model.check_occupation(ann)
       model.check_resume(ann)

@@ -1,6 +1,7 @@
 // A veteran's own words for a résumé statement.
 import json
-import server/scenarios { Reply, TestClient }
+import tasks
+import server/scenarios { Reply, TestClient, power_loss, start }
 import ./scenes { add_posting, engines_answer, logged_in, signed_up, with_sample_catalog }
 
 with scenarios
@@ -228,5 +229,37 @@ test "own words are withheld for as long as a license that they name is listed" 
     expect ann.delete(wording_path).status() == 204
     expect only_draft(ann) == (draft_of(counselors_words), false, false)
     expect reword(ann, fleet).status() == 204
+  })
+}
+
+test "own words and their approval outlast a power failure" {
+  with_own_words((ann, _) => {
+    power_loss()
+    start([])
+    expect only_draft(ann) == (draft_of(fleet), true, true)
+    expect ann.get("/me/resume").body == resume_with(fleet)
+  })
+}
+
+test "an approval that races with new words never approves them" {
+  with_ann((ann, _) => {
+    statuses = simulate(only: [], () => tasks.map_index(2, i => {
+      if i == 0 { approve(ann, counselors_words).status() } else { reword(ann, fleet).status() }
+    }))
+
+    expect statuses == [204, 204] or statuses == [409, 204]
+    expect only_draft(ann) == (draft_of(fleet), true, false)
+    expect ann.get("/me/resume").body == empty_resume
+  })
+}
+
+test "words that race with the removal of the last answer aren't left behind" {
+  with_ann((ann, answer_path) => {
+    statuses = simulate(only: [], () => tasks.map_index(2, i => {
+      if i == 0 { reword(ann, fleet).status() } else { ann.delete(answer_path).status() }
+    }))
+
+    expect statuses == [204, 204] or statuses == [404, 204]
+    expect ann.delete(wording_path).status() == 404
   })
 }
