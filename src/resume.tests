@@ -1,3 +1,5 @@
+import bytes
+import codec
 import ./catalog { Entry }
 import ./entries { Duty }
 import ./fixtures { answer_duty, mechanic, sample_catalog, stint_of, test_day }
@@ -55,4 +57,27 @@ test "a résumé has only the licenses that are held today" {
 
   profile.put_license("emt", Holding { name: "Emergency Medical Technician", expires: test_day })
   expect write_resume(catalog, profile, test_day).licenses.map(license => license.id) == ["emt"]
+}
+
+// A profile as it was stored before there were own words. It confirms `engines` and `recovery`, and
+// approves the first.
+const older_row = "hpATbCjFa3Sgf6845mCiBIpFinaQrke0Sm1vdG9yLXBvb2yhA2EKuBXjqUcyMDIzLTEyRzIwMjEtMDHA"
+  + "lNNYK0RpZCB5b3UgZGlhZ25vc2UgYW5kIHJlcGFpciBkaWVzZWwgZW5naW5lcz9HZW5naW5lc0ptb3Rv"
+  + "ci1wb29soQNhCrgV46lHMjAyMy0xMkcyMDIxLTAxwJTTWCxEaWQgeW91IGRyaXZlIGEgd3JlY2tlciB0"
+  + "byByZWNvdmVyIHZlaGljbGVzP0hyZWNvdmVyeWJKbW90b3ItcG9vbIRhCrgVbC3tqkcyMDI3LTAzRzIw"
+  + "MDAtMDFJQSBwb3N0aW5nSGFybXktOTFiYkdlbmdpbmVzWGdEaWFnbm9zZWQgYW5kIHJlcGFpcmVkIGRp"
+  + "ZXNlbCBlbmdpbmVzICgzNiBtb250aHMgd29ya2luZyBpbmRlcGVuZGVudGx5LCBtb3N0IHJlY2VudGx5"
+  + "IGluIERlY2VtYmVyIDIwMjMpYGA="
+
+test "a record from before own words keeps its drafts and approvals" {
+  cell = codec.from_base64(older_row) else panic("that's base64")
+  profile = bytes.read_row<Profile>(cell) else panic("an older record can't be read")
+  expect profile.own_words.is_empty()
+
+  drafts = draft_statements(sample_catalog(), profile.answers, profile.own_words)
+  facts = "(36 months working independently, most recently in December 2023)"
+  expect drafts.map(draft => (Text(draft.text), is_approved(profile, draft))) == [
+    ("Diagnosed and repaired diesel engines {facts}", true),
+    ("Drove heavy tow trucks to recover disabled vehicles {facts}", false),
+  ]
 }

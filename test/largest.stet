@@ -138,6 +138,10 @@ fn fill_profile(veteran: web.Client, count: Int) {
 
   for i in 0..100 { put(veteran, "/me/licenses/{i}", `{}`) }
   for i in 0..count / 10 { put(veteran, "/me/courses/{i}", `{"finished":"2020-01"}`) }
+
+  // The check of wording looks up each of these 150 words, and each could start a license's title.
+  wording = json.object().put("words", "p ".repeat(150)).finish()
+  for i in 0..min(count, 1_000) { put(veteran, "/me/statements/{i}/wording", wording) }
   for draft in timed_get(veteran, "statements").at("items").items() {
     approval = json.object().put("text", draft.at("text").text()).finish()
     put(veteran, "/me/statements/{draft.at("duty").text()}/approval", approval)
@@ -176,8 +180,18 @@ fn check_replies(veteran: web.Client, count: Int) {
     panic("the last course isn't blocked by itself alone")
   }
 
+  drafts = timed_get(veteran, "statements")
+  for draft in drafts.at("items").items() {
+    if not draft.at("is_own").bool() { panic("a veteran's own words are lost") }
+  }
+
   statements = timed_get(veteran, "resume").at("statements").items().count()
   if statements != min(count, 1_000) { panic("an approved statement is missing") }
+
+  _ = veteran.request("/me/statements/0/wording", web.Request { method: "DELETE" })
+  if timed_get(veteran, "resume").at("statements").items().count() != statements - 1 {
+    panic("words that were deleted are still on the résumé")
+  }
 }
 
 fn main() {
