@@ -86,7 +86,7 @@ own `requires` the veteran fails, as `{"course": id, "unmet": [conditions]}`.
   part of a name, a short form or an irregular plural.
 - **Mend the wording that the log names** as the server starts. It was saved before it was refused,
   and is withheld from veterans' drafts, skills and résumés until it passes. Veterans have to approve
-  a reworded statement again.
+  a reworded statement again, unless they've put it in their own words, which you can't see or change.
 - **Say when a course will do.** If you leave out `accepts_training`, it's true for one month at
   `assisted`, which is what a requirement asks by default, and otherwise false.
 - **Say whom a course admits, in `requires`.** A veteran has to meet every condition in it. Otherwise
@@ -116,9 +116,9 @@ own `requires` the veteran fails, as `{"course": id, "unmet": [conditions]}`.
   that obeyed it before, as a new one does. What that check catches is only tested.
 - A profile is only opened for its signed-in owner, and is the same whatever other members have
   saved. The handlers under /me reach the data only through src/routes/own.stet, which is tested.
-- An answer, an approval or a license is only saved by the request that's for it, with the stints,
-  words or expiry that were sent. A new answer replaces the one for the same duty and posting, and
-  no stint lies outside its posting.
+- An answer, an approval, a license or a veteran's own words are only saved by the request that's
+  for them, with the stints, words or expiry that were sent. A new answer replaces the one for the
+  same duty and posting, and no stint lies outside its posting.
 
 **Proved of the functions that work these out,** whenever they return:
 - The credited skills are exactly those of duties that the veteran confirmed as they're worded now.
@@ -144,9 +144,13 @@ own `requires` the veteran fails, as `{"course": id, "unmet": [conditions]}`.
   in it, each with the first condition in its `waived_by` that's met.
 - Each course in `blocked_by` is one whose `requires` the veteran fails, with just the conditions
   that they don't meet. That it has the right courses is only tested.
-- Every confirmed duty is withheld if its statement is found to read as a license, and otherwise has
-  a draft. No other duty has either. A draft starts with the duty's statement and the months that
-  the duty covers, each once.
+- A duty's words are the veteran's own if they have any, and otherwise the counselor's. Every
+  confirmed duty is withheld if those are found to read as a license, and otherwise has a draft. No
+  other duty has either. A draft starts with those words and the months that the duty covers, each
+  once.
+- Saving or deleting a veteran's own words changes nothing else in their profile, not even an
+  approval. Otherwise the words stay exactly as long as some answer about their duty does. They make
+  no difference to the gaps for any occupation.
 - A résumé has exactly the current drafts that were approved word for word, the skills of those
   duties, and the licenses that are held today. But a skill's name that's found to read as a license
   is left out, there and in the list of skills. Finding such wording is only tested.
@@ -167,7 +171,9 @@ own `requires` the veteran fails, as `{"course": id, "unmet": [conditions]}`.
   `is_shortest`. Also that a course in a route comes before one that only builds on it through a
   finished or waived course.
 - Which questions, occupations and suggested courses are chosen, and their order.
-- How a statement words recency and independence.
+- How a statement words recency and independence, a draft's `is_own`, and which requests to reword
+  one are refused.
+- That rewording leaves the list of skills, the questions, the shortlist and its routes as they were.
 - That no reply tells anyone else of a veteran's record.
 - Surviving crashes and races. test/largest.stet runs the built server on a full profile and a large
   catalog.

@@ -8,7 +8,7 @@ import ./entries { CourseId, LicenseId, Occupation, Requirement, SkillId }
 import ./experience { Tally }
 import ./licensing { holds_license, is_held }
 import ./months { month_number, month_of }
-import ./profile { Profile }
+import ./profile { Profile, differ_only_in_own_words }
 import ./schooling { has_finished, is_finished }
 
 // A veteran on one day, with what's worked out once for all occupations.
@@ -184,5 +184,19 @@ pub fn Candidate.gaps(self, occupation: Occupation) -> Gaps {
   Gaps {
     skills: occupation.skills.filter(required => @meets(required) is none),
     licenses: occupation.licenses.filter(license => not @holds(license)),
+  }
+}
+
+// However a veteran words their statements, they lack the same skills and licenses.
+pub proof fn own_words_change_no_gap(a: Candidate, b: Candidate, occupation: Occupation) {
+  require identical(a.catalog, b.catalog) and a.today == b.today
+  require differ_only_in_own_words(a.profile, b.profile)
+
+  claim every required: Requirement {
+    a.gaps(occupation).skills.has(required) == b.gaps(occupation).skills.has(required)
+  }
+
+  claim every id: LicenseId {
+    a.gaps(occupation).licenses.has(id) == b.gaps(occupation).licenses.has(id)
   }
 }

@@ -28,6 +28,7 @@ claim never uses private_rows.read_as except [access.reader_for, access.reader_i
 // With the claims on Profile, these say that only the veteran's own request for it does each thing.
 claim never uses Profile.put_answer except [answers.save]
 claim never uses Profile.approve except [statements.approve]
+claim never uses Profile.reword except [statements.reword]
 claim never uses Profile.put_license except [credentials.put_license]
 
 fn add_routes(edit router: http.Router<Text>) {

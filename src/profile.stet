@@ -63,6 +63,14 @@ pub data Holding {
 // What a veteran has put in place of the counselor's statement, for each duty that they reworded.
 pub type OwnWords = Map<DutyId, Sentence>
 
+spec fn is_answered(answers: [Answer], duty: DutyId) -> Bool {
+  any answer in answers { answer.duty == duty }
+}
+
+spec fn rewords_only_answered(profile: Profile) -> Bool {
+  every duty, _ in profile.own_words { is_answered(profile.answers, duty) }
+}
+
 pub type Profile {
   pub readonly postings: Map<PostingId, Posting> = Map(),
   pub readonly answers: List<Answer> = [],
@@ -96,11 +104,27 @@ pub type Profile {
     every id, holding in @licenses { (old @licenses).get(id) == holding }
   }
 
+  claim every method except [reword] {
+    every duty, words in @own_words { (old @own_words).get(duty) == words }
+  }
+
+  // A veteran's own words last for as long as some answer about their duty does, and no longer.
+  claim every method except [reword, forget_own_words] {
+    every duty, words in old @own_words {
+      if is_answered(@answers, duty) { @own_words.get(duty) == words }
+    }
+  }
+
+  claim every method {
+    if rewords_only_answered(old self) { rewords_only_answered(self) }
+  }
+
 pub Profile is store.Row
 pub Profile is Equal
 
 pub fn Profile.new() -> Profile {
   claim result.answers.is_empty() and result.approved.is_empty() and result.licenses.is_empty()
+  claim result.own_words.is_empty()
 
   Profile {}
 }
@@ -187,9 +211,27 @@ pub fn Profile.withdraw_approval(edit self, duty: DutyId) {
   _ = error.found(@approved.swap_remove(duty))
 }
 
-pub fn Profile.reword(edit self, duty: DutyId, words: Sentence) { @own_words[duty] = words }
+pub spec fn differ_only_in_own_words(a: Profile, b: Profile) -> Bool {
+  identical(a, Profile { ..b, own_words: a.own_words })
+}
+
+pub fn Profile.reword(edit self, duty: DutyId, words: Sentence) {
+  require @answers.any(answer => answer.duty == duty)
+  claim differ_only_in_own_words(self, old self)
+  claim every other: DutyId {
+    @own_words.get(other) == if other == duty { some(words) } else { (old @own_words).get(other) }
+  }
+
+  @own_words[duty] = words
+}
 
 pub fn Profile.forget_own_words(edit self, duty: DutyId) {
+  claim fails == not (old @own_words).has(duty)
+  claim differ_only_in_own_words(self, old self)
+  claim every other: DutyId {
+    @own_words.get(other) == if other == duty { none } else { (old @own_words).get(other) }
+  }
+
   _ = error.found(@own_words.swap_remove(duty))
 }
 

@@ -70,8 +70,27 @@ pub fn draft_statements(
       and draft.text == statement_text(words, stints)
   }
 
+  // Whoever wrote a draft's words, they don't read as a license.
+  claim every draft in result {
+    any words: Text {
+      is_worded(catalog, own_words, draft.duty, words)
+        and not is_refused(catalog, words)
+        and draft.text.bytes.starts_with(words.bytes + " (".bytes)
+    }
+  }
+
   var drafts = List<Statement>()
-  for duty, (words, stints) in confirmed_work(catalog, answers, own_words) {
+  work = confirmed_work(catalog, answers, own_words)
+  prove every id, done in work {
+    is_withheld(catalog, own_words, id) == is_refused(catalog, done.0)
+  }
+
+  for duty, (words, stints) in work {
+    invariant every id: DutyId {
+      (any draft in drafts { draft.duty == id })
+        == (work.has(id) and not _rest.has(id) and not is_withheld(catalog, own_words, id))
+    }
+
     if not catalog.refuses(words) {
       drafts.push(Statement { duty, text: statement_text(words, stints) })
     }

@@ -45,6 +45,8 @@ fn find_draft(catalog: Catalog, profile: Profile, duty: DutyId) -> Statement? {
 data Wording is Json { words: Sentence }
 
 fn reword(caller: Veteran, request: Request, duty: DutyId, sent: Wording) -> Response {
+  claim before Profile.reword(_, reworded, words) { reworded == duty and words == sent.words }
+
   own.write(caller, request, (catalog, profile, _) => {
     if find_draft(catalog, profile, duty) is none { fail error.not_found() }
     if catalog.refuses(sent.words) { fail reads_as_license("words") }
