@@ -137,6 +137,8 @@ pub proof fn saving_adds_no_cycle(
     if is_stuck(after, group) {
       if group.has(id) {
         part = group.filter(other => earlier.has(other))
+
+        // All that these wait for is in `earlier` too, and none of them was changed.
         prove every other in part { waits_for_any(before, other, part) }
         prove is_stuck(before, part)  // which can't be, so the group isn't stuck
       }
