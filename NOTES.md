@@ -44,9 +44,9 @@
   It's still listed, with `counts: false`.
 - An approval counts only while the draft has the same text, whoever worded it. Sending or deleting
   one's own words neither gives nor removes an approval, so it counts again if that text comes back.
-- A veteran's own words are kept while they have any answer about the duty, even a denial or one that
-  no longer counts, and are forgotten with the last one. They can be deleted while there's no draft.
-  A counselor's change to the statement doesn't replace them.
+- A veteran's own words are kept while they have any answer about the duty, even a denial or one
+  that no longer counts, and are forgotten with the last one. They can be deleted while there's no
+  draft. A counselor's change to the statement doesn't replace them.
 - Questions are ordered by what the best answer would do: the occupations that it would leave with
   no gap, then the share of gaps that it would close, then whether it would meet a skill condition
   that's now unmet, in either list of any course. Those that help with none are asked last.

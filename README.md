@@ -86,7 +86,8 @@ own `requires` the veteran fails, as `{"course": id, "unmet": [conditions]}`.
   part of a name, a short form or an irregular plural.
 - **Mend the wording that the log names** as the server starts. It was saved before it was refused,
   and is withheld from veterans' drafts, skills and résumés until it passes. Veterans have to approve
-  a reworded statement again, unless they've put it in their own words, which you can't see or change.
+  a reworded statement again, unless they've put it in their own words, which you can't see or
+  change.
 - **Say when a course will do.** If you leave out `accepts_training`, it's true for one month at
   `assisted`, which is what a requirement asks by default, and otherwise false.
 - **Say whom a course admits, in `requires`.** A veteran has to meet every condition in it. Otherwise
@@ -173,7 +174,7 @@ own `requires` the veteran fails, as `{"course": id, "unmet": [conditions]}`.
 - Which questions, occupations and suggested courses are chosen, and their order.
 - How a statement words recency and independence, a draft's `is_own`, and which requests to reword
   one are refused.
-- That rewording leaves the list of skills, the questions, the shortlist and its routes as they were.
+- That rewording leaves the list of skills, the questions, the shortlist and every route unchanged.
 - That no reply tells anyone else of a veteran's record.
 - Surviving crashes and races. test/largest.stet runs the built server on a full profile and a large
   catalog.

@@ -80,6 +80,8 @@ pub type Profile {
 
   // What each of those courses was called when it was recorded. Older records don't say.
   pub readonly course_names: Map<CourseId, Name> = Map(),
+
+  // These are kept even while their duty has no draft.
   pub readonly own_words: OwnWords = Map(),
 }
   // No duty is performed outside its posting.
