@@ -109,35 +109,42 @@ own `requires` the veteran fails, as `{"course": id, "unmet": [conditions]}`.
 
 ## How sure it is
 
-**Proved for every route,** trusting the library's sign-in and its store:
+Here a "route" is always a training route, and a "profile" is all that one veteran has saved.
+
+**Proved of every request,** trusting the library's sign-in and its store:
 - Only counselors change the catalog, and members only their own profile. Both are also checked on
   every change.
-- No change leaves the catalog with a missing reference, a cycle of prerequisites, or a skill's name
-  or a duty's statement that fails the check of wording. Each of the three is proved of a catalog
-  that obeyed it before, as a new one does. What that check catches is only tested.
+- No change gives the catalog its first missing reference, its first cycle of prerequisites, or its
+  first skill name or duty statement that fails the check of wording. A new catalog has none.
 - A profile is only opened for its signed-in owner, and is the same whatever other members have
-  saved. The handlers under /me reach the data only through src/routes/own.stet, which is tested.
+  saved.
 - An answer, an approval, a license or a veteran's own words are only saved by the request that's
   for them, with the stints, words or expiry that were sent. A new answer replaces the one for the
   same duty and posting, and no stint lies outside its posting.
 
-**Proved of the functions that work these out,** whenever they return:
-- The credited skills are exactly those of duties that the veteran confirmed as they're worded now.
-  A skill's months are the calendar months that those duties cover, each once.
+**Proved of the functions that work these out,** whenever they return. That each request gives them
+the right data, and replies with their answer, is only tested.
+
+*Skills and gaps*
+- The credited skills are exactly those of duties that the veteran confirmed, with the question as
+  it's worded now. A skill's months are the calendar months that those duties cover, each once.
 - A requirement is met by experience exactly if confirmed work that was independent enough covers
   enough months, one of them recent enough. Otherwise it's a gap, unless it accepts training and the
   veteran finished a course in the skill recently enough.
 - A course counts as finished exactly if the veteran's record has its id and its current name.
-- A requirement that a counselor sends accepts training if they said so. If they said nothing, it
-  does exactly if it asks for one month of assisting.
+- When a counselor saves a requirement, their `accepts_training` stands. If they leave it out, a
+  course will do only for one month of assisting.
 - A required license is a gap unless the veteran recorded it under its current name and it hasn't
-  expired. They're shown as qualified exactly if there's no gap.
+  expired. A veteran is shown as qualified exactly if there's no gap.
+
+*Training*
 - A condition is met exactly if the veteran holds its license today, or has confirmed the work that
   it asks for. A course is waived exactly if they meet one in its `waived_by`. It's open exactly if
   they meet all of its `requires`, and each prerequisite is finished, waived or open.
-- A route has a course for every gap that some open course would close, and lists just the others in
-  `no_course_for`. It leaves out a license that the veteran has already finished a course for. A
-  waiver changes no gap, and doesn't stand in for such a course.
+- A route has a course for every gap that some open course would close, and lists just the other
+  gaps in `no_course_for`. The exception is a missing license that the veteran has already finished
+  a course for: it needs no course, and isn't in that list.
+- A waiver closes no gap, and doesn't count as finishing a course for a license.
 - In every route, including a suggested course's, each course is open and comes once, and the hours
   are the sum of its courses'. Each prerequisite comes earlier, unless it's finished or waived and
   isn't in the route.
@@ -145,36 +152,43 @@ own `requires` the veteran fails, as `{"course": id, "unmet": [conditions]}`.
   in it, each with the first condition in its `waived_by` that's met.
 - Each course in `blocked_by` is one whose `requires` the veteran fails, with just the conditions
   that they don't meet. That it has the right courses is only tested.
-- A duty's words are the veteran's own if they have any, and otherwise the counselor's. Every
-  confirmed duty is withheld if those are found to read as a license, and otherwise has a draft. No
-  other duty has either. A draft starts with those words and the months that the duty covers, each
-  once.
+
+*Statements and the résumé*
+- Only a confirmed duty has a draft. It starts with the veteran's own words, or else the
+  counselor's, and then the months that the duty covers, each once. If those words fail the check of
+  wording, the duty is in `withheld` instead, and otherwise it always has a draft.
 - Saving or deleting a veteran's own words changes nothing else in their profile, not even an
-  approval. Otherwise the words stay exactly as long as some answer about their duty does. They make
-  no difference to the gaps for any occupation.
+  approval, and changes no gap. Unless they're replaced or deleted, the words stay exactly as long
+  as some answer about their duty does.
 - A résumé has exactly the current drafts that were approved word for word, the skills of those
-  duties, and the licenses that are held today. But a skill's name that's found to read as a license
-  is left out, there and in the list of skills. Finding such wording is only tested.
+  duties, and the licenses that are held today. But a skill's name that fails the check of wording
+  is left out, there and in the list of skills.
 
 **Only tested:**
-- Which wording reads as a license. The check goes by words, so it misses a protected title that no
-  counselor has listed, a short form, an irregular plural or a disguised spelling.
+- What the check of wording catches. So it isn't proved that a statement or a skill's name never
+  reads as a license. The check goes by words, so it misses a protected title that no counselor has
+  listed, a short form, an irregular plural or a disguised spelling. It can also miss a name that's
+  listed with its abbreviation, such as "Licensed Practical/Vocational Nurse (LPN)", so list each
+  as an alias too.
 - That saved wording is withheld exactly if the catalog would refuse it now. Withholding looks
   titles up in an index, which is compared with the check that an edit gets. src/withholding.tests
   tries it, and the order of `withheld`, on data from a stand-in for an earlier version.
-- That the routes pass those functions the right data, and report their answers. src/model.tests,
-  src/course_model.tests and src/admission_model.tests compare the server's skills, gaps, routes,
-  waivers, blocked courses and résumés with plain models.
+- That a change to a profile is stored, and loses nothing else in it. Also that deleting an answer,
+  an approval or a license takes it away, and that postings and finished courses are saved as sent.
+- The code between a request and the proved functions, including src/routes/own.stet, through which
+  the handlers under /me reach the data. src/model.tests, src/course_model.tests and
+  src/admission_model.tests compare the server's skills, gaps, routes, waivers, blocked courses and
+  résumés with plain models.
 - How a condition is read and shown. Also the order of `waived`, `blocked_by` and `unmet`, and that
   the first two name no course twice.
 - That the catalog accepts every edit that keeps its rules, and a profile the valid ones.
-- That a route has no course that could be left out, and takes the fewest hours if it says
-  `is_shortest`. Also that a course in a route comes before one that only builds on it through a
-  finished or waived course.
+- That a route has no needless course, such as a second one for a license, and takes the fewest
+  hours if it says `is_shortest`. Also that two courses in a route keep their order when the
+  prerequisite between them is finished or waived.
 - Which questions, occupations and suggested courses are chosen, and their order.
 - How a statement words recency and independence, a draft's `is_own`, and which requests to reword
   one are refused.
 - That rewording leaves the list of skills, the questions, the shortlist and every route unchanged.
-- That no reply tells anyone else of a veteran's record.
+- That only an admin appoints counselors, and that no reply tells anyone else of a veteran's record.
 - Surviving crashes and races. test/largest.stet runs the built server on a full profile and a large
   catalog.
