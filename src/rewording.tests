@@ -16,7 +16,7 @@ fn draft_of(words: Str, months: Int = 36) -> Text {
   "{words} ({months} months working independently, most recently in December 2023)"
 }
 
-fn reword(veteran: TestClient, words: Str, duty: Str = "engines") -> Reply {
+pub fn reword(veteran: TestClient, words: Str, duty: Str = "engines") -> Reply {
   veteran.put("/me/statements/{duty}/wording", json.object().put("words", words).finish())
 }
 
@@ -51,7 +51,7 @@ fn confirm_engines(veteran: TestClient) -> Text {
 }
 
 // The scene is given Ann, who confirmed `engines`, and the path of that answer.
-fn with_ann(scene: fn(TestClient, Str)) {
+pub fn with_ann(scene: fn(TestClient, Str)) {
   with_sample_catalog(() => {
     ann = signed_up("ann")
     scene(ann, confirm_engines(ann))

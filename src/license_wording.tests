@@ -1,0 +1,70 @@
+// What the check of wording refuses, as own words, a duty's statement and a skill's name.
+import json
+import server/scenarios { TestClient }
+import ./rewording { reword, with_ann }
+import ./scenes { logged_in }
+
+with scenarios
+
+fn list_license(admin: TestClient, id: Str, name: Str) {
+  body = json.object().put("name", name).finish()
+  expect admin.put("/catalog/licenses/{id}", body).status() == 200
+}
+
+// Sends the words in each of the three ways, and returns each reply's status and any error.
+fn verdicts(ann: TestClient, admin: TestClient, words: Str) -> List<Text> {
+  duty = json.object()
+    .put("question", "Did you?")
+    .put("statement", words)
+    .put("specialties", List<Text>())
+    .put("skills", List<Text>())
+  replies = [
+    reword(ann, words),
+    admin.put("/catalog/duties/tried", duty.finish()),
+    admin.put("/catalog/skills/tried", json.object().put("name", words).finish()),
+  ]
+
+  replies.map(reply => {
+    if reply.status() < 400 {
+      "{reply.status()}"
+    } else {
+      "{reply.status()} {reply.text_at("error")}"
+    }
+  })
+}
+
+const refused: List<Text> = ["400 names_license", "400 names_license", "400 names_license"]
+const accepted: List<Text> = ["204", "200", "200"]
+
+test "a license's initials and the rest of its name are each refused" {
+  with_ann((ann, _) => {
+    admin = logged_in("admin")
+    both: List<Text> = ["Served as an EMT", "Served as an Emergency Medical Technician"]
+    cases: List<(Text, List<Text>)> = [
+      (
+        "Emergency Medical Technician - Basic (EMT-B)",
+        ["Served as an EMT-B", "Served as an Emergency Medical Technician - Basic"],
+      ),
+      ("EMT – Emergency Medical Technician", both),
+      ("Emergency Medical Technician, EMT", both),
+      ("EMT: Emergency Medical Technician", both),
+      ("Emergency Medical Technician [EMT]", both),
+      ("Texas Emergency Medical Technician (EMT)", ["Served as an EMT"]),
+      ("Licensed Practical/Vocational Nurse (LPN)", ["Worked as an LPN"]),
+    ]
+
+    for (name, texts) in cases {
+      list_license(admin, "emt", name)
+      for words in texts { expect verdicts(ann, admin, words) == refused }
+    }
+  })
+}
+
+test "a part of a license's name that isn't its initials is no name by itself" {
+  with_ann((ann, _) => {
+    admin = logged_in("admin")
+    list_license(admin, "pilot", "Pilot (Commercial)")
+    list_license(admin, "crane", "Crane Operator (OR)")
+    expect verdicts(ann, admin, "Repaired commercial trucks or trailers") == accepted
+  })
+}
