@@ -67,6 +67,66 @@ test "a title is found however it's usually listed, and however it's then writte
   }
 }
 
+// Each way to set off a name's first or last part from the rest.
+fn names_with(part: Str, rest: Str) -> List<Text> {
+  var names = List<Text>()
+  for (open, close) in [("(", ")"), ("[", "]")] {
+    names += ["{rest} {open}{part}{close}", "{open}{part}{close} {rest}"]
+    names += ["{part} {open}{rest}{close}", "{open}{rest}{close} {part}"]
+  }
+
+  for mark in [",", ", ", ": ", "/", " / ", " - ", " – ", " — ", "\u{a0}―\u{a0}", " -- "] {
+    names += ["{rest}{mark}{part}", "{part}{mark}{rest}"]
+  }
+
+  names
+}
+
+const name_words: List<Text> = ["Boiler", "Crane", "Diesel", "Élan", "Flight", "Медик"]
+
+test "a part that's set off and the rest are each a title, if it's initials in order" (seed: u64) {
+  var rng = random.new(seed), words = copy name_words
+  rng.shuffle(edit words)
+  var rest = copy words[0]
+  for word in words[1..] {
+    rest.add("{[" ", " ", "-", "/", ", ", " - ", " of "][rng.below(7)]}{word}")
+  }
+
+  for _ in 0..rng.below(5) { _ = words.remove(rng.below(words.size)) }
+  initials = words.map(word => "{word.char_list()[0]}")
+  part = initials.join(["", "", ".", "-"][rng.below(4)]) + ["", "", "-1"][rng.below(3)]
+  for name in names_with(part, rest) {
+    expect mentions("Served as {part} abroad", name) and mentions("Was a {rest} once", name)
+  }
+}
+
+test "a part that isn't two or more initials of words in order is no title" {
+  (part, rest) = each(
+    ("OC", "Crane Operator"),
+    ("OR", "Crane Operator"),
+    ("OO", "Crane Operator"),
+    ("O-1", "Crane Operator"),
+    ("М", "Старший Медик"),
+    ("PS", "Master Plumber's Permit"),
+    ("Commercial", "Pilot"),
+  )
+
+  for name in names_with(part, rest) {
+    expect not mentions("Did {part} work", name) and not mentions("Was a {rest} once", name)
+  }
+}
+
+test "initials that have a mark of their own can be set off by another" {
+  rest = "Heating, Ventilation, Air Conditioning/Refrigeration"
+  name = each("{rest} (HVAC/R)", "HVAC/R - {rest}", "{rest}: HVAC/R")
+  expect mentions("Did HVAC/R work", name) and mentions("Did {rest} work", name)
+}
+
+test "a short form that isn't just initials still counts beside the name that it starts like" {
+  name = each("Paramedic (PMD)", "PMD - Paramedic", "Paramedic / PMD", "Paramedic (PMD), Level 2")
+  expect mentions("Was a PMD", name) and mentions("Was a paramedic", name)
+}
+
 test "a title that ends in a plus sign is found exactly if the plus is there too" (seed: u64) {
   var rng = random.new(seed)
   words = title_words[..] + ["A", "Security"]
