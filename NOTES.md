@@ -82,9 +82,12 @@
 - A skill's name or a duty's statement can't have a listed license's name or alias, or a word such
   as "licensed", "certified" or "registered", even inside a longer one such as "recertified". A
   license that one of them names can't be listed until that's reworded.
-- A name that's beside its abbreviation, as in "Emergency Medical Technician (EMT)", counts as both.
-  "And" in a name is the same as "&". Any other short form has to be listed as an alias. A final
-  plus sign is part of the name, so "Security+" doesn't rule out "security".
+- A license's initials and the rest of its name each count as its name, as README.md says. Digits
+  among the initials are passed over, as in "EMT-1", and a possessive's s isn't an initial.
+- So do two neighboring parts between round brackets, slashes or " - ", if one is the other's first
+  letter and some more of its letters in order, as in "Paramedic (PMD)".
+- "And" in a name is the same as "&". A final plus sign is part of the name, so "Security+" doesn't
+  rule out "security".
 - Such wording may have been saved before it was refused. It's withheld for as long as the catalog
   would refuse it, and no longer. The catalog still shows it, and the server logs it as it starts.
 - A veteran's own words get 400 if the catalog would refuse them as a statement. They don't stop a

@@ -83,7 +83,12 @@ own `requires` the veteran fails, as `{"course": id, "unmet": [conditions]}`.
 
 - **List a bare title as an alias,** such as "paramedic" for "Paramedic License". A skill's name or
   a duty's statement is refused if it has a license's name or alias, but the check doesn't guess at
-  part of a name, a short form or an irregular plural.
+  part of a name or an irregular plural.
+- **Put a license's initials first or last in its name,** set off by round or square brackets, a
+  comma, a colon, a slash or a dash between spaces. If they're two or more letters, and are initials
+  of words in the rest, in order, then they and the rest each count as the name. Any other short
+  form needs an alias. So "Emergency Medical Technician - Basic (EMT-B)" rules out "EMT-B", but
+  needs the alias "EMT" to rule that out.
 - **Mend the wording that the log names** as the server starts. It was saved before it was refused,
   and is withheld from veterans' drafts, skills and résumés until it passes. Veterans have to approve
   a reworded statement again, unless they've put it in their own words, which you can't see or
@@ -167,9 +172,7 @@ the right data, and replies with their answer, is only tested.
 **Only tested:**
 - What the check of wording catches. So it isn't proved that a statement or a skill's name never
   reads as a license. The check goes by words, so it misses a protected title that no counselor has
-  listed, a short form, an irregular plural or a disguised spelling. It can also miss a name that's
-  listed with its abbreviation, such as "Licensed Practical/Vocational Nurse (LPN)", so list each
-  as an alias too.
+  listed, a short form that needs an alias, an irregular plural or a disguised spelling.
 - That saved wording is withheld exactly if the catalog would refuse it now. Withholding looks
   titles up in an index, which is compared with the check that an edit gets. src/withholding.tests
   tries it, and the order of `withheld`, on data from a stand-in for an earlier version.

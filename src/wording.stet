@@ -21,7 +21,7 @@ pub type Words {
 pub fn Words.new(text: Str) -> Words {
   var letters = "", breaks: List<Size> = [0], pluses = List<Size>()
   for char in text_search.fold(text).chars {
-    if unicode.is_letter(char) or char.is_digit() {
+    if is_word_char(char) {
       letters.push_char(char)
     } else {
       breaks.push(letters.size)
@@ -32,6 +32,8 @@ pub fn Words.new(text: Str) -> Words {
   breaks.push(letters.size)
   Words { letters: letters.into_bytes(), breaks, pluses }
 }
+
+fn is_word_char(char: Char) -> Bool { unicode.is_letter(char) or char.is_digit() }
 
 const credential_stems = ["licens", "licenc", "certif", "accredit", "credential", "registered"]
 
@@ -62,6 +64,7 @@ pub fn Title.new(name: Str) -> Title {
     if left.abbreviates(right) or right.abbreviates(left) { phrases.extend(parts[i - 1..=i]) }
   }
 
+  phrases += split_at_initials(name)
   var spellings = List<Words>()
   for phrase in phrases {
     spellings.push(Words(phrase))
@@ -83,6 +86,46 @@ fn Words.abbreviates(self, other: Words) -> Bool {
   2 <= @letters.size < other.letters.size
     and @letters[0] == other.letters[0]
     and found == @letters.size
+}
+
+// Folding a name turns most other dashes into a hyphen.
+const set_off_marks = ["(", ")", "[", "]", ",", ":", "/", " - ", " -- ", " ― "]
+
+// Both sides of any mark that sets off the name's first or last part, if one is the other's
+// initials. Either side may have other marks, as in "Air Conditioning/Refrigeration (AC/R)".
+fn split_at_initials(name: Str) -> List<Text> {
+  folded = text_search.fold(name)
+  var sides = List<Text>()
+  for mark in set_off_marks {
+    if not folded.contains(mark) { continue }
+    for (left, after) in [folded.cut_text(mark), folded.cut_last_text(mark)] {
+      right = after else break
+      if are_initials(left, right) or are_initials(right, left) {
+        sides.push_unique(left)
+        sides.push_unique(right)
+      }
+    }
+  }
+
+  sides
+}
+
+// Whether `part` has two or more letters, and they start words of `rest`, in order.
+fn are_initials(part: Str, rest: Str) -> Bool {
+  var found = 0, unread = rest, previous = ' '
+  for letter in part.chars {
+    if not unicode.is_letter(letter) { continue }
+    loop {
+      char = unread.next_char() else return false
+      is_initial = not is_word_char(previous) and (previous, char) != ('\'', 's')  // a possessive
+      previous = char
+      if is_initial and char == letter { break }
+    }
+
+    found += 1
+  }
+
+  found >= 2
 }
 
 // Whether some run of whole words spells this title, or its plural.
