@@ -1,7 +1,7 @@
 // What the check of wording refuses, as own words, a duty's statement and a skill's name.
 import json
 import server/scenarios { TestClient }
-import ./rewording { reword, with_ann }
+import ./rewording { approve, resume_with, reword, with_ann }
 import ./scenes { logged_in }
 
 with scenarios
@@ -66,5 +66,50 @@ test "a part of a license's name that isn't its initials is no name by itself" {
     list_license(admin, "pilot", "Pilot (Commercial)")
     list_license(admin, "crane", "Crane Operator (OR)")
     expect verdicts(ann, admin, "Repaired commercial trucks or trailers") == accepted
+  })
+}
+
+const team_leader = "Served as E-5 team leader in the motor pool"
+
+fn list_trade_licenses(admin: TestClient) {
+  list_license(admin, "ase", "Automotive Service Excellence (ASE)")
+  list_license(admin, "a-and-p", "Airframe and Powerplant (A&P)")
+  list_license(admin, "firefighter", "Firefighter")
+}
+
+test "a pay grade or part of a word doesn't join its neighbor to spell a license" {
+  with_ann((ann, _) => {
+    admin = logged_in("admin")
+    expect reword(ann, team_leader).status() == 204 and approve(ann, team_leader).status() == 204
+    list_trade_licenses(admin)
+    expect ann.get("/me/resume").body == resume_with(team_leader)
+    for words in [
+      team_leader,
+      "Serviced the engines of a P-3 Orion",
+      "Kept the document register, editing entries daily",
+      "Helped soldiers register educational benefits",
+    ] {
+      expect verdicts(ann, admin, words) == accepted
+    }
+  })
+}
+
+test "a license that's spaced out or joined to other words is refused" {
+  with_ann((ann, _) => {
+    admin = logged_in("admin")
+    list_trade_licenses(admin)
+    for words in [
+      "Worked as an ASE mechanic",
+      "Worked as an A & P mechanic",
+      "Served as an E.M.T.",
+      "Served as an E M T",
+      "Served as an EMT-1",
+      "Served as an Emergency Medical Technician-Basic",
+      "Served as a fire fighter",
+      "Recertified welders",
+      "L I C E N S E D mechanic",
+    ] {
+      expect verdicts(ann, admin, words) == refused
+    }
   })
 }

@@ -20,7 +20,7 @@ pub fn reword(veteran: TestClient, words: Str, duty: Str = "engines") -> Reply {
   veteran.put("/me/statements/{duty}/wording", json.object().put("words", words).finish())
 }
 
-fn approve(veteran: TestClient, words: Str) -> Reply {
+pub fn approve(veteran: TestClient, words: Str) -> Reply {
   veteran.put(
     "/me/statements/engines/approval",
     json.object().put("text", draft_of(words)).finish(),
@@ -36,7 +36,7 @@ fn only_draft(veteran: TestClient) -> (Text, Bool, Bool) {
 }
 
 // The résumé that has just the statement about engines, in these words.
-fn resume_with(words: Str) -> Text {
+pub fn resume_with(words: Str) -> Text {
   `{"statements":[{"duty":"engines","text":TEXT}],"skills":["Diesel engine repair"],"licenses":[]}`.replace(
     "TEXT",
     json.quote(draft_of(words)),
