@@ -27,6 +27,27 @@ test "nothing that's written around a credential hides it" (before: Text, after:
   expect speaks_of_credentials("{before}{word}{after}")
 }
 
+const credentials = [
+  "license", "licenses", "licensed", "licensing", "licensee", "licensure", "licence", "licenced",
+  "certify", "certifies", "certified", "certifying", "certificate", "certificated",
+  "certifications", "accredited", "accrediting", "accreditation", "credentials", "credentialed",
+  "credentialing", "registered",
+]
+
+test "a credential that's cut anywhere counts, unless the piece after a space is a longer word" {
+  word = each(credentials)
+  for at in 1..word.size {
+    (head, tail) = (word[..at], word[at..])
+    for gap in [" ", ", ", " - ", "\u{a0}"] {
+      expect speaks_of_credentials("Was {head}{gap}{tail} there")
+      expect speaks_of_credentials("Was {head}{gap}{tail}-level")
+      expect speaks_of_credentials("Was {head}{gap}{tail}ward there") == speaks_of_credentials(head)
+    }
+
+    for gap in ["-", ".", "\u{200b}"] { expect speaks_of_credentials("Was {head}{gap}{tail}ward") }
+  }
+}
+
 fn mentions(text: Str, title: Str) -> Bool { Words(text).mentions(Title(title)) }
 
 test mentions {
@@ -42,6 +63,41 @@ test mentions {
   "Operated a forklift", "Forklift (OSHA)"         => false
   "Drove a truck", "Aviation Mechanic (A)"         => false
   "Drove trucks", "?"                              => false
+  "Served as E–5", "ASE"                           => false
+  "Served as (E-5)", "ASE"                         => false
+  "Served as E 5", "ASE"                           => true
+  "Served as E - 5", "ASE"                         => true
+  "Served as an E.M.T-1", "EMT"                    => true
+  "Was an advanced E.M.T-1", "Advanced EMT"        => true
+  "Was an advanced EMT-1", "Advanced EMT"          => true
+  "Was an A & P-rated mechanic", "A&P"             => true
+  "Was an A & P (3 years)", "A&P"                  => true
+  "Flew a P-3", "P"                                => true
+}
+
+// Each is one word. No letters repeat between them, so a run of letters is only found in one place.
+const whole_words = ["a", "or", "kit", "E-5", "P-3C", "Ж-17", "b2", "48", "fly"]
+
+test "across a space, a title is found exactly if whole words spell it" (seed: u64) {
+  var rng = random.new(seed), words = copy whole_words
+  rng.shuffle(edit words)
+  text = words.map(word => "{word}{[" ", " ", ", ", " & ", " - "][rng.below(5)]}").join("")
+
+  // Each letter, with the place of its word.
+  var letters = List<(Char, Int)>()
+  for place, word in words {
+    letters += word.replace("-", "").chars.map(char => (char, place))
+  }
+
+  for first in 0..letters.size {
+    for last in first..letters.size {
+      if letters[first].1 == letters[last].1 { continue }
+      title = letters[first..=last].map(((char, _)) => "{char}").join("")
+      is_whole = letters.get(first - 1)?.1 != letters[first].1
+        and letters.get(last + 1)?.1 != letters[last].1
+      expect mentions(text, title) == is_whole
+    }
+  }
 }
 
 const title_words = ["Flight", "Medical", "Crane", "Boiler", "Technician", "Operator"]
@@ -146,7 +202,7 @@ test "a title that ends in a plus sign is found exactly if the plus is there too
 }
 
 pub fn draw_text(edit rng: random.Rng, size: Size) -> Text {
-  pieces = ["a", "a", "b", "ab", "s", "é", " ", " ", "+", "&", " and ", "("]
+  pieces = ["a", "a", "b", "ab", "s", "é", " ", " ", "+", "&", " and ", "(", "1", "-1", " a-1"]
   List.filled_by(size, _ => Text(pieces[rng.below(pieces.size)])).join("")
 }
 
