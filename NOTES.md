@@ -4,6 +4,8 @@
 - May a veteran's own words name a license that they hold? The ticket on rewording accepts any line,
   but rules 4 and 8 outrank it. So for now their words get the same check as a counselor's, whatever
   they hold. A license that's held is on the résumé anyway, in `licenses`.
+- Is "3-D" one word, as "E-5" is? The ticket's examples all have the letter first. So for now a
+  letter after a number can still help to spell a license, which is the safer mistake.
 
 ## Rules that must always hold
 1. I'm credited with a skill only from a duty that I confirmed. My job title, a duty that I denied
@@ -82,6 +84,9 @@
 - A skill's name or a duty's statement can't have a listed license's name or alias, or a word such
   as "licensed", "certified" or "registered", even inside a longer one such as "recertified". A
   license that one of them names can't be listed until that's reworded.
+- Across a space, only whole words are put together to spell a license, or a form of such a word, as
+  in "fire fighter" or "certi fied". Any punctuation ends a word, except a hyphen or a dash from a
+  lone letter to a number, as in "E-5". Where no space is crossed, "E" and "5" still count apart.
 - A license's initials and the rest of its name each count as its name, as README.md says. Digits
   among the initials are passed over, as in "EMT-1", and a possessive's s isn't an initial.
 - So do two neighboring parts between round brackets, slashes or " - ", if one is the other's first

@@ -89,6 +89,9 @@ own `requires` the veteran fails, as `{"course": id, "unmet": [conditions]}`.
   of words in the rest, in order, then they and the rest each count as the name. Any other short
   form needs an alias. So "Emergency Medical Technician - Basic (EMT-B)" rules out "EMT-B", but
   needs the alias "EMT" to rule that out.
+- **Expect honest words to be refused if they do spell a license,** such as "PA systems" once "PA" is
+  listed. Across a space, only whole words are put together, and a lone letter joined to a number is
+  one word. So "fire fighter" spells "Firefighter", but "as E-5" doesn't spell "ASE".
 - **Mend the wording that the log names** as the server starts. It was saved before it was refused,
   and is withheld from veterans' drafts, skills and résumés until it passes. Veterans have to approve
   a reworded statement again, unless they've put it in their own words, which you can't see or

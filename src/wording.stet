@@ -16,36 +16,76 @@ pub type Words {
   letters: List<u8>,
   breaks: List<Size>,  // each place in `letters` where a word starts or ends
   pluses: List<Size>,  // each place where there was a plus sign
+  spaces: List<Size>,  // each place where there was a space
+  joints: List<Size>,  // each break that only joins a lone letter to a number, as in "E-5"
 }
 
 pub fn Words.new(text: Str) -> Words {
-  var letters = "", breaks: List<Size> = [0], pluses = List<Size>()
-  for char in text_search.fold(text).chars {
+  var letters = "", breaks: List<Size> = [0]
+  var pluses = List<Size>(), spaces = List<Size>(), joints = List<Size>()
+  folded = text_search.fold(text)
+  var unread = folded[..]
+  while unread.next_char() is some(char) {
     if is_word_char(char) {
       letters.push_char(char)
-    } else {
-      breaks.push(letters.size)
-      if char == '+' { pluses.push(letters.size) }
+      continue
     }
+
+    if char == '+' { pluses.push(letters.size) }
+    if char.is_space() { spaces.push(letters.size) }
+    is_joint = char == '-'
+      and unread.get(0) is some('0'..='9')
+      and breaks.last() != letters.size  // The hyphen is all that comes between.
+      and is_one_letter(letters[(spaces.last() else 0)..])
+    if is_joint { joints.push(letters.size) }
+    breaks.push(letters.size)
   }
 
   breaks.push(letters.size)
-  Words { letters: letters.into_bytes(), breaks, pluses }
+  Words { letters: letters.into_bytes(), breaks, pluses, spaces, joints }
 }
 
 fn is_word_char(char: Char) -> Bool { unicode.is_letter(char) or char.is_digit() }
+fn is_one_letter(text: Str) -> Bool { text.char_list() is [char] and unicode.is_letter(char) }
 
-const credential_stems = ["licens", "licenc", "certif", "accredit", "credential", "registered"]
+fn Words.has_space_in(self, start: Size, end: Size) -> Bool { @spaces.any(at => start < at < end) }
+
+// Whether the letters from the break at `start` may be read as one, up to `end`. Across a space,
+// only whole words are put together, and "E-5" is one word.
+fn Words.is_run(self, start: Size, end: Size) -> Bool {
+  @breaks.has(end) and not ((@joints.has(start) or @joints.has(end)) and @has_space_in(start, end))
+}
+
+// Each stem, with the endings that make a word of it.
+const credential_stems: List<(Text, Text)> = [
+  ("licens", "e es ed ing ee ees er ers or ors ure ures able"),
+  ("licenc", "e es ed ing ee ees er ers or ors ure ures able"),
+  ("certif", "y ies ied ying ier iers iable iably icate icates icated icating ication ications"),
+  ("accredit", "s ed ing or ors able ation ations"),
+  ("credential", "s ed ing led ling"),
+  ("registered", ""),
+]
 
 // A stem counts anywhere in a word, as in "recertified". It only runs on into the next word if it
 // starts its own, as in "L.I.C.E.N.S.E.D.", or else "public ensign" would have one.
 pub fn Words.speaks_of_credentials(self) -> Bool {
   any i in 1..@breaks.size {
     (start, end) = (@breaks[i - 1], @breaks[i])
-    credential_stems.any(stem => {
-      @letters[start..end].contains(stem) or @letters[start..].starts_with(stem)
+    credential_stems.any(((stem, endings)) => {
+      @letters[start..end].contains(stem) or @starts_credential(start, stem, endings)
     })
   }
+}
+
+// Across a space, whole words have to spell the stem or one of its forms. So "certi fied" counts,
+// and "register educational" doesn't.
+fn Words.starts_credential(self, start: Size, stem: Str, endings: Str) -> Bool {
+  after = @letters[start..].strip_prefix(stem) else return false
+  end = start + stem.size
+  not @has_space_in(start, end)
+    or @is_run(start, end)
+    or endings.words()
+      .any(ending => after.starts_with(ending) and @is_run(start, end + ending.size))
 }
 
 // A license's name or alias, in each of the ways that it's usually written.
@@ -138,7 +178,7 @@ fn Words.spells(self, start: Size, spelling: Words) -> Bool {
   end = start + spelling.letters.size
   end > start
     and @letters[start..].starts_with(spelling.letters)
-    and (@breaks.has(end) or (@letters.get(end) == 's' and @breaks.has(end + 1)))
+    and (@is_run(start, end) or (@letters.get(end) == 's' and @is_run(start, end + 1)))
     and (@pluses.has(end) or not spelling.pluses.has(spelling.letters.size))
 }
 
@@ -159,11 +199,17 @@ pub fn Words.mentions_indexed(self, next_key: fn(Str) -> Text?) -> Bool {
     var key = ""
     for end in breaks[at + 1..] {
       run = @letters[start..end].utf8() else panic("a break is between two characters")
-      if run.strip_suffix("s") is some(singular) and next_key(singular) == singular { return true }
+      if run.strip_suffix("s") is some(singular)
+          and next_key(singular) == singular
+          and @is_run(start, end) {
+        return true
+      }
+
       if key < run { key = next_key(run) else break }
 
       // A plus sign sorts before every letter and digit, so no other key comes between.
-      if key == run or (key.strip_suffix("+") == run and @pluses.has(end)) { return true }
+      is_key = key == run or (key.strip_suffix("+") == run and @pluses.has(end))
+      if is_key and @is_run(start, end) { return true }
       if not key.starts_with(run) { break }  // No title goes on from here.
     }
   }
