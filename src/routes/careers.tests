@@ -90,3 +90,73 @@ test "a new course under a removed one's id isn't finished by those who took the
     expect reply.text_at("route.courses.0.id") == "intro"
   })
 }
+
+// Returns Bob, who has the experience to drive trucks, and finished `cdl-prep` in this month.
+fn bob_trained_in(month: Str) -> TestClient {
+  bob = signed_up("bob")
+  posting = add_posting(bob)
+  recovery = engines_answer.replace(
+    "diagnose and repair diesel engines",
+    "drive a wrecker to recover vehicles",
+  )
+  expect bob.put("{posting}/answers/recovery", recovery).status() == 200
+  engines = engines_answer.replace("2021-01", "2022-01").replace("2023-12", "2022-12")
+  expect bob.put("{posting}/answers/engines", engines).status() == 200
+  expect bob.put("/me/courses/cdl-prep", `{"finished":"MONTH"}`.replace("MONTH", month)).status()
+    == 204
+  bob
+}
+
+test "a license that lapsed after its course needs that course again" {
+  with_sample_catalog(() => {
+    bob = bob_trained_in("1995-01")
+    expect bob.put("/me/licenses/cdl", `{"expires":"2000-01-31"}`).status() == 204
+    driver = bob.get("/me/occupations/truck-driver")
+    expect driver.json_at("missing_licenses") == `["cdl"]`
+    expect driver.json_at("route.courses")
+      == `[{"id":"cdl-prep","name":"CDL Preparation","hours":160}]`
+    expect driver.int_at("route.hours") == 160
+
+    listed = bob.get("/me/shortlist")
+    expect List.filled_by(
+      listed.int_at("occupations.size"),
+      i => Text(listed.text_at("occupations.{i}.id")),
+    ) == ["equipment-technician", "truck-driver", "diesel-mechanic"]
+    expect listed.int_at("occupations.0.route.hours") == 70
+    expect bob.get("/me/courses").json_at("items.0.counts") == "true"
+  })
+}
+
+test "a course prepares for a lapsed license only from the month of its expiry" {
+  (finished, expires, hours) = each(
+    ("1999-12", "2000-01-31", 160),
+    ("1999-12", "2000-01-01", 160),
+    ("2000-01", "2000-01-31", 0),
+    ("1995-01", "", 0),  // He has no record of the license.
+    ("1900-01", "1899-12-31", 0),
+    ("2027-01", "2027-02-28", 160),
+  )
+
+  with_sample_catalog(() => {
+    bob = bob_trained_in(finished)
+    if expires != "" {
+      expect bob.put("/me/licenses/cdl", `{"expires":"DAY"}`.replace("DAY", expires)).status()
+        == 204
+    }
+
+    driver = bob.get("/me/occupations/truck-driver")
+    expect driver.int_at("route.hours") == hours
+    expect driver.int_at("route.courses.size") == if hours == 0 { 0 } else { 1 }
+    expect driver.json_at("missing_licenses") == `["cdl"]`
+  })
+}
+
+test "a lapsed record under a license's old name takes no training away" {
+  with_sample_catalog(() => {
+    bob = bob_trained_in("1995-01")
+    expect bob.put("/me/licenses/cdl", `{"expires":"2000-01-31"}`).status() == 204
+    expect logged_in("admin").put("/catalog/licenses/cdl", `{"name":"Truck Permit"}`).status()
+      == 200
+    expect bob.get("/me/occupations/truck-driver").int_at("route.hours") == 0
+  })
+}
