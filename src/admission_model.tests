@@ -33,7 +33,9 @@ data Plain {
 type Model {
   courses: Map<Text, Plain> = Map(),
   finished: List<Text> = [],
-  months: Int = 0,  // from January 2023
+  finished_lately: List<Text> = [],  // those of them that were finished in June 2026 or later
+  has_lapsed: Bool = false,          // whether they held "l" until some day in that month
+  months: Int = 0,                   // from January 2023
   was_independent: Bool = false,
   is_licensed: Bool = false,
 }
@@ -119,7 +121,10 @@ fn Model.check_training(self, ann: TestClient, id: Str) {
 
 fn Model.check_shortlist(self, ann: TestClient) {
   open = @courses.keys().filter(id => @is_open(id))
-  gaps = wants.filter(gap => not @any_closes(@finished, gap))
+  gaps = wants.filter(gap => {
+    not @any_closes(if gap == "l" and @has_lapsed { @finished_lately } else { @finished }, gap)
+  })
+
   closable = gaps.filter(gap => @any_closes(open, gap))
   var valid_hours = List<Int>()
   for bits in 0..(1 << open.size) {
@@ -194,8 +199,18 @@ fn Model.draw_profile(edit self, edit rng: random.Rng, ann: TestClient, posting:
 
   for id in @finished { expect ann.delete("/me/courses/{id}").status() == 204 }
   @finished = @courses.keys().filter(_ => rng.below(6) == 0)
+  @finished_lately = @finished.filter(_ => rng.below(2) == 0)
   for id in @finished {
-    expect ann.put("/me/courses/{id}", `{"finished":"2027-01"}`).status() == 204
+    choices = if @finished_lately.has(id) { ["2026-06", "2027-01"] } else { ["2026-05", "1995-12"] }
+    body = json.object().put("finished", choices[rng.below(2)]).finish()
+    expect ann.put("/me/courses/{id}", body).status() == 204
+  }
+
+  if @has_lapsed { expect ann.delete("/me/licenses/l").status() == 204 }
+  @has_lapsed = rng.below(2) == 0
+  if @has_lapsed {
+    body = json.object().put("expires", ["2026-06-01", "2026-06-30"][rng.below(2)]).finish()
+    expect ann.put("/me/licenses/l", body).status() == 204
   }
 }
 

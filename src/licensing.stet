@@ -2,6 +2,7 @@
 import time
 import ./catalog { Catalog }
 import ./entries { LicenseId }
+import ./months { Month }
 import ./profile { Holding }
 
 pub spec fn is_held(
@@ -13,6 +14,22 @@ pub spec fn is_held(
   holdings.get(id) is some(recorded)
     and catalog.licenses.row(id)?.name == recorded.name
     and if recorded.expires is some(last_day) { today <= last_day }
+}
+
+// The veteran's record of this license has its current name, and expired in a later month than
+// this.
+pub spec fn has_lapsed_since(
+  catalog: Catalog,
+  holdings: Map<LicenseId, Holding>,
+  id: LicenseId,
+  month: Month,
+  today: time.Date,
+) -> Bool {
+  holdings.get(id) is some(recorded)
+    and catalog.licenses.row(id)?.name == recorded.name
+    and recorded.expires is some(last_day)
+    and last_day < today
+    and month.year * 12 + month.month < last_day.year * 12 + last_day.month
 }
 
 // A license that a counselor has renamed has to be recorded again, since the id may now stand for

@@ -6,6 +6,7 @@ import ./catalog { Catalog }
 import ./cover { Offer, is_closed, shortest_cover, total_hours }
 import ./entries { Course, CourseId, LicenseId, SkillId }
 import ./fit { Candidate, Gaps }
+import ./licensing { has_lapsed_since }
 import ./schooling { finished_courses, is_finished }
 import ./sequence { hours_of, route_hours }
 
@@ -77,12 +78,29 @@ pub fn Planner.new(candidate: Candidate) -> Planner {
   Planner { catalog, admissions, prepared_for: licenses_prepared_for(candidate), offers, closers }
 }
 
-// A finished course counts here even if it's closed.
 spec fn is_prepared_for(candidate: Candidate, license: LicenseId) -> Bool {
   any id: CourseId {
-    is_finished(candidate.catalog, candidate.profile, id)
-      and closes(candidate.catalog, id, :license(license))
+    is_finished(candidate.catalog, candidate.profile, id) and prepares(candidate, id, license)
   }
+}
+
+// A finished course counts here even if it's closed, but not if the license has lapsed since.
+spec fn prepares(candidate: Candidate, id: CourseId, license: LicenseId) -> Bool {
+  (catalog, profile) = (candidate.catalog, candidate.profile)
+  closes(catalog, id, :license(license))
+    and profile.courses.get(id) is some(month)
+    and not has_lapsed_since(catalog, profile.licenses, license, month, candidate.today)
+}
+
+// The veteran's license has expired, and they've finished no course for it in or after that month.
+spec fn is_lapsed_and_untrained(candidate: Candidate, license: LicenseId) -> Bool {
+  candidate.profile.licenses.get(license) is some(recorded)
+    and candidate.catalog.licenses.row(license)?.name == recorded.name
+    and recorded.expires is some(last_day)
+    and last_day < candidate.today
+    and every id, finished in candidate.profile.courses {
+      if closes(candidate.catalog, id, :license(license)) { finished < last_day.year_month() }
+    }
 }
 
 fn licenses_prepared_for(candidate: Candidate) -> Set<LicenseId> {
@@ -220,6 +238,14 @@ pub fn Planner.route(self, gaps: Gaps) -> Route {
   claim result.hours == hours_of(@catalog, result.courses)
   claim @is_complete(gaps, result)
   claim every id in result.courses { is_admitted(@admissions.candidate, id) }
+
+  // A lapsed license never looks as if it took no training, on the strength of an older course.
+  claim every license in gaps.licenses {
+    if is_lapsed_and_untrained(@admissions.candidate, license) {
+      result.no_course_for.has(:license(license))
+        or any id in result.courses { closes(@catalog, id, :license(license)) }
+    }
+  }
 
   options = @options(gaps)
   closable = options.filter(((_, courses)) => not courses.is_empty()).map(((_, courses)) => courses)
