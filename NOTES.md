@@ -29,6 +29,8 @@
 13. A waiver never closes a gap.
 14. My own words reach my résumé only once I've approved them, and never reach anyone else's drafts.
 15. Rewording a statement changes none of my skills, months, questions, gaps or routes.
+16. A course that I finished before the month in which my license expired never stands as my training
+    for that license.
 
 ## Other rules
 - Everything is on the veteran's word. Nobody verifies a duty, a license or a finished course.
@@ -79,6 +81,9 @@
   the shortlist.
 - A course only prepares for a license, which stays in `missing_licenses` until it's recorded. Once
   the veteran has finished such a course, routes include no other for that license.
+- But if their record of the license, under its current name, has expired, only a course finished in
+  the month of that expiry or later prepares them for it. Otherwise routes and suggestions may send
+  them to the same course again. In every other way it's still finished.
 - The search for a route has a budget. If it runs out, the route is still complete and has no course
   that could be left out, but has `is_shortest: false`.
 - A skill's name or a duty's statement can't have a listed license's name or alias, or a word such

@@ -79,6 +79,10 @@ Every route comes with `waived`, to show the school. It has each prerequisite th
 being finished, as `{"course": id, "by": condition}`. `blocked_by` has each course on the way whose
 own `requires` the veteran fails, as `{"course": id, "unmet": [conditions]}`.
 
+Once a veteran's license has expired, a course that they finished before that month no longer
+prepares them for it, so a route may send them to it again. The service can't tell when renewing the
+license would be enough, so ask its issuer first.
+
 ## For counselors
 
 - **List a bare title as an alias,** such as "paramedic" for "Paramedic License". A skill's name or
@@ -151,7 +155,8 @@ the right data, and replies with their answer, is only tested.
   they meet all of its `requires`, and each prerequisite is finished, waived or open.
 - A route has a course for every gap that some open course would close, and lists just the other
   gaps in `no_course_for`. The exception is a missing license that the veteran has already finished
-  a course for: it needs no course, and isn't in that list.
+  a course for: it needs no course, and isn't in that list. If their record of it, under its current
+  name, has expired, that only goes for a course finished in the month of the expiry or later.
 - A waiver closes no gap, and doesn't count as finishing a course for a license.
 - In every route, including a suggested course's, each course is open and comes once, and the hours
   are the sum of its courses'. Each prerequisite comes earlier, unless it's finished or waived and

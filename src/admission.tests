@@ -119,7 +119,9 @@ test "a license opens a course through its last day, and preparing for one doesn
     expect ed.get(path).json_at("route.no_course_for") == `[{"skill":"fuel"}]`
     expect ed.get("/me/training/hazmat").json_at("blocked_by")
       == `[{"course":"tanker","unmet":[{"license":"cdl"}]}]`
-    finish(ed, "cdl-prep")
+    finish(ed, "cdl-prep")  // That was in December, before his license expired.
+    expect route_to(ed, "fuel-hauler") == "cdl-prep: 160"
+    expect ed.put("/me/courses/cdl-prep", `{"finished":"2027-01"}`).status() == 204
     expect route_to(ed, "fuel-hauler") == ": 0"
 
     expect ed.put("/me/licenses/cdl", `{"expires":"2027-01-09"}`).status() == 204

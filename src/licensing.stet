@@ -53,3 +53,19 @@ pub fn holds_license(
   license = catalog.licenses.get(id) else return false
   license.name == holding.name and today <= (holding.expires else today)
 }
+
+// Whether the veteran held this license until some later month than this, and no longer does.
+pub fn lapsed_after(
+  catalog: Catalog,
+  holdings: Map<LicenseId, Holding>,
+  id: LicenseId,
+  month: Month,
+  today: time.Date,
+) -> Bool {
+  claim result == has_lapsed_since(catalog, holdings, id, month, today)
+
+  holding = holdings.get(id) else return false
+  license = catalog.licenses.get(id) else return false
+  last_day = holding.expires else return false
+  license.name == holding.name and last_day < today and month < last_day.year_month()
+}

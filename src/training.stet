@@ -6,7 +6,7 @@ import ./catalog { Catalog }
 import ./cover { Offer, is_closed, shortest_cover, total_hours }
 import ./entries { Course, CourseId, LicenseId, SkillId }
 import ./fit { Candidate, Gaps }
-import ./licensing { has_lapsed_since }
+import ./licensing { has_lapsed_since, lapsed_after }
 import ./schooling { finished_courses, is_finished }
 import ./sequence { hours_of, route_hours }
 
@@ -106,15 +106,17 @@ spec fn is_lapsed_and_untrained(candidate: Candidate, license: LicenseId) -> Boo
 fn licenses_prepared_for(candidate: Candidate) -> Set<LicenseId> {
   claim every license: LicenseId { result.has(license) == is_prepared_for(candidate, license) }
 
-  finished = finished_courses(candidate.catalog, candidate.profile)
+  (catalog, profile) = (candidate.catalog, candidate.profile)
+  finished = finished_courses(catalog, profile)
   var licenses = Set<LicenseId>()
   for at, next in finished {
     invariant every license: LicenseId {
-      licenses.has(license)
-        == any id in finished[..at] { closes(candidate.catalog, id, :license(license)) }
+      licenses.has(license) == any id in finished[..at] { prepares(candidate, id, license) }
     }
 
-    licenses.extend(candidate.catalog.course(next).prepares_for)
+    licenses.extend(catalog.course(next).prepares_for.filter(license => {
+      not lapsed_after(catalog, profile.licenses, license, profile.courses[next], candidate.today)
+    }))
   }
 
   licenses
@@ -172,7 +174,7 @@ spec fn has_none(numbers: BitSet) -> Bool {
 }
 
 // Each gap that calls for a course, with the open courses that would close it, if there are any.
-// A license calls for none once the veteran has finished one that prepares for it.
+// A license calls for none once the veteran has finished one for it, unless it has lapsed since.
 pub fn Planner.options(self, gaps: Gaps) -> List<(Gap, BitSet)> {
   claim every option in result {
     (@calls_for_course(gaps, option.0) and @are_closers_of(option.0, option.1))
