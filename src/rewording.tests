@@ -232,6 +232,27 @@ test "own words are withheld for as long as a license that they name is listed" 
   })
 }
 
+test "withheld own words can be read and mended, by their owner alone" {
+  with_ann((ann, _) => {
+    (bob, words) = (signed_up("bob"), "Worked as a paramedic")
+    _ = confirm_engines(bob)
+    expect reword(ann, words).status() == 204 and approve(ann, words).status() == 204
+    expect logged_in("admin").put("/catalog/licenses/medic", `{"name":"Paramedic"}`).status() == 200
+    expect ann.get("/me/statements").body == `{"items":[],"withheld":["engines"]}`
+    expect ann.get(wording_path).body == `{"words":"Worked as a paramedic"}`
+    expect bob.get(wording_path).status() == 404
+
+    expect reword(ann, "Served as a paramedic").status() == 400
+    expect ann.get(wording_path).text_at("words") == words
+    expect reword(ann, "Fixed trucks").status() == 204
+    expect only_draft(ann) == (draft_of("Fixed trucks"), true, false)
+    expect ann.get("/me/resume").body == empty_resume
+    expect approve(ann, "Fixed trucks").status() == 204
+    expect ann.get("/me/resume").body == resume_with("Fixed trucks")
+    expect reword(ann, "Towed trucks", "recovery").status() == 404
+  })
+}
+
 test "own words and their approval outlast a power failure" {
   with_own_words((ann, _) => {
     power_loss()

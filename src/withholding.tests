@@ -92,6 +92,20 @@ test "a withheld statement that's reworded needs a new approval" {
   })
 }
 
+test "a veteran can put a withheld statement of the counselor's in their own words" {
+  with_emt_unlisted(admin => {
+    (ann, path) = (served_as_an_emt(admin), "/me/statements/casualties/wording")
+    expect ann.get(path).status() == 404
+    expect ann.put(path, `{"words":"Gave aid"}`).status() == 204
+    expect ann.get("/me/resume").json_at("statements") == "[]"
+    expect approve(ann, "casualties", "Gave aid") == 204
+    expect ann.get("/me/resume").text_at("statements.0.text") == draft_of("Gave aid")
+
+    expect ann.delete(path).status() == 204
+    expect ann.get("/me/statements").body == `{"items":[],"withheld":["casualties"]}`
+  })
+}
+
 test "a saved skill that names a license has no name until it's renamed" {
   with_emt_unlisted(admin => {
     (bo, statement) = (signed_up("bo"), "Sorted patients by urgency")
