@@ -24,6 +24,7 @@ type Model {
   own_words: Map<Int, Text> = Map(),
   approved: Map<Int, Text> = Map(),
   is_licensed: Bool = false,
+  lists_divers: Bool = false,  // whether the catalog has a license for them
 }
 
 fn month_name(month: Int) -> Text { "2023-{(month + 1).zero_pad(2)}" }
@@ -79,11 +80,12 @@ fn Model.remove_answer(edit self, ann: TestClient, posting: Int, duty: Int) {
 
 // The counselor and the veteran both choose from these, so their words are sometimes the same.
 const wordings = ["Did duty 0", "Kept it running", "Did a and b (12 months leading others)"]
+const diving = "Worked as a diver"
 
 fn Model.change_wording(edit self, edit rng: random.Rng, ann: TestClient, admin: TestClient) {
   (duty, words) = (rng.below(3), wordings[rng.below(3)])
   path = "/me/statements/{duty}/wording"
-  match rng.below(8) {
+  match rng.below(12) {
     0 => {
       @statements[duty] = words
       @put_duty(admin, duty)
@@ -91,18 +93,45 @@ fn Model.change_wording(edit self, edit rng: random.Rng, ann: TestClient, admin:
     1 => expect ann.delete(path).status()
       == if @own_words.swap_remove(duty) is none { 404 } else { 204 }
     2 => @remove_answer(ann, rng.below(2), duty)
-    3 => expect ann.put(path, `{"words":"Flew as a pilot"}`).status()
-      == if @has_draft(duty) { 400 } else { 404 }
-    else => {
-      expect ann.put(path, json.object().put("words", words).finish()).status()
-        == if @has_draft(duty) { 204 } else { 404 }
-      if @has_draft(duty) { @own_words[duty] = words }
+    3 => @reword(ann, duty, "Flew as a pilot", is_refused: true)
+    4 | 5 => for each_duty in 0..3 { @reword(ann, each_duty, diving, is_refused: @lists_divers) }
+    6 | 7 => {
+      @lists_divers = not @lists_divers
+      body = if @lists_divers { `{"name":"Diver"}` } else { `{"name":"Welder"}` }
+      expect admin.put("/catalog/licenses/other", body).status() == 200
     }
+    else => @reword(ann, duty, words, is_refused: false)
   }
 }
 
-fn Model.has_draft(self, duty: Int) -> Bool {
+fn Model.reword(edit self, ann: TestClient, duty: Int, words: Str, is_refused: Bool) {
+  reply = ann.put("/me/statements/{duty}/wording", json.object().put("words", words).finish())
+  expect reply.status()
+    == if not @is_confirmed(duty) { 404 } else if is_refused { 400 } else { 204 }
+  if reply.status() == 204 { @own_words[duty] = words }
+}
+
+fn Model.is_confirmed(self, duty: Int) -> Bool {
   @confirmed.has((0, duty)) or @confirmed.has((1, duty))
+}
+
+fn Model.is_withheld(self, duty: Int) -> Bool {
+  @is_confirmed(duty) and @lists_divers and @own_words.get(duty) == diving
+}
+
+fn Model.check_own_words(self, ann: TestClient) {
+  for duty in 0..3 {
+    reply = ann.get("/me/statements/{duty}/wording")
+    if @own_words.get(duty) is some(words) {
+      expect reply.body == json.object().put("words", words).finish()
+    } else {
+      expect reply.status() == 404
+    }
+
+    if @is_withheld(duty) {
+      expect ann.put("/me/statements/{duty}/approval", `{"text":"Any"}`).status() == 404
+    }
+  }
 }
 
 fn drafts(ann: TestClient) -> Map<Int, Text> {
@@ -188,14 +217,16 @@ fn Model.check_resume(self, ann: TestClient) {
   current = drafts(ann)
   for duty in 0..3 {
     count = @months((other, _) => other == duty).size
-    expect current.has(duty) == (count > 0)
-    if count > 0 {
+    expect current.has(duty) == (count > 0 and not @is_withheld(duty))
+    if current.has(duty) {
       words = @own_words.get(duty) else @statements[duty]
       expect current[duty].starts_with("{words} ({count} month")
     }
   }
 
   listed = ann.get("/me/statements")
+  withheld = [0, 1, 2].filter(duty => @is_withheld(duty)).map(duty => "{duty}")
+  expect listed.json_at("withheld") == json.encode(withheld)
   for at, duty in current.keys() {
     expect listed.json_at("items.{at}.is_own") == "{@own_words.has(duty)}"
     expect listed.json_at("items.{at}.is_approved") == "{@approved.get(duty) == current[duty]}"
@@ -230,10 +261,11 @@ test "skills, standing and the résumé agree with a plain model" (seed: u64) {
     for duty in 0..3 { model.put_duty(admin, duty) }
     for _ in 0..25 {
       model.take_step(edit rng, ann, admin)
-      if rng.below(2) == 0 { model.change_wording(edit rng, ann, admin) }
+      if rng.below(4) > 0 { model.change_wording(edit rng, ann, admin) }
       model.check_skills(ann)
       model.check_occupation(ann)
       model.check_resume(ann)
+      model.check_own_words(ann)
     }
   })
 }
