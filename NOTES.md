@@ -1,9 +1,6 @@
 # Notes
 
 ## Open questions
-- May a veteran's own words name a license that they hold? The ticket on rewording accepts any line,
-  but rules 4 and 8 outrank it. So for now their words get the same check as a counselor's, whatever
-  they hold. A license that's held is on the résumé anyway, in `licenses`.
 - Is "3-D" one word, as "E-5" is? The ticket's examples all have the letter first. So for now a
   letter after a number can still help to spell a license, which is the safer mistake.
 
@@ -27,7 +24,8 @@
 12. A route skips a prerequisite only if I finished it, or if my confirmed work or a license that I
     hold waives it, and it names each waiver.
 13. A waiver never closes a gap.
-14. My own words reach my résumé only once I've approved them, and never reach anyone else's drafts.
+14. Only I can read my own words. They reach my résumé only once I've approved them, and refused
+    ones never reach my drafts or my résumé.
 15. Rewording a statement changes none of my skills, months, questions, gaps or routes.
 16. A course that I finished before the month in which my license expired never stands as my training
     for that license.
@@ -49,8 +47,8 @@
 - An approval counts only while the draft has the same text, whoever worded it. Sending or deleting
   one's own words neither gives nor removes an approval, so it counts again if that text comes back.
 - A veteran's own words are kept while they have any answer about the duty, even a denial or one
-  that no longer counts, and are forgotten with the last one. They can be deleted while there's no
-  draft. A counselor's change to the statement doesn't replace them.
+  that no longer counts, and are forgotten with the last one. They can be read or deleted while
+  there's no draft. A counselor's change to the statement doesn't replace them.
 - Questions are ordered by what the best answer would do: the occupations that it would leave with
   no gap, then the share of gaps that it would close, then whether it would meet a skill condition
   that's now unmet, in either list of any course. Those that help with none are asked last.
@@ -100,12 +98,13 @@
   rule out "security".
 - Such wording may have been saved before it was refused. It's withheld for as long as the catalog
   would refuse it, and no longer. The catalog still shows it, and the server logs it as it starts.
-- A veteran's own words get 400 if the catalog would refuse them as a statement. They don't stop a
-  counselor from listing a license that they name. They're then withheld in the same way, but not
-  logged, and the counselor's words don't come back until the veteran deletes their own.
+- A veteran's own words get 400 if the catalog would refuse them as a statement, even for a license
+  that the veteran holds. They don't stop a counselor from listing a license that they name. They're
+  then withheld in the same way, but not logged, and the counselor's words don't come back until the
+  veteran deletes their own.
 - A duty is withheld by the words that its draft would have: the veteran's own, or else the
-  counselor's. It then has no draft, so approving or rewording it gets 404, and it puts no skill on
-  the résumé. An earlier approval counts again if the same words come to pass.
+  counselor's. It then has no draft, so approving it gets 404, and it puts no skill on the résumé.
+  It can still be reworded. An earlier approval counts again if the same words come to pass.
 - A skill whose name is withheld is left off the résumé, and is listed without a `name`. Withholding
   changes no credit, months, questions, gaps or routes.
 - Quotas: 5,000 catalog entries of each kind, and for each veteran 50 postings, 1,000 answers, 100

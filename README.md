@@ -66,12 +66,12 @@ letters, digits or hyphens.
 | `GET /me/occupations/:id` | The gaps and the route for any one occupation |
 | `GET /me/training/:course` | If it `is_open`, the `route`, `hours` and `waived` for taking it. If not, what it's `blocked_by` |
 | `GET /me/statements`; `PUT`, `DELETE /me/statements/:duty/approval` | Drafts, each approved by sending back its `text`. `withheld` lists the confirmed duties that have none |
-| `PUT`, `DELETE /me/statements/:duty/wording` | `words`, one line of up to 300 characters, to replace the counselor's in that draft, which then `is_own`. It still has to be approved. Deleting them brings the counselor's back |
+| `GET`, `PUT`, `DELETE /me/statements/:duty/wording` | `words`, one line of up to 300 characters, to replace the counselor's for a confirmed duty, whose draft then `is_own`. It still has to be approved. `GET` gives them back, or 404 if none are kept. Deleting them brings the counselor's back |
 | `GET /me/resume` | Approved statements, their skills, and the licenses held |
 
 A veteran's own words get the same check as a counselor's statement, so those that read as a license
-get 400. If a license that they name is listed later, the duty is `withheld`, and the veteran has to
-delete those words before sending others.
+get 400, even if it's held. If a license that they name is listed later, the duty is `withheld`. The
+veteran can still read their words, and can reword any withheld duty, whoever's words it has.
 
 Independence is `assisted`, `supervised`, `independent` or `led`, from least to most.
 
@@ -197,8 +197,8 @@ the right data, and replies with their answer, is only tested.
   hours if it says `is_shortest`. Also that two courses in a route keep their order when the
   prerequisite between them is finished or waived.
 - Which questions, occupations and suggested courses are chosen, and their order.
-- How a statement words recency and independence, a draft's `is_own`, and which requests to reword
-  one are refused.
+- How a statement words recency and independence, a draft's `is_own`, which requests to reword one
+  are refused, and reading own words back.
 - That rewording leaves the list of skills, the questions, the shortlist and every route unchanged.
 - That only an admin appoints counselors, and that no reply tells anyone else of a veteran's record.
 - Surviving crashes and races. test/largest.stet runs the built server on a full profile and a large

@@ -16,6 +16,7 @@ with scenarios
 fn approve_own_words(veteran: TestClient, words: Str) {
   wording = json.object().put("words", words).finish()
   expect veteran.put("/me/statements/engines/wording", wording).status() == 204
+  expect veteran.get("/me/statements/engines/wording").body == wording
   approval = engines_approval.replace("Diagnosed and repaired diesel engines", words)
   expect veteran.put("/me/statements/engines/approval", approval).status() == 204
 }

@@ -170,7 +170,7 @@ test "own words are one line of 1 to 300 characters" {
   })
 }
 
-test "only a duty that has a draft can be reworded" {
+test "only a confirmed duty can be reworded" {
   with_own_words((ann, answer_path) => {
     denial = `{"question":"Did you sign for and inventory equipment?","performed":[]}`
     expect ann.put(answer_path.replace("engines", "property"), denial).status() == 200
@@ -220,7 +220,7 @@ test "own words are withheld for as long as a license that they name is listed" 
     expect ann.get("/me/statements").body == `{"items":[],"withheld":["engines"]}`
     expect ann.get("/me/resume").body == empty_resume
     expect ann.get("/me/skills").body == skills
-    expect approve(ann, words).status() == 404 and reword(ann, fleet).status() == 404
+    expect approve(ann, words).status() == 404
 
     expect admin.delete(license).status() == 204
     expect ann.get("/me/resume").body == resume_with(words)

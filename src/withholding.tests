@@ -66,7 +66,6 @@ test "a saved statement that names a license is withheld, and its credit stays" 
     expect ann.get("/me/resume").body == `{"statements":[],"skills":[],"licenses":[]}`
     expect ann.get("/me/statements").body == `{"items":[],"withheld":["casualties"]}`
     expect approve(ann, "casualties", "Served as an EMT") == 404
-    expect ann.put("/me/statements/casualties/wording", `{"words":"Gave aid"}`).status() == 404
 
     skills = ann.get("/me/skills")
     expect skills.text_at("items.0.id") == "trauma"

@@ -4,6 +4,7 @@ import json { Json }
 import server/http { Request, Response }
 import server/verbs { Verbs }
 import /src/catalog { Catalog, reads_as_license }
+import /src/credit { confirmed_duty }
 import /src/entries { DutyId }
 import /src/profile { Profile }
 import /src/resume {
@@ -14,6 +15,7 @@ import ./own { Veteran }
 
 pub fn add_routes(edit router: http.Router<Text>) {
   router.read("GET /me/statements", list)
+  router.read("GET /me/statements/:duty/wording", show_wording)
   router.write("PUT /me/statements/:duty/wording", reword)
   router.write("DELETE /me/statements/:duty/wording", forget_wording)
   router.write("PUT /me/statements/:duty/approval", approve)
@@ -44,11 +46,20 @@ fn find_draft(catalog: Catalog, profile: Profile, duty: DutyId) -> Statement? {
 
 data Wording is Json { words: Sentence }
 
+fn show_wording(caller: Veteran, request: Request, duty: DutyId) -> Wording {
+  own.read(caller, request, (_, profile, _) => {
+    Wording { words: error.found(profile.own_words.get(duty)) }
+  })
+}
+
 fn reword(caller: Veteran, request: Request, duty: DutyId, sent: Wording) -> Response {
   claim before Profile.reword(_, reworded, words) { reworded == duty and words == sent.words }
 
   own.write(caller, request, (catalog, profile, _) => {
-    if find_draft(catalog, profile, duty) is none { fail error.not_found() }
+    if not profile.answers.any(it => it.duty == duty and confirmed_duty(catalog, it) is not none) {
+      fail error.not_found()
+    }
+
     if catalog.refuses(sent.words) { fail reads_as_license("words") }
     profile.reword(duty, sent.words)
     http.empty(204)
