@@ -34,7 +34,8 @@ api GET /me/resume
 ## Routes
 
 Bodies are JSON, and `?` marks an optional field. A refusal has an `error` code, a `message`, and
-the `field` or catalog entry that's at fault, if there is one.
+the `field` or catalog entry that's at fault, if there is one. Text is blank, and gets 400, if it has
+only spaces and invisible characters (Unicode's default ignorable ones).
 
 | Accounts | |
 |-|-|

@@ -1,6 +1,6 @@
-// The kinds of entry in the catalog.
+// The kinds of entry in the catalog, as they're saved and as a counselor sends them.
 import json { Json }
-import ./wording { Name, Sentence }
+import ./wording { Name, Sentence, SentName, SentSentence }
 
 // A counselor chooses each entry's id, such as "diesel-repair".
 pub type SpecialtyId = distinct Text where is_id(Str(it)), "isn't an id"
@@ -24,12 +24,22 @@ pub data Specialty is Json { name: Name }
 // Something that civilian employers look for.
 pub data Skill is Json { name: Name }
 
+// A specialty or a skill.
+pub data SentNamed is Json { name: SentName }
+
 pub type Aliases = List<Name> where it.size <= 5, "must be at most 5 names"
 
 // A license or a certificate, which only its issuer can give.
 pub data License is Json {
   name: Name,
   aliases: Aliases = [],  // what else it or its holder is called, such as "EMT"
+}
+
+pub type SentAliases = List<SentName> where it.size <= 5, "must be at most 5 names"
+pub data SentLicense is Json { name: SentName, aliases: SentAliases = [] }
+
+pub fn SentLicense.in_force(self) -> License {
+  License { name: @name, aliases: @aliases.map(alias => Name(alias)) }
 }
 
 pub type Specialties = List<SpecialtyId>
@@ -43,6 +53,17 @@ pub data Duty is Json {
   statement: Sentence,       // for a résumé, as in "Diagnosed and repaired diesel engines"
   specialties: Specialties,  // Who is asked about it. If this is empty, everyone is.
   skills: Skills,
+}
+
+pub data SentDuty is Json {
+  question: SentSentence,
+  statement: SentSentence,
+  specialties: Specialties,
+  skills: Skills,
+}
+
+pub fn SentDuty.in_force(self) -> Duty {
+  Duty { question: @question, statement: @statement, specialties: @specialties, skills: @skills }
 }
 
 pub type Licenses = List<LicenseId>
@@ -65,6 +86,21 @@ pub data Course is Json {
 
 pub fn Course.has_condition(self, matches: fn(Condition) -> Bool) -> Bool {
   @requires.any(matches) or @waived_by.any(matches)
+}
+
+pub data SentCourse is Json {
+  name: SentName,
+  hours: Hours,
+  teaches: Skills = [],
+  prepares_for: Licenses = [],
+  prerequisites: Prerequisites = [],
+  requires: Conditions = [],
+  waived_by: Conditions = [],
+}
+
+pub fn SentCourse.in_force(self) -> Course {
+  SentCourse { name, hours, teaches, prepares_for, prerequisites, requires, waived_by } = self
+  Course { name, hours, teaches, prepares_for, prerequisites, requires, waived_by }
 }
 
 // How independently a duty was performed, from least to most.
@@ -131,7 +167,11 @@ pub type SentRequirements = List<SentRequirement>
   where 1 <= it.size <= 30 and has_no_repeats(it.map(sent => sent.skill)),
     "must be 1 to 30 different skills"
 
-pub data SentOccupation is Json { name: Name, skills: SentRequirements, licenses: Licenses = [] }
+pub data SentOccupation is Json {
+  name: SentName,
+  skills: SentRequirements,
+  licenses: Licenses = [],
+}
 
 pub fn SentOccupation.in_force(self) -> Occupation {
   // No course stands in for longer or more independent work unless the counselor said so.

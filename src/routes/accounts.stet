@@ -5,6 +5,7 @@ import server/http { Anyone, NoLimit, Request, Response, SignedIn }
 import server/members
 import server/verbs { HasRole, Verbs }
 import /src/state { admin_role, counselor_role, database, State }
+import /src/wording { is_invisible }
 
 pub fn add_routes(edit router: http.Router<Text>) {
   router.write("POST /logout", log_out)
@@ -27,6 +28,11 @@ fn join(_: Anyone<NoLimit>, request: Request) -> Response {
 }
 
 fn log_in(_: Anyone<NoLimit>, request: Request) -> Response {
+  // The library gives this reply to a name of spaces, but would look an invisible one up.
+  if account.text_if_sent(request, "name") is some(name) and is_invisible(name) {
+    fail error.bad_request("a name has to be 1 to 1,024 bytes")
+  }
+
   members.log_in_by_name(request, database)
 }
 

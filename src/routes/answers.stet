@@ -8,7 +8,7 @@ import /src/fit { Candidate }
 import /src/interview { open_questions }
 import /src/months { month_of }
 import /src/profile { Answer, PostingId, Profile, Stints }
-import /src/wording { Sentence }
+import /src/wording { SentSentence }
 import ./own { Veteran }
 import ./replies { Items, PageSize }
 
@@ -45,7 +45,7 @@ fn list(caller: Veteran, request: Request) -> Items<Answer> {
 }
 
 // The question is sent back, since a counselor may have changed it after it was asked.
-data SentAnswer is Json { question: Sentence, performed: Stints }
+data SentAnswer is Json { question: SentSentence, performed: Stints }
 
 fn save(
   caller: Veteran,

@@ -4,8 +4,8 @@ import server/http { Request, Response, SignedIn, Staff }
 import server/verbs { Verbs }
 import /src/catalog { Entry }
 import /src/entries {
-  Course, CourseId, Duty, DutyId, License, LicenseId, Occupation, OccupationId, SentOccupation,
-  Skill, SkillId, Specialty, SpecialtyId,
+  Course, CourseId, Duty, DutyId, License, LicenseId, Occupation, OccupationId, SentCourse,
+  SentDuty, SentLicense, SentNamed, SentOccupation, Skill, SkillId, Specialty, SpecialtyId,
 }
 import /src/state { database }
 import ./replies { Items, PageSize, with_id }
@@ -29,8 +29,11 @@ fn add_specialty_routes(edit router: http.Router<Text>) {
   // allow(mass-assignment): a counselor sets every field.
   router.write(
     "PUT /catalog/specialties/:id",
-    (by: Counselor, request: Request, id: SpecialtyId, entry: Specialty) => put(
-      by, request, id, entry,
+    (by: Counselor, request: Request, id: SpecialtyId, sent: SentNamed) => put(
+      by,
+      request,
+      id,
+      Specialty { name: sent.name },
     ),
   )
   router.write(
@@ -46,7 +49,9 @@ fn add_skill_routes(edit router: http.Router<Text>) {
   // allow(mass-assignment): a counselor sets every field.
   router.write(
     "PUT /catalog/skills/:id",
-    (by: Counselor, request: Request, id: SkillId, entry: Skill) => put(by, request, id, entry),
+    (by: Counselor, request: Request, id: SkillId, sent: SentNamed) => put(by, request, id, Skill {
+      name: sent.name,
+    }),
   )
   router.write(
     "DELETE /catalog/skills/:id",
@@ -61,7 +66,12 @@ fn add_license_routes(edit router: http.Router<Text>) {
   // allow(mass-assignment): a counselor sets every field.
   router.write(
     "PUT /catalog/licenses/:id",
-    (by: Counselor, request: Request, id: LicenseId, entry: License) => put(by, request, id, entry),
+    (by: Counselor, request: Request, id: LicenseId, sent: SentLicense) => put(
+      by,
+      request,
+      id,
+      sent.in_force(),
+    ),
   )
   router.write(
     "DELETE /catalog/licenses/:id",
@@ -76,7 +86,12 @@ fn add_duty_routes(edit router: http.Router<Text>) {
   // allow(mass-assignment): a counselor sets every field.
   router.write(
     "PUT /catalog/duties/:id",
-    (by: Counselor, request: Request, id: DutyId, entry: Duty) => put(by, request, id, entry),
+    (by: Counselor, request: Request, id: DutyId, sent: SentDuty) => put(
+      by,
+      request,
+      id,
+      sent.in_force(),
+    ),
   )
   router.write(
     "DELETE /catalog/duties/:id",
@@ -91,7 +106,12 @@ fn add_course_routes(edit router: http.Router<Text>) {
   // allow(mass-assignment): a counselor sets every field.
   router.write(
     "PUT /catalog/courses/:id",
-    (by: Counselor, request: Request, id: CourseId, entry: Course) => put(by, request, id, entry),
+    (by: Counselor, request: Request, id: CourseId, sent: SentCourse) => put(
+      by,
+      request,
+      id,
+      sent.in_force(),
+    ),
   )
   router.write(
     "DELETE /catalog/courses/:id",

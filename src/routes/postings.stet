@@ -1,11 +1,14 @@
 // Where and when a veteran served.
 import error
+import json { Json }
 import uuid
 import server/http { Request, Response }
 import server/verbs { Verbs }
 import /src/catalog { Catalog, unlisted }
-import /src/months { month_of }
+import /src/entries { SpecialtyId }
+import /src/months { Month, month_of }
 import /src/profile { Posting, PostingId }
+import /src/wording { SentName }
 import ./own { Veteran }
 import ./replies { Items, WithId, with_id }
 
@@ -26,20 +29,29 @@ fn list(caller: Veteran, request: Request) -> Items<WithId<PostingId, Posting>> 
   })
 }
 
-fn add(caller: Veteran, request: Request, sent: Posting) -> Response {
+data SentPosting { title: SentName, specialty: SpecialtyId? = none, from: Month, to: Month? = none }
+  where from <= (to else from), "can't end before it starts"
+
+SentPosting is Json
+
+fn SentPosting.in_force(self) -> Posting {
+  Posting { title: @title, specialty: @specialty, from: @from, to: @to }
+}
+
+fn add(caller: Veteran, request: Request, sent: SentPosting) -> Response {
   id = PostingId("{uuid.v4(Random.bytes(16))}")
   own.write(caller, request, (catalog, profile, today) => {
     check_specialty(catalog, sent)
-    profile.put_posting(id, sent, month_of(today))
+    profile.put_posting(id, sent.in_force(), month_of(today))
     http.json_of(201, with_id(id, sent))
   })
 }
 
-fn correct(caller: Veteran, request: Request, posting: PostingId, sent: Posting) -> Response {
+fn correct(caller: Veteran, request: Request, posting: PostingId, sent: SentPosting) -> Response {
   own.write(caller, request, (catalog, profile, today) => {
     if not profile.postings.has(posting) { fail error.not_found() }
     check_specialty(catalog, sent)
-    profile.put_posting(posting, sent, month_of(today))
+    profile.put_posting(posting, sent.in_force(), month_of(today))
     http.json_of(200, with_id(posting, sent))
   })
 }
@@ -52,7 +64,7 @@ fn remove(caller: Veteran, request: Request, posting: PostingId) -> Response {
 }
 
 // A misspelled specialty would otherwise just get none of its questions.
-fn check_specialty(catalog: Catalog, posting: Posting) {
+fn check_specialty(catalog: Catalog, posting: SentPosting) {
   if posting.specialty is some(id) and not catalog.specialties.has(id) {
     fail unlisted("specialty")
   }

@@ -10,7 +10,7 @@ import /src/profile { Profile }
 import /src/resume {
   Resume, Statement, draft_statements, is_approved, withheld_duties, write_resume,
 }
-import /src/wording { Sentence }
+import /src/wording { Sentence, SentSentence }
 import ./own { Veteran }
 
 pub fn add_routes(edit router: http.Router<Text>) {
@@ -45,6 +45,7 @@ fn find_draft(catalog: Catalog, profile: Profile, duty: DutyId) -> Statement? {
 }
 
 data Wording is Json { words: Sentence }
+data SentWording is Json { words: SentSentence }
 
 fn show_wording(caller: Veteran, request: Request, duty: DutyId) -> Wording {
   own.read(caller, request, (_, profile, _) => {
@@ -52,7 +53,7 @@ fn show_wording(caller: Veteran, request: Request, duty: DutyId) -> Wording {
   })
 }
 
-fn reword(caller: Veteran, request: Request, duty: DutyId, sent: Wording) -> Response {
+fn reword(caller: Veteran, request: Request, duty: DutyId, sent: SentWording) -> Response {
   claim before Profile.reword(_, reworded, words) { reworded == duty and words == sent.words }
 
   own.write(caller, request, (catalog, profile, _) => {
