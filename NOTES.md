@@ -98,6 +98,9 @@
   rule out "security".
 - Such wording may have been saved before it was refused. It's withheld for as long as the catalog
   would refuse it, and no longer. The catalog still shows it, and the server logs it as it starts.
+- A skill's name, a statement or own words that were saved with only invisible characters are
+  withheld too. Other such text is shown as it was saved, but can't be sent again, so a duty with
+  such a question can't be answered until a counselor mends it.
 - A veteran's own words get 400 if the catalog would refuse them as a statement, even for a license
   that the veteran holds. They don't stop a counselor from listing a license that they name. They're
   then withheld in the same way, but not logged, and the counselor's words don't come back until the

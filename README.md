@@ -110,6 +110,8 @@ license would be enough, so ask its issuer first.
 - **Say who may skip a prerequisite, in its own `waived_by`.** Any one condition is enough, and the
   first that's met is the one that the school is shown. The course's own prerequisites are skipped
   with it. A waiver closes no gap, so a veteran who needs what it teaches still takes it in full.
+- **`within_months` limits only the latest month of work,** and not all of `months`, in an occupation
+  or a condition. So 11 months in 1995 and one last year meet `"months":12,"within_months":36`.
 - **Write a condition in one of two ways,** with up to 20 in each list. `{"license":"emt"}` is met
   while the veteran holds it. `{"skill":"trauma","months":12,"within_months":36}` is met by
   confirmed work, and may have `independence`. Those fields are as in an occupation, so they default
@@ -128,7 +130,8 @@ Here a "route" is always a training route, and a "profile" is all that one veter
 - Only counselors change the catalog, and members only their own profile. Both are also checked on
   every change.
 - No change gives the catalog its first missing reference, its first cycle of prerequisites, or its
-  first skill name or duty statement that fails the check of wording. A new catalog has none.
+  first skill name or duty statement that the check of wording takes for a license. A new catalog
+  has none.
 - A profile is only opened for its signed-in owner, and is the same whatever other members have
   saved.
 - An answer, an approval, a license or a veteran's own words are only saved by the request that's
@@ -182,6 +185,7 @@ the right data, and replies with their answer, is only tested.
 - What the check of wording catches. So it isn't proved that a statement or a skill's name never
   reads as a license. The check goes by words, so it misses a protected title that no counselor has
   listed, a short form that needs an alias, an irregular plural or a disguised spelling.
+- That every request refuses invisible text as it does blank text.
 - That saved wording is withheld exactly if the catalog would refuse it now. Withholding looks
   titles up in an index, which is compared with the check that an edit gets. src/withholding.tests
   tries it, and the order of `withheld`, on data from a stand-in for an earlier version.

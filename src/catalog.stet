@@ -12,7 +12,7 @@ import ./entries {
 import ./integrity {
   avoids_license, describes_work, has_no_cycle, names_no_license, saving_adds_no_cycle,
 }
-import ./wording { Title, Words }
+import ./wording { Title, Words, is_invisible }
 
 const max_entries = 5_000  // of each kind
 
@@ -242,9 +242,10 @@ pub fn reads_as_license(field: Str) -> error.Error {
   error.with_field(refusal, field)
 }
 
-// Whether that check would refuse this text now. This goes by the index, so it's quick enough to
-// ask of everything on a résumé.
+// Whether this text would be refused now, by that check or as blank. This goes by the index, so
+// it's quick enough to ask of everything on a résumé.
 pub fn Catalog.refuses(self, text: Str) -> Bool {
+  if is_invisible(text) { return true }
   words = Words(text)
   words.speaks_of_credentials() or words.mentions_indexed(from => {
     for row in @licenses.all_by(it => it.title).from(from) { return row.walk_key() }
@@ -257,7 +258,7 @@ pub spec fn is_refused(catalog: Catalog, text: Str) -> Bool {
   if catalog.refuses(text) returns does { does }
 }
 
-// The entries that read as a license, which were saved before the check of wording caught them.
+// The entries that are invisible or read as a license, which were saved before that was refused.
 pub fn Catalog.misworded_entries(self) -> List<Text> {
   var paths = List<Text>()
   for row in @skills.all() {

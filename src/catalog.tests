@@ -1,6 +1,6 @@
 import random
 import ./fixtures { put_entry, sample_catalog }
-import ./wording { Name, draw_text }
+import ./wording { Name, SentName, draw_text }
 
 test "a course or an occupation can't require what isn't listed" {
   (path, body) = each(
@@ -126,7 +126,7 @@ test "`refuses` says whether a text would be refused, as licenses come and go" (
       text = draw_text(edit rng, 8) + ["", "", "", " certified"][rng.below(4)]
       is_refused = {
         catalog.check_claims_no_license("name", text)
-        false
+        SentName.of(text) is none
       } catch _ {
         true
       }

@@ -13,6 +13,7 @@ import ./profile { drop_course_name }
 import ./routes/own { Veteran }
 import ./scenes { admin_settings }
 import ./state { counselor_role, database }
+import ./wording { Sentence }
 
 // Like `with_server`, but the scene may use the steps below.
 pub fn with_earlier_version(scene: fn()) { scenarios.run(main, settings: admin_settings, scene) }
@@ -27,7 +28,7 @@ pub fn save_license_unchecked(admin: TestClient, id: Str, body: Str) {
   on_earlier_version(() => expect admin.put("/catalog/licenses/{id}", body).status() == 200)
 }
 
-// That version saves any skill, license, duty or approval that it's sent.
+// That version saves any skill, license, duty, own words or approval that it's sent.
 pub fn on_earlier_version(step: fn()) {
   _ = send_sigterm()
   start(["VERSION=earlier"])
@@ -55,6 +56,7 @@ fn add_routes(edit router: http.Router<Text>) {
   router.write("DELETE /course-names/:course", remove_course_name)
   router.write("PUT /catalog/:kind/:id", put_entry)
   router.write("PUT /me/statements/:duty/approval", approve)
+  router.write("PUT /me/statements/:duty/wording", reword)
 }
 
 fn put_entry(by: Staff<Text>, request: Request, kind: Str, id: Str, body: http.Body) -> Response {
@@ -69,6 +71,15 @@ data Approval is json.Json { text: Text }
 fn approve(caller: Veteran, request: Request, duty: DutyId, sent: Approval) -> Response {
   own.write(caller, request, (_, profile, _) => {
     profile.approve(duty, sent.text)
+    http.empty(204)
+  })
+}
+
+data Wording is json.Json { words: Sentence }
+
+fn reword(caller: Veteran, request: Request, duty: DutyId, sent: Wording) -> Response {
+  own.write(caller, request, (_, profile, _) => {
+    profile.reword(duty, sent.words)
     http.empty(204)
   })
 }

@@ -62,7 +62,7 @@ pub fn main() {
   with saved_state.Store = database.open() {
     members.add_admin_from_env("ADMIN_NAME", "ADMIN_PASSWORD", database, role: admin_role)
     for path in database.state().catalog.misworded_entries() {
-      Log.line("{path} reads as a license, so a counselor should reword it")
+      Log.line("{path} is blank or reads as a license, so a counselor should reword it")
     }
 
     cores.each(config.core_count(port), _ => {

@@ -2,7 +2,10 @@
 import json
 import tasks
 import server/scenarios { Reply, TestClient, power_loss, start }
-import ./scenes { add_posting, engines_answer, logged_in, signed_up, with_sample_catalog }
+import ./earlier { on_earlier_version, with_earlier_version }
+import ./scenes {
+  add_posting, engines_answer, load_sample_catalog, logged_in, signed_up, with_sample_catalog,
+}
 
 with scenarios
 
@@ -250,6 +253,40 @@ test "withheld own words can be read and mended, by their owner alone" {
     expect approve(ann, "Fixed trucks").status() == 204
     expect ann.get("/me/resume").body == resume_with("Fixed trucks")
     expect reword(ann, "Towed trucks", "recovery").status() == 404
+  })
+}
+
+test "own words that an earlier version saved are kept, and judged by today's check" {
+  with_earlier_version(() => {
+    load_sample_catalog()
+    (admin, ann, cat, dee) =
+      (logged_in("admin"), signed_up("ann"), signed_up("cat"), signed_up("dee"))
+    (as_emt, as_e5) = ("Served as an EMT-B", "Served as E-5 team leader in the motor pool")
+    saved = [(ann, as_emt), (cat, as_e5), (dee, "\u{200b}")]
+    for (veteran, _) in saved { _ = confirm_engines(veteran) }
+    record = ["/me/postings", "/me/answers"]
+    before = record.map(path => dee.get(path).body)
+    on_earlier_version(() => {
+      for (veteran, words) in saved {
+        expect reword(veteran, words).status() == 204 and approve(veteran, words).status() == 204
+      }
+
+      emt = `{"name":"Emergency Medical Technician - Basic (EMT-B)"}`
+      ase = `{"name":"Automotive Service Excellence (ASE)"}`
+      expect admin.put("/catalog/licenses/emt", emt).status() == 200
+      expect admin.put("/catalog/licenses/ase", ase).status() == 200
+    })
+
+    for (veteran, words) in saved { expect veteran.get(wording_path).text_at("words") == words }
+    expect cat.get("/me/resume").body == resume_with(as_e5)
+    for veteran in [ann, dee] {
+      expect veteran.get("/me/statements").body == `{"items":[],"withheld":["engines"]}`
+      expect veteran.get("/me/resume").body == empty_resume
+    }
+
+    expect record.map(path => dee.get(path).body) == before
+    expect reword(dee, fleet).status() == 204
+    expect only_draft(dee) == (draft_of(fleet), true, false)
   })
 }
 

@@ -128,7 +128,13 @@ test "a saved skill that names a license has no name until it's renamed" {
 }
 
 const phrases = [
-  "Welded", "Drove a truck", "Led EMTs", "Was a flight medic", "Did A+ work", "Relicensed drivers",
+  "Welded",
+  "Drove a truck",
+  "Led EMTs",
+  "Was a flight medic",
+  "Did A+ work",
+  "Relicensed drivers",
+  "\u{200b} \u{3164}",
 ]
 
 const licenses = [
@@ -159,7 +165,8 @@ fn send(admin: TestClient, kind: Str, id: Str, words: Str) -> Bool {
   }
 
   reply = admin.put("/catalog/{kind}/{id}", body)
-  expect reply.status() == 200 or reply.text_at("error") == "names_license"
+  refusal = if words == phrases.last() { "bad_request" } else { "names_license" }
+  expect reply.status() == 200 or reply.text_at("error") == refusal
   reply.status() == 200
 }
 
@@ -172,7 +179,7 @@ fn Model.passes(self, admin: TestClient, kind: Str, id: Str) -> Bool {
 }
 
 fn Model.take_step(edit self, edit rng: random.Rng, ann: TestClient, admin: TestClient) {
-  (id, words) = (ids[rng.below(3)], phrases[rng.below(6)])
+  (id, words) = (ids[rng.below(3)], phrases[rng.below(phrases.size)])
   match rng.below(5) {
     0 => @reword(admin, "skills", id, words)
     1 => @reword(admin, "duties", id, words)
@@ -221,7 +228,10 @@ test "saved wording is shown exactly if the catalog would accept it now" (seed: 
     on_earlier_version(
       () => for id in ids {
         expect admin.put("/catalog/licenses/{id}", licenses[rng.below(4)]).status() == 200
-        for kind in ["skills", "duties"] { model.reword(admin, kind, id, phrases[rng.below(6)]) }
+        for kind in ["skills", "duties"] {
+          model.reword(admin, kind, id, phrases[rng.below(phrases.size)])
+        }
+
         model.approved[id] = model.words["duties/{id}"]
         expect approve(ann, id, model.approved[id]) == 204
       }
