@@ -1,4 +1,4 @@
-import server/scenarios { day, wait }
+import server/scenarios { anonymous, day, wait }
 import /src/scenes { logged_in, signed_up, with_server }
 
 with scenarios
@@ -31,5 +31,14 @@ test "an old session needs the password to delete the account" {
     wait(day)
     expect ann.delete("/me").status() == 403
     expect ann.call("DELETE", "/me", `{"password":"ann password"}`).status() == 204
+  })
+}
+
+test "a login whose body has no name to read is refused for that" {
+  with_server(() => {
+    for body in ["\{", "[]", `{"name":"a","name":"b"}`] {
+      refusal = anonymous().post("/login", body)
+      expect refusal.status() == 400 and refusal.text_at("error") == "bad_name"
+    }
   })
 }
