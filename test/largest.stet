@@ -76,7 +76,7 @@ fn load_catalog(admin: web.Client, count: Int) {
 
   for i in 0..count { put(admin, "/catalog/duties/{i}", duty) }
   for i in 0..count {
-    titles = List.filled_by(6, alias => padded("Permit {i} {alias}", 120))
+    titles = List.filled_by(6, alias => padded("Permit {i} {alias}", 114) + " (PWW)")
     put(
       admin,
       "/catalog/licenses/{i}",
@@ -187,6 +187,10 @@ fn check_replies(veteran: web.Client, count: Int) {
 
   statements = timed_get(veteran, "resume").at("statements").items().count()
   if statements != min(count, 1_000) { panic("an approved statement is missing") }
+
+  if veteran.get_json<json.Tree>("/me/statements/0/wording").at("words").text().size != 300 {
+    panic("a veteran's own words aren't read back whole")
+  }
 
   _ = veteran.request("/me/statements/0/wording", web.Request { method: "DELETE" })
   if timed_get(veteran, "resume").at("statements").items().count() != statements - 1 {
