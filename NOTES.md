@@ -3,6 +3,8 @@
 ## Open questions
 - Is "3-D" one word, as "E-5" is? The ticket's examples all have the letter first. So for now a
   letter after a number can still help to spell a license, which is the safer mistake.
+- Should invisible wording that's already saved be withheld? The ticket only says that nothing is
+  lost. Rule 8 says that refused wording never reaches a résumé, so for now it's withheld.
 
 ## Rules that must always hold
 1. I'm credited with a skill only from a duty that I confirmed. My job title, a duty that I denied
