@@ -31,7 +31,7 @@ fn log_in(_: Anyone<NoLimit>, request: Request) -> Response {
   // The library gives this reply to a name of spaces, but would look an invisible one up. It has
   // its own replies for a body that can't be read.
   sent = account.text_if_sent(request, "name") catch error.Error { .. } { none }
-  if sent is some(name) and not name.is_blank() and is_invisible(name) {
+  if sent is some(name) and is_invisible(name) {
     fail error.bad_request("a name has to be 1 to 1,024 bytes")
   }
 

@@ -1,3 +1,4 @@
+import json
 import server/scenarios { anonymous, day, wait }
 import /src/scenes { logged_in, signed_up, with_server }
 
@@ -40,5 +41,13 @@ test "a login whose body has no name to read is refused for that" {
       refusal = anonymous().post("/login", body)
       expect refusal.status() == 400 and refusal.text_at("error") == "bad_name"
     }
+  })
+}
+
+test "a login by a name of zero-width spaces gets 400" {
+  with_server(() => {
+    body =
+      json.object().put("name", "\u{200b} \u{feff}").put("password", "a long password").finish()
+    expect anonymous().post("/login", body).status() == 400
   })
 }
