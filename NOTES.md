@@ -1,11 +1,5 @@
 # Notes
 
-## Open questions
-- Is "3-D" one word, as "E-5" is? The ticket's examples all have the letter first. So for now a
-  letter after a number can still help to spell a license, which is the safer mistake.
-- Should invisible wording that's already saved be withheld? The ticket only says that nothing is
-  lost. Rule 8 says that refused wording never reaches a résumé, so for now it's withheld.
-
 ## Rules that must always hold
 1. I'm credited with a skill only from a duty that I confirmed. My job title, a duty that I denied
    and a course that I took credit nothing.
@@ -91,7 +85,8 @@
   license that one of them names can't be listed until that's reworded.
 - Across a space, only whole words are put together to spell a license, or a form of such a word, as
   in "fire fighter" or "certi fied". Any punctuation ends a word, except a hyphen or a dash from a
-  lone letter to a number, as in "E-5". Where no space is crossed, "E" and "5" still count apart.
+  lone letter to a number, as in "E-5". So "3-D" and "e-mail" are each two words. Where no space is
+  crossed, "E" and "5" still count apart.
 - A license's initials and the rest of its name each count as its name, as README.md says. Digits
   among the initials are passed over, as in "EMT-1", and a possessive's s isn't an initial.
 - So do two neighboring parts between round brackets, slashes or " - ", if one is the other's first
