@@ -2,6 +2,7 @@
 import json
 import server/scenarios { Reply, TestClient, move_clock }
 import ./scenes { load_sample_catalog, logged_in, signed_up, with_server }
+import ./steps { add_posting, confirm, finish }
 
 with scenarios
 
@@ -27,24 +28,11 @@ fn posting_json(from: Str, to: Str) -> Text {
     .finish()
 }
 
-fn answer(veteran: TestClient, posting: Str, duty: Str, from: Str, to: Str) {
-  question = veteran.get("/catalog/duties/{duty}").text_at("question")
-  body = `{"question":"Q","performed":[{"from":"FROM","to":"TO","independence":"independent"}]}`
-    .replace("Q", question)
-    .replace("FROM", from)
-    .replace("TO", to)
-  expect veteran.put("{posting}/answers/{duty}", body).status() == 200
-}
-
 // Adds a posting, all of which the veteran spent on this duty, and returns its path.
-fn confirm(veteran: TestClient, duty: Str, from: Str, to: Str) -> Text {
-  posting = "/me/postings/{veteran.post("/me/postings", posting_json(from, to)).text_at("id")}"
-  answer(veteran, posting, duty, from, to)
+fn serve(veteran: TestClient, duty: Str, from: Str, to: Str) -> Text {
+  posting = add_posting(veteran, posting_json(from, to))
+  _ = confirm(veteran, posting, duty, from, to)
   posting
-}
-
-fn finish(veteran: TestClient, course: Str) {
-  expect veteran.put("/me/courses/{course}", `{"finished":"2026-12"}`).status() == 204
 }
 
 fn ids_at(reply: Reply, path: Str) -> Text {
@@ -87,13 +75,13 @@ test "someone who never treated a patient isn't sent to the bridge course" {
 test "overlapping postings don't open a course, and a correction does at once" {
   in_january(_ => {
     bo = signed_up("bo")
-    _ = confirm(bo, "casualties", "2025-01", "2026-06")
-    second = confirm(bo, "casualties", "2025-07", "2026-11")
+    _ = serve(bo, "casualties", "2025-01", "2026-06")
+    second = serve(bo, "casualties", "2025-07", "2026-11")
     expect route_to(bo, "ambulance-crew") == "emt-basic: 150 -cpr"
     expect bo.get("/me/training/emt-bridge").body == bridge_is_closed
 
     expect bo.put(second, posting_json("2025-07", "2026-12")).status() == 200
-    answer(bo, second, "casualties", "2025-07", "2026-12")
+    _ = confirm(bo, second, "casualties", "2025-07", "2026-12")
     expect route_to(bo, "ambulance-crew") == "emt-bridge: 80 -cpr"
   })
 }
@@ -121,7 +109,7 @@ test "a license opens a course through its last day, and preparing for one doesn
       == `[{"course":"tanker","unmet":[{"license":"cdl"}]}]`
     finish(ed, "cdl-prep")  // That was in December, before his license expired.
     expect route_to(ed, "fuel-hauler") == "cdl-prep: 160"
-    expect ed.put("/me/courses/cdl-prep", `{"finished":"2027-01"}`).status() == 204
+    finish(ed, "cdl-prep", "2027-01")
     expect route_to(ed, "fuel-hauler") == ": 0"
 
     expect ed.put("/me/licenses/cdl", `{"expires":"2027-01-09"}`).status() == 204
@@ -146,7 +134,7 @@ const recent_trauma = `{"skill":"trauma","months":12,"independence":"assisted","
 test "a medic skips CPR, and has a waiver to show for it until she's finished it" {
   in_january(_ => {
     (ann, path) = (signed_up("ann"), "/me/occupations/ambulance-crew")
-    _ = confirm(ann, "casualties", "2019-01", "2026-12")
+    _ = serve(ann, "casualties", "2019-01", "2026-12")
     expect route_to(ann, "ambulance-crew") == "emt-bridge: 80 -cpr"
     expect ann.get(path).json_at("route.waived") == `[{"course":"cpr","by":` + recent_trauma + `}]`
     expect ann.get(path).json_at("is_qualified") == "false"
@@ -168,7 +156,7 @@ test "a waiver names the first condition that's met" {
     (ann, path) = (signed_up("ann"), "/me/occupations/clerk")
     expect ann.put("/me/licenses/emt", `{}`).status() == 204
     expect ann.get(path).json_at("route.waived") == `[{"course":"cpr","by":{"license":"emt"}}]`
-    _ = confirm(ann, "casualties", "2026-01", "2026-12")
+    _ = serve(ann, "casualties", "2026-01", "2026-12")
     expect ann.get(path).json_at("route.waived.0.by") == recent_trauma
   })
 }
@@ -189,7 +177,7 @@ fn waive_shop_courses(admin: TestClient) -> TestClient {
   ])
 
   di = signed_up("di")
-  _ = confirm(di, "engines", "2025-01", "2026-12")
+  _ = serve(di, "engines", "2025-01", "2026-12")
   di
 }
 
@@ -217,9 +205,9 @@ test "a waived course prepares for no license, and puts no occupation on the sho
       + `"waived_by":[{"skill":"inventory"}]}`
     put_entries(admin, [("courses/cdl-prep", prep)])
     ann = signed_up("ann")
-    _ = confirm(ann, "property", "2025-01", "2026-12")
+    _ = serve(ann, "property", "2025-01", "2026-12")
     expect ann.get("/me/shortlist").body == `{"occupations":[],"courses":[]}`
-    _ = confirm(ann, "recovery", "2025-01", "2026-12")
+    _ = serve(ann, "recovery", "2025-01", "2026-12")
     expect route_to(ann, "truck-driver") == "cdl-prep: 160"
   })
 }
@@ -253,7 +241,7 @@ test "a closed course lists all that blocks it, but not what's behind a waiver" 
     }
 
     ann = signed_up("ann")
-    _ = confirm(ann, "engines", "2026-01", "2026-01")
+    _ = serve(ann, "engines", "2026-01", "2026-01")
     expect ann.get("/me/training/last").json_at("blocked_by")
       == `[{"course":"last","unmet":[{"license":"cdl"}]},`
         + `{"course":"z-first","unmet":[{"license":"emt"},{"license":"cdl"}]}]`
@@ -267,7 +255,7 @@ test "a question that could open a course is asked before those that it ties wit
     put_entries(admin, [("duties/ammo", ammo)])
     gil = signed_up("gil")
     expect gil.post("/me/postings", posting_json("2022-01", "2024-12")).status() == 201
-    _ = confirm(gil, "casualties", "2026-01", "2026-12")
+    _ = serve(gil, "casualties", "2026-01", "2026-12")
     questions = gil.get("/me/questions")
     expect List.filled_by(3, i => Text(questions.text_at("items.{i}.duty")))
       == ["casualties", "ammo", "property"]

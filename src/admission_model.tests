@@ -2,7 +2,8 @@
 import json { Json }
 import random
 import server/scenarios { Reply, TestClient }
-import ./scenes { add_posting, logged_in, signed_up, with_server }
+import ./scenes { logged_in, signed_up, with_server }
+import ./steps { add_posting, finish }
 
 with scenarios
 
@@ -202,8 +203,7 @@ fn Model.draw_profile(edit self, edit rng: random.Rng, ann: TestClient, posting:
   @finished_lately = @finished.filter(_ => rng.below(2) == 0)
   for id in @finished {
     choices = if @finished_lately.has(id) { ["2026-06", "2027-01"] } else { ["2026-05", "1995-12"] }
-    body = json.object().put("finished", choices[rng.below(2)]).finish()
-    expect ann.put("/me/courses/{id}", body).status() == 204
+    finish(ann, id, choices[rng.below(2)])
   }
 
   if @has_lapsed { expect ann.delete("/me/licenses/l").status() == 204 }

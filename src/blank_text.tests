@@ -4,8 +4,8 @@ import random
 import unicode
 import server/scenarios { TestClient, anonymous }
 import ./fixtures { sample_entries }
-import ./rewording { reword, with_ann }
-import ./scenes { engines_answer, engines_approval, logged_in, mechanic_posting, with_server }
+import ./scenes { logged_in, with_ann, with_server }
+import ./steps { answer_json, approval_json, engines_statement, mechanic_posting, reword }
 
 with scenarios
 
@@ -80,12 +80,12 @@ test "in every text of every request, invisible characters are the same as space
     for (method, path, body) in [
       ("POST", "/me/postings", mechanic_posting),
       ("PUT", answer_path.trim_suffix("/answers/engines"), mechanic_posting),
-      ("PUT", answer_path, engines_answer),
+      ("PUT", answer_path, answer_json()),
       ("PUT", "/me/licenses/cdl", `{"expires":"2030-01-01"}`),
       ("PUT", "/me/courses/cpr", `{"finished":"2020-01"}`),
       ("PUT", "/me/statements/engines/wording", `{"words":"Fixed trucks"}`),
       ("PUT", "/me/statements/recovery/wording", `{"words":"Towed trucks"}`),
-      ("PUT", "/me/statements/engines/approval", engines_approval),
+      ("PUT", "/me/statements/engines/approval", approval_json(engines_statement)),
     ] {
       compare_with_spaces(edit rng, ann, method, path, body)
     }

@@ -4,6 +4,7 @@ import random
 import server/scenarios { TestClient }
 import ./earlier { save_without_name, with_earlier_version }
 import ./scenes { logged_in, signed_up }
+import ./steps { finish }
 
 with scenarios
 
@@ -63,7 +64,7 @@ fn Model.take_step(edit self, edit rng: random.Rng, ann: TestClient, admin: Test
     }
     else => {
       @finished.add(@name(course))
-      expect ann.put("/me/courses/{ids[course]}", `{"finished":"2027-01"}`).status() == 204
+      finish(ann, ids[course], "2027-01")
     }
   }
 }
@@ -102,7 +103,7 @@ test "a course counts as finished exactly if it's one that the veteran recorded"
     }
 
     // This puts the occupation on the shortlist.
-    expect ann.put("/me/courses/first", `{"finished":"2027-01"}`).status() == 204
+    finish(ann, "first", "2027-01")
     var rng = random.new(seed), model = Model {}
     for course in 0..3 { model.put_course(admin, course) }
     put_final(admin, ["basics"])

@@ -1,8 +1,8 @@
 // What the check of wording refuses, as own words, a duty's statement and a skill's name.
 import json
 import server/scenarios { TestClient }
-import ./rewording { approve, resume_with, reword, with_ann }
-import ./scenes { logged_in }
+import ./scenes { logged_in, with_ann }
+import ./steps { approve_own_words, resume_with, reword }
 
 with scenarios
 
@@ -80,7 +80,7 @@ fn list_trade_licenses(admin: TestClient) {
 test "a pay grade or part of a word doesn't join its neighbor to spell a license" {
   with_ann((ann, _) => {
     admin = logged_in("admin")
-    expect reword(ann, team_leader).status() == 204 and approve(ann, team_leader).status() == 204
+    approve_own_words(ann, team_leader)
     list_trade_licenses(admin)
     expect ann.get("/me/resume").body == resume_with(team_leader)
     for words in [

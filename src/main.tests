@@ -6,27 +6,22 @@ import server/request_search
 import server/scenarios { Reply, TestClient, anonymous, power_loss, start }
 import server/two_worlds
 import ./fixtures { sample_entries }
-import ./scenes {
-  add_posting, engines_answer, engines_approval, logged_in, mechanic_posting, signed_up,
-  with_sample_catalog, with_server,
+import ./scenes { logged_in, signed_up, with_sample_catalog, with_server }
+import ./steps {
+  add_posting, approve, approve_own_words, confirm, engines_statement, finish, mechanic_posting,
 }
 
 with scenarios
 
-fn approve_own_words(veteran: TestClient, words: Str) {
-  wording = json.object().put("words", words).finish()
-  expect veteran.put("/me/statements/engines/wording", wording).status() == 204
-  expect veteran.get("/me/statements/engines/wording").body == wording
-  approval = engines_approval.replace("Diagnosed and repaired diesel engines", words)
-  expect veteran.put("/me/statements/engines/approval", approval).status() == 204
-}
-
 fn fill_profile(veteran: TestClient, name: Str) -> Reply {
-  expect veteran.put("{add_posting(veteran)}/answers/engines", engines_answer).status() == 200
-  expect veteran.put("/me/statements/engines/approval", engines_approval).status() == 204
-  approve_own_words(veteran, "Kept the trucks of {name} running")
+  _ = confirm(veteran, add_posting(veteran))
+  expect approve(veteran, engines_statement).status() == 204
+  words = "Kept the trucks of {name} running"
+  approve_own_words(veteran, words)
+  expect veteran.get("/me/statements/engines/wording").body
+    == json.object().put("words", words).finish()
   expect veteran.put("/me/licenses/cdl", `{"expires":"2030-01-01"}`).status() == 204
-  expect veteran.put("/me/courses/safety", `{"finished":"2026-01"}`).status() == 204
+  finish(veteran, "safety")
   veteran.post("/me/postings", mechanic_posting.replace("Motor pool", name))
 }
 

@@ -3,7 +3,8 @@
 import json
 import random
 import server/scenarios { TestClient }
-import ./scenes { add_posting, logged_in, signed_up, with_server }
+import ./scenes { logged_in, signed_up, with_server }
+import ./steps { add_posting, reword }
 
 with scenarios
 
@@ -105,7 +106,7 @@ fn Model.change_wording(edit self, edit rng: random.Rng, ann: TestClient, admin:
 }
 
 fn Model.reword(edit self, ann: TestClient, duty: Int, words: Str, is_refused: Bool) {
-  reply = ann.put("/me/statements/{duty}/wording", json.object().put("words", words).finish())
+  reply = reword(ann, words, "{duty}")
   expect reply.status()
     == if not @is_confirmed(duty) { 404 } else if is_refused { 400 } else { 204 }
   if reply.status() == 204 { @own_words[duty] = words }

@@ -1,34 +1,18 @@
 // A veteran's own words for a résumé statement.
 import json
 import tasks
-import server/scenarios { Reply, TestClient, power_loss, start }
+import server/scenarios { TestClient, power_loss, start }
 import ./earlier { on_earlier_version, with_earlier_version }
-import ./scenes {
-  add_posting, engines_answer, load_sample_catalog, logged_in, signed_up, with_sample_catalog,
+import ./scenes { load_sample_catalog, logged_in, signed_up, with_ann }
+import ./steps {
+  add_posting, answer_json, approve, approve_own_words, confirm, draft_of, empty_resume,
+  engines_question, engines_statement, resume_with, reword,
 }
 
 with scenarios
 
 const wording_path = "/me/statements/engines/wording"
-const empty_resume = `{"statements":[],"skills":[],"licenses":[]}`
-const counselors_words = "Diagnosed and repaired diesel engines"
 const fleet = "Kept a fleet of 40 diesel trucks running"
-const engines_question = "Did you diagnose and repair diesel engines?"
-
-fn draft_of(words: Str, months: Int = 36) -> Text {
-  "{words} ({months} months working independently, most recently in December 2023)"
-}
-
-pub fn reword(veteran: TestClient, words: Str, duty: Str = "engines") -> Reply {
-  veteran.put("/me/statements/{duty}/wording", json.object().put("words", words).finish())
-}
-
-pub fn approve(veteran: TestClient, words: Str) -> Reply {
-  veteran.put(
-    "/me/statements/engines/approval",
-    json.object().put("text", draft_of(words)).finish(),
-  )
-}
 
 // The text of the veteran's only draft, whether it's in their own words, and whether it's approved.
 fn only_draft(veteran: TestClient) -> (Text, Bool, Bool) {
@@ -38,38 +22,15 @@ fn only_draft(veteran: TestClient) -> (Text, Bool, Bool) {
   (draft.at("text").text(), draft.at("is_own").bool(), draft.at("is_approved").bool())
 }
 
-// The résumé that has just the statement about engines, in these words.
-pub fn resume_with(words: Str) -> Text {
-  `{"statements":[{"duty":"engines","text":TEXT}],"skills":["Diesel engine repair"],"licenses":[]}`.replace(
-    "TEXT",
-    json.quote(draft_of(words)),
-  )
-}
-
-// Adds a posting, and returns the path of its answer.
-fn confirm_engines(veteran: TestClient) -> Text {
-  path = "{add_posting(veteran)}/answers/engines"
-  expect veteran.put(path, engines_answer).status() == 200
-  path
-}
-
-// The scene is given Ann, who confirmed `engines`, and the path of that answer.
-pub fn with_ann(scene: fn(TestClient, Str)) {
-  with_sample_catalog(() => {
-    ann = signed_up("ann")
-    scene(ann, confirm_engines(ann))
-  })
-}
-
-// The same, once she has sent and approved her own words.
+// Like `with_ann`, once she has sent and approved her own words.
 fn with_own_words(scene: fn(TestClient, Str)) {
   with_ann((ann, answer_path) => {
-    expect reword(ann, fleet).status() == 204 and approve(ann, fleet).status() == 204
+    approve_own_words(ann, fleet)
     scene(ann, answer_path)
   })
 }
 
-fn change_engines(question: Str = engines_question, statement: Str = counselors_words) {
+fn change_engines(question: Str = engines_question, statement: Str = engines_statement) {
   duty = json.object()
     .put("question", question)
     .put("statement", statement)
@@ -80,7 +41,7 @@ fn change_engines(question: Str = engines_question, statement: Str = counselors_
 
 test "own words take the counselor's place, and reach the résumé once they're approved" {
   with_ann((ann, _) => {
-    expect only_draft(ann) == (draft_of(counselors_words), false, false)
+    expect only_draft(ann) == (draft_of(engines_statement), false, false)
     expect reword(ann, fleet).status() == 204
     expect only_draft(ann) == (draft_of(fleet), true, false)
     expect ann.get("/me/resume").body == empty_resume
@@ -95,13 +56,13 @@ test "own words take the counselor's place, and reach the résumé once they're 
 
 test "deleting own words brings back the counselor's, with their approval" {
   with_ann((ann, _) => {
-    expect approve(ann, counselors_words).status() == 204 and reword(ann, fleet).status() == 204
+    expect approve(ann, engines_statement).status() == 204 and reword(ann, fleet).status() == 204
     expect ann.get("/me/resume").body == empty_resume
-    expect approve(ann, counselors_words).status() == 409
+    expect approve(ann, engines_statement).status() == 409
 
     expect ann.delete(wording_path).status() == 204
-    expect only_draft(ann) == (draft_of(counselors_words), false, true)
-    expect ann.get("/me/resume").body == resume_with(counselors_words)
+    expect only_draft(ann) == (draft_of(engines_statement), false, true)
+    expect ann.get("/me/resume").body == resume_with(engines_statement)
     expect ann.delete(wording_path).status() == 404
   })
 }
@@ -111,20 +72,20 @@ test "own words can be deleted while their duty has no draft" {
     change_engines(question: "Did you fix diesels?")
     expect ann.delete(wording_path).status() == 204
     change_engines(question: engines_question)
-    expect only_draft(ann) == (draft_of(counselors_words), false, false)
+    expect only_draft(ann) == (draft_of(engines_statement), false, false)
   })
 }
 
 test "own words outlast a new statement and a correction, and are nobody else's" {
   with_own_words((ann, answer_path) => {
     bo = signed_up("bo")
-    _ = confirm_engines(bo)
+    _ = confirm(bo, add_posting(bo))
     change_engines(statement: "Repaired diesel engines")
     expect only_draft(ann) == (draft_of(fleet), true, true)
     expect ann.get("/me/resume").body == resume_with(fleet)
     expect only_draft(bo) == (draft_of("Repaired diesel engines"), false, false)
 
-    expect ann.put(answer_path, engines_answer.replace("2021-01", "2020-01")).status() == 200
+    expect ann.put(answer_path, answer_json(from: "2020-01")).status() == 200
     expect only_draft(ann) == (draft_of(fleet, 48), true, false)
   })
 }
@@ -135,12 +96,12 @@ test "own words outlast a new question, and are forgotten with the answer" {
     expect ann.get("/me/statements").body == `{"items":[],"withheld":[]}`
     expect reword(ann, "Other words").status() == 404
 
-    answer = engines_answer.replace(engines_question, "Did you fix diesels?")
+    answer = answer_json("Did you fix diesels?")
     expect ann.put(answer_path, answer).status() == 200
     expect only_draft(ann) == (draft_of(fleet), true, true)
 
     expect ann.delete(answer_path).status() == 204 and ann.put(answer_path, answer).status() == 200
-    expect only_draft(ann) == (draft_of(counselors_words), false, false)
+    expect only_draft(ann) == (draft_of(engines_statement), false, false)
   })
 }
 
@@ -150,12 +111,12 @@ test "a denial keeps own words, until its posting is removed" {
     denial = json.object().put("question", engines_question).put("performed", List<Int>()).finish()
     expect ann.put("{posting}/answers/engines", denial).status() == 200
     expect ann.delete(answer_path).status() == 204
-    expect ann.put(answer_path, engines_answer).status() == 200
+    expect ann.put(answer_path, answer_json()).status() == 200
     expect only_draft(ann) == (draft_of(fleet), true, true)
 
     expect ann.delete(answer_path).status() == 204 and ann.delete(posting).status() == 204
-    expect ann.put(answer_path, engines_answer).status() == 200
-    expect only_draft(ann) == (draft_of(counselors_words), false, false)
+    expect ann.put(answer_path, answer_json()).status() == 200
+    expect only_draft(ann) == (draft_of(engines_statement), false, false)
   })
 }
 
@@ -191,7 +152,7 @@ test "own words change no skill, question, gap or route" {
     job = "occupations/equipment-technician"
     routes = ["skills", "questions", "shortlist", "answers", "training/equipment", job]
     before = routes.map(route => ann.get("/me/{route}").body)
-    expect reword(ann, words).status() == 204 and approve(ann, words).status() == 204
+    approve_own_words(ann, words)
     expect routes.map(route => ann.get("/me/{route}").body) == before
     expect ann.get("/me/{job}").json_at("missing_skills").contains(`"hydraulics"`)
     expect ann.get("/me/resume").body == resume_with(words)
@@ -216,7 +177,7 @@ test "own words are withheld for as long as a license that they name is listed" 
   with_ann((ann, _) => {
     (admin, license) = (logged_in("admin"), "/catalog/licenses/master")
     words = "Was the shop's master technician"
-    expect reword(ann, words).status() == 204 and approve(ann, words).status() == 204
+    approve_own_words(ann, words)
     skills = ann.get("/me/skills").body
 
     expect admin.put(license, `{"name":"Master Technician"}`).status() == 200
@@ -230,7 +191,7 @@ test "own words are withheld for as long as a license that they name is listed" 
 
     expect admin.put(license, `{"name":"Master Technician"}`).status() == 200
     expect ann.delete(wording_path).status() == 204
-    expect only_draft(ann) == (draft_of(counselors_words), false, false)
+    expect only_draft(ann) == (draft_of(engines_statement), false, false)
     expect reword(ann, fleet).status() == 204
   })
 }
@@ -238,8 +199,8 @@ test "own words are withheld for as long as a license that they name is listed" 
 test "withheld own words can be read and mended, by their owner alone" {
   with_ann((ann, _) => {
     (bob, words) = (signed_up("bob"), "Worked as a paramedic")
-    _ = confirm_engines(bob)
-    expect reword(ann, words).status() == 204 and approve(ann, words).status() == 204
+    _ = confirm(bob, add_posting(bob))
+    approve_own_words(ann, words)
     expect logged_in("admin").put("/catalog/licenses/medic", `{"name":"Paramedic"}`).status() == 200
     expect ann.get("/me/statements").body == `{"items":[],"withheld":["engines"]}`
     expect ann.get(wording_path).body == `{"words":"Worked as a paramedic"}`
@@ -263,13 +224,11 @@ test "own words that an earlier version saved are kept, and judged by today's ch
       (logged_in("admin"), signed_up("ann"), signed_up("cat"), signed_up("dee"))
     (as_emt, as_e5) = ("Served as an EMT-B", "Served as E-5 team leader in the motor pool")
     saved = [(ann, as_emt), (cat, as_e5), (dee, "\u{200b}")]
-    for (veteran, _) in saved { _ = confirm_engines(veteran) }
+    for (veteran, _) in saved { _ = confirm(veteran, add_posting(veteran)) }
     record = ["/me/postings", "/me/answers"]
     before = record.map(path => dee.get(path).body)
     on_earlier_version(() => {
-      for (veteran, words) in saved {
-        expect reword(veteran, words).status() == 204 and approve(veteran, words).status() == 204
-      }
+      for (veteran, words) in saved { approve_own_words(veteran, words) }
 
       emt = `{"name":"Emergency Medical Technician - Basic (EMT-B)"}`
       ase = `{"name":"Automotive Service Excellence (ASE)"}`
@@ -302,7 +261,7 @@ test "own words and their approval outlast a power failure" {
 test "an approval that races with new words never approves them" {
   with_ann((ann, _) => {
     statuses = simulate(only: [], () => tasks.map_index(2, i => {
-      if i == 0 { approve(ann, counselors_words).status() } else { reword(ann, fleet).status() }
+      if i == 0 { approve(ann, engines_statement).status() } else { reword(ann, fleet).status() }
     }))
 
     expect statuses == [204, 204] or statuses == [409, 204]

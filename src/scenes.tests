@@ -1,7 +1,9 @@
-// Helpers for tests that run the real server on a simulated network, disk and clock.
+// How a scene starts. A scene runs the real server on a simulated network, disk and clock, and
+// steps.tests has what people then do.
 import server/scenarios { TestClient, anonymous, as_user }
 import ./fixtures
 import ./main
+import ./steps { add_posting, confirm }
 
 pub const admin_settings = ["ADMIN_NAME=admin", "ADMIN_PASSWORD=admin password"]
 
@@ -28,16 +30,10 @@ fn enter(path: Str, name: Str) -> TestClient {
 pub fn signed_up(name: Str) -> TestClient { enter("/join", name) }
 pub fn logged_in(name: Str) -> TestClient { enter("/login", name) }
 
-pub const mechanic_posting =
-  `{"title":"Motor pool","specialty":"army-91b","from":"2020-01","to":"2023-12"}`
-
-// Returns the new posting's path.
-pub fn add_posting(veteran: TestClient) -> Text {
-  "/me/postings/{veteran.post("/me/postings", mechanic_posting).text_at("id")}"
+// The scene is given Ann, who confirmed `engines`, and the path of that answer.
+pub fn with_ann(scene: fn(TestClient, Str)) {
+  with_sample_catalog(() => {
+    ann = signed_up("ann")
+    scene(ann, confirm(ann, add_posting(ann)))
+  })
 }
-
-pub const engines_answer = `{"question":"Did you diagnose and repair diesel engines?",`
-  + `"performed":[{"from":"2021-01","to":"2023-12","independence":"independent"}]}`
-
-pub const engines_approval = `{"text":"Diagnosed and repaired diesel engines `
-  + `(36 months working independently, most recently in December 2023)"}`

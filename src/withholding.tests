@@ -4,6 +4,7 @@ import random
 import server/scenarios { Reply, TestClient, checkpoint }
 import ./earlier { on_earlier_version, save_license_unchecked, with_earlier_version }
 import ./scenes { load_sample_catalog, logged_in, signed_up }
+import ./steps { add_posting, approve, confirm, draft_of, empty_resume, reword }
 
 with scenarios
 
@@ -32,29 +33,14 @@ fn put_duty(admin: TestClient, id: Str, statement: Str, skills: [Text]) {
   expect admin.put("/catalog/duties/{id}", duty_json(statement, skills)).status() == 200
 }
 
-fn confirm(veteran: TestClient, duty: Str) {
-  posting = veteran.post("/me/postings", `{"title":"Medic","from":"2022-01"}`).text_at("id")
-  answer = `{"question":"Did you?",`
-    + `"performed":[{"from":"2022-01","to":"2025-12","independence":"independent"}]}`
-  expect veteran.put("/me/postings/{posting}/answers/{duty}", answer).status() == 200
-}
-
-fn draft_of(statement: Str) -> Text {
-  "{statement} (48 months working independently, most recently in December 2025)"
-}
-
-// Returns the reply's status.
-fn approve(veteran: TestClient, duty: Str, statement: Str) -> Int {
-  body = json.object().put("text", draft_of(statement)).finish()
-  veteran.put("/me/statements/{duty}/approval", body).status()
-}
+const ongoing_posting = `{"title":"Medic","from":"2021-01"}`
 
 // Returns Ann, who approved a statement that now names a license.
 fn served_as_an_emt(admin: TestClient) -> TestClient {
   ann = signed_up("ann")
   put_duty(admin, "casualties", "Served as an EMT", ["trauma"])
-  confirm(ann, "casualties")
-  expect approve(ann, "casualties", "Served as an EMT") == 204
+  _ = confirm(ann, add_posting(ann, ongoing_posting), "casualties")
+  expect approve(ann, "Served as an EMT", "casualties").status() == 204
   save_license_unchecked(admin, "emt", emt)
   ann
 }
@@ -63,14 +49,16 @@ test "a saved statement that names a license is withheld, and its credit stays" 
   with_emt_unlisted(admin => {
     since = checkpoint()
     ann = served_as_an_emt(admin)
-    expect ann.get("/me/resume").body == `{"statements":[],"skills":[],"licenses":[]}`
+    expect ann.get("/me/resume").body == empty_resume
     expect ann.get("/me/statements").body == `{"items":[],"withheld":["casualties"]}`
-    expect approve(ann, "casualties", "Served as an EMT") == 404
+    expect approve(ann, "Served as an EMT", "casualties").status() == 404
 
     skills = ann.get("/me/skills")
     expect skills.text_at("items.0.id") == "trauma"
-    expect skills.int_at("items.0.experience.0.months") == 48
-    expect ann.get("/me/occupations/ambulance-crew").json_at("met_by_experience") == `["trauma"]`
+    expect skills.int_at("items.0.experience.0.months") == 36
+    aide = `{"name":"N","skills":[{"skill":"trauma","months":36,"within_months":48}]}`
+    expect admin.put("/catalog/occupations/aide", aide).status() == 200
+    expect ann.get("/me/occupations/aide").json_at("met_by_experience") == `["trauma"]`
     expect admin.get("/catalog/duties/casualties").text_at("statement") == "Served as an EMT"
     expect since.was_logged("duties/casualties")
   })
@@ -84,7 +72,7 @@ test "a withheld statement that's reworded needs a new approval" {
     expect drafts.json_at("withheld") == "[]" and drafts.int_at("items.size") == 1
     expect drafts.json_at("items.0.is_approved") == "false"
 
-    expect approve(ann, "casualties", mended) == 204
+    expect approve(ann, mended, "casualties").status() == 204
     resume = ann.get("/me/resume")
     expect resume.text_at("statements.0.text") == draft_of(mended)
     expect resume.json_at("skills") == `["Trauma care"]`
@@ -95,9 +83,9 @@ test "a veteran can put a withheld statement of the counselor's in their own wor
   with_emt_unlisted(admin => {
     (ann, path) = (served_as_an_emt(admin), "/me/statements/casualties/wording")
     expect ann.get(path).status() == 404
-    expect ann.put(path, `{"words":"Gave aid"}`).status() == 204
+    expect reword(ann, "Gave aid", "casualties").status() == 204
     expect ann.get("/me/resume").json_at("statements") == "[]"
-    expect approve(ann, "casualties", "Gave aid") == 204
+    expect approve(ann, "Gave aid", "casualties").status() == 204
     expect ann.get("/me/resume").text_at("statements.0.text") == draft_of("Gave aid")
 
     expect ann.delete(path).status() == 204
@@ -110,8 +98,8 @@ test "a saved skill that names a license has no name until it's renamed" {
     (bo, statement) = (signed_up("bo"), "Sorted patients by urgency")
     expect admin.put("/catalog/skills/triage", `{"name":"EMT care"}`).status() == 200
     put_duty(admin, "sorting", statement, ["triage", "trauma"])
-    confirm(bo, "sorting")
-    expect approve(bo, "sorting", statement) == 204
+    _ = confirm(bo, add_posting(bo, ongoing_posting), "sorting")
+    expect approve(bo, statement, "sorting").status() == 204
     save_license_unchecked(admin, "emt", emt)
 
     (resume, skills) = (bo.get("/me/resume"), bo.get("/me/skills"))
@@ -119,7 +107,7 @@ test "a saved skill that names a license has no name until it's renamed" {
     expect resume.json_at("skills") == `["Trauma care"]`
     expect bo.get("/me/statements").json_at("withheld") == "[]"
     expect skills.json_at("items.0").starts_with(`{"id":"triage","duties":["sorting"],`)
-    expect skills.int_at("items.0.experience.0.months") == 48
+    expect skills.int_at("items.0.experience.0.months") == 36
 
     expect admin.put("/catalog/skills/triage", `{"name":"Triage"}`).status() == 200
     expect bo.get("/me/resume").json_at("skills") == `["Triage","Trauma care"]`
@@ -187,7 +175,7 @@ fn Model.take_step(edit self, edit rng: random.Rng, ann: TestClient, admin: Test
     3 => _ = admin.delete("/catalog/licenses/{id}")
     else => {
       statement = @words["duties/{id}"]
-      status = approve(ann, id, statement)
+      status = approve(ann, statement, id).status()
       expect status == if @passes(admin, "duties", id) { 204 } else { 404 }
       if status == 204 { @approved[id] = statement }
     }
@@ -214,7 +202,7 @@ fn Model.check(self, ann: TestClient, admin: TestClient) {
 
   expect column(skills, "items", "id") == ids
   for at, id in ids {
-    expect skills.int_at("items.{at}.experience.0.months") == 48
+    expect skills.int_at("items.{at}.experience.0.months") == 36
     expect json.parse(skills.json_at("items.{at}")).at("name").opt_text()
       == if named.has(id) { some(@words["skills/{id}"]) } else { none }
   }
@@ -233,11 +221,11 @@ test "saved wording is shown exactly if the catalog would accept it now" (seed: 
         }
 
         model.approved[id] = model.words["duties/{id}"]
-        expect approve(ann, id, model.approved[id]) == 204
+        expect approve(ann, model.approved[id], id).status() == 204
       }
     )
 
-    for id in ids + ["a"] { confirm(ann, id) }
+    for id in ids + ["a"] { _ = confirm(ann, add_posting(ann, ongoing_posting), id) }
     for _ in 0..10 {
       model.check(ann, admin)
       model.take_step(edit rng, ann, admin)

@@ -1,5 +1,6 @@
 import server/scenarios
-import /src/scenes { add_posting, engines_answer, signed_up, with_sample_catalog }
+import /src/scenes { signed_up, with_sample_catalog }
+import /src/steps { add_posting, answer_json }
 
 with scenarios
 
@@ -7,9 +8,9 @@ test "an answer is saved, replaced and withdrawn, by its owner alone" {
   with_sample_catalog(() => {
     (ann, bo) = (signed_up("ann"), signed_up("bo"))
     path = "{add_posting(ann)}/answers/engines"
-    expect bo.put(path, engines_answer).status() == 404
-    expect ann.put(path, engines_answer).status() == 200
-    expect ann.put(path, engines_answer.replace(`"independent"`, `"led"`)).status() == 200
+    expect bo.put(path, answer_json()).status() == 404
+    expect ann.put(path, answer_json()).status() == 200
+    expect ann.put(path, answer_json().replace(`"independent"`, `"led"`)).status() == 200
     saved = ann.get("/me/answers")
     expect saved.int_at("items.size") == 1
     expect saved.text_at("items.0.performed.0.independence") == "led"
@@ -23,10 +24,9 @@ test "an answer has to be to the duty's own question, with its months in order" 
   with_sample_catalog(() => {
     ann = signed_up("ann")
     answers = "{add_posting(ann)}/answers"
-    expect ann.put("{answers}/recovery", engines_answer).status() == 409
-    expect ann.put("{answers}/nothing", engines_answer).status() == 404
-    expect ann.put("{answers}/engines", engines_answer.replace("2023-12", "2020-12")).status()
-      == 400
+    expect ann.put("{answers}/recovery", answer_json()).status() == 409
+    expect ann.put("{answers}/nothing", answer_json()).status() == 404
+    expect ann.put("{answers}/engines", answer_json(to: "2020-12")).status() == 400
   })
 }
 

@@ -1,5 +1,6 @@
 import server/scenarios { TestClient }
-import /src/scenes { add_posting, engines_answer, logged_in, signed_up, with_sample_catalog }
+import /src/scenes { logged_in, signed_up, with_sample_catalog }
+import /src/steps { add_posting, confirm, finish }
 
 with scenarios
 
@@ -8,13 +9,13 @@ test "following a route qualifies a veteran" {
     (ann, path) = (signed_up("ann"), "/me/occupations/equipment-technician")
     expect ann.get("/me/occupations/nothing").status() == 404
     expect ann.get(path).json_at("route.no_course_for") == `[{"skill":"diesel"}]`
-    expect ann.put("{add_posting(ann)}/answers/engines", engines_answer).status() == 200
+    _ = confirm(ann, add_posting(ann))
     for (course, hours) in [("safety", 70), ("equipment", 60)] {
       standing = ann.get(path)
       expect standing.json_at("is_qualified") == "false"
       expect standing.text_at("route.courses.0.id") == course
       expect standing.int_at("route.hours") == hours
-      expect ann.put("/me/courses/{course}", `{"finished":"2027-03"}`).status() == 204
+      finish(ann, course, "2027-03")
     }
 
     trained = ann.get(path)
@@ -27,7 +28,7 @@ test "following a route qualifies a veteran" {
 test "a route to a license doesn't qualify anyone until they hold it" {
   with_sample_catalog(() => {
     (ann, path) = (signed_up("ann"), "/me/occupations/truck-driver")
-    expect ann.put("/me/courses/cdl-prep", `{"finished":"2027-03"}`).status() == 204
+    finish(ann, "cdl-prep", "2027-03")
     expect ann.get(path).json_at("is_qualified") == "false"
     expect ann.get(path).json_at("missing_licenses") == `["cdl"]`
     expect ann.put("/me/licenses/cdl", `{}`).status() == 204
@@ -40,7 +41,7 @@ test "the shortlist comes with courses that close several of its gaps" {
     ann = signed_up("ann")
     posting = add_posting(ann)
     expect ann.get("/me/shortlist").body == `{"occupations":[],"courses":[]}`
-    expect ann.put("{posting}/answers/engines", engines_answer).status() == 200
+    _ = confirm(ann, posting)
     listed = ann.get("/me/shortlist")
     expect listed.text_at("occupations.0.id") == "diesel-mechanic"
     expect listed.json_at("occupations.1") == ann.get("/me/occupations/equipment-technician").body
@@ -65,7 +66,7 @@ test "a short course replaces years of work only once a counselor says so" {
       == `{"courses":[],"hours":0,"is_shortest":true,"no_course_for":[{"skill":"diesel"}],`
         + `"waived":[]}`
 
-    expect di.put("/me/courses/open-day", `{"finished":"2027-02"}`).status() == 204
+    finish(di, "open-day", "2027-02")
     expect di.get(path).json_at("is_qualified") == "false"
     expect di.get(path).json_at("met_by_training") == "[]"
 
@@ -80,7 +81,7 @@ test "a new course under a removed one's id isn't finished by those who took the
     (admin, ann) = (logged_in("admin"), signed_up("ann"))
     let_mechanics_train(admin)
     expect admin.put("/catalog/courses/intro", `{"name":"Typing","hours":2}`).status() == 200
-    expect ann.put("/me/courses/intro", `{"finished":"2026-01"}`).status() == 204
+    finish(ann, "intro", "2026-01")
     expect admin.delete("/catalog/courses/intro").status() == 204
     engines = `{"name":"Engines","hours":200,"teaches":["diesel"]}`
     expect admin.put("/catalog/courses/intro", engines).status() == 200
@@ -95,15 +96,9 @@ test "a new course under a removed one's id isn't finished by those who took the
 fn bob_trained_in(month: Str) -> TestClient {
   bob = signed_up("bob")
   posting = add_posting(bob)
-  recovery = engines_answer.replace(
-    "diagnose and repair diesel engines",
-    "drive a wrecker to recover vehicles",
-  )
-  expect bob.put("{posting}/answers/recovery", recovery).status() == 200
-  engines = engines_answer.replace("2021-01", "2022-01").replace("2023-12", "2022-12")
-  expect bob.put("{posting}/answers/engines", engines).status() == 200
-  expect bob.put("/me/courses/cdl-prep", `{"finished":"MONTH"}`.replace("MONTH", month)).status()
-    == 204
+  _ = confirm(bob, posting, "recovery")
+  _ = confirm(bob, posting, "engines", "2022-01", "2022-12")
+  finish(bob, "cdl-prep", month)
   bob
 }
 

@@ -1,6 +1,7 @@
 import server/scenarios { day, wait }
 import /src/earlier { save_without_name, with_earlier_version }
 import /src/scenes { load_sample_catalog, logged_in, signed_up, with_sample_catalog }
+import /src/steps { finish }
 
 with scenarios
 
@@ -30,7 +31,7 @@ test "renaming a license doesn't give its holders the new one" {
 test "a veteran can see that a renamed course has to be recorded again" {
   with_sample_catalog(() => {
     ann = signed_up("ann")
-    expect ann.put("/me/courses/cpr", `{"finished":"2027-03"}`).status() == 204
+    finish(ann, "cpr", "2027-03")
     renamed = `{"name":"Surgery","hours":6}`
     expect logged_in("admin").put("/catalog/courses/cpr", renamed).status() == 200
     expect ann.get("/me/courses").json_at("items")
@@ -43,7 +44,7 @@ test "a finished course is recorded, and gives neither a skill nor a license" {
     ann = signed_up("ann")
     expect ann.put("/me/courses/nothing", `{"finished":"2027-03"}`).status() == 404
     expect ann.put("/me/courses/cdl-prep", `{"finished":"2027-04"}`).status() == 400
-    expect ann.put("/me/courses/cdl-prep", `{"finished":"2027-03"}`).status() == 204
+    finish(ann, "cdl-prep", "2027-03")
     expect ann.get("/me/courses").json_at("items")
       == `[{"id":"cdl-prep","name":"CDL Preparation","finished":"2027-03","counts":true}]`
     expect ann.get("/me/skills").int_at("items.size") == 0
@@ -58,7 +59,7 @@ test "a record with no name doesn't count as the course that has its id now" {
     load_sample_catalog()
     (admin, ann) = (logged_in("admin"), signed_up("ann"))
     expect admin.put("/catalog/courses/intro", `{"name":"Typing","hours":2}`).status() == 200
-    expect ann.put("/me/courses/intro", `{"finished":"2026-01"}`).status() == 204
+    finish(ann, "intro", "2026-01")
     save_without_name(ann, "intro")
     expect admin.delete("/catalog/courses/intro").status() == 204
     basics = `{"name":"Hydraulics Basics","hours":20,"teaches":["hydraulics"]}`
@@ -71,7 +72,7 @@ test "a record with no name is listed, and counts once it's recorded again" {
   with_earlier_version(() => {
     load_sample_catalog()
     (cy, path) = (signed_up("cy"), "/me/occupations/equipment-technician")
-    expect cy.put("/me/courses/safety", `{"finished":"2026-01"}`).status() == 204
+    finish(cy, "safety", "2026-01")
     save_without_name(cy, "safety")
     expect cy.get("/me/courses").json_at("items")
       == `[{"id":"safety","finished":"2026-01","counts":false}]`
@@ -80,7 +81,7 @@ test "a record with no name is listed, and counts once it's recorded again" {
     expect before.text_at("route.courses.1.id") == "equipment"
     expect before.int_at("route.hours") == 70
 
-    expect cy.put("/me/courses/safety", `{"finished":"2026-01"}`).status() == 204
+    finish(cy, "safety", "2026-01")
     expect cy.get("/me/courses").json_at("items.0.counts") == "true"
     after = cy.get(path)
     expect after.text_at("route.courses.0.id") == "equipment" and after.int_at("route.hours") == 60

@@ -1,12 +1,13 @@
 import server/scenarios
-import /src/scenes { mechanic_posting, signed_up, with_sample_catalog }
+import /src/scenes { signed_up, with_sample_catalog }
+import /src/steps { add_posting }
 
 with scenarios
 
 test "a veteran adds, corrects and removes a posting, and nobody else can" {
   with_sample_catalog(() => {
     (ann, bo) = (signed_up("ann"), signed_up("bo"))
-    path = "/me/postings/{ann.post("/me/postings", mechanic_posting).text_at("id")}"
+    path = add_posting(ann)
     ongoing = `{"title":"Clerk","from":"2027-03"}`
     expect bo.get("/me/postings").int_at("items.size") == 0
     expect bo.put(path, ongoing).status() == 404 and bo.delete(path).status() == 404

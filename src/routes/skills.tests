@@ -1,5 +1,6 @@
 import server/scenarios
-import /src/scenes { add_posting, engines_answer, signed_up, with_sample_catalog }
+import /src/scenes { signed_up, with_sample_catalog }
+import /src/steps { add_posting, answer_json, confirm }
 
 with scenarios
 
@@ -9,11 +10,8 @@ test "overlapping postings count each month once, and a removed one takes its mo
     (first, second) = (add_posting(ann), add_posting(ann))
     expect ann.get("/me/skills").body == `{"items":[]}`
 
-    earlier = engines_answer
-      .replace("2021-01", "2020-07")
-      .replace("2023-12", "2021-06")
-      .replace("independent", "led")
-    expect ann.put("{first}/answers/engines", engines_answer).status() == 200
+    _ = confirm(ann, first)
+    earlier = answer_json(from: "2020-07", to: "2021-06").replace("independent", "led")
     expect ann.put("{second}/answers/engines", earlier).status() == 200
     skills = ann.get("/me/skills")
     expect skills.int_at("items.size") == 1
