@@ -192,7 +192,7 @@ the right data, and replies with their answer, is only tested.
 - That a change to a profile is stored, and loses nothing else in it. Also that deleting an answer,
   an approval or a license takes it away, and that postings and finished courses are saved as sent.
 - The code between a request and the proved functions, including src/routes/own.stet, through which
-  the handlers under /me reach the data. src/model.tests, src/course_model.tests and
+  the handlers under /me reach the data. src/experience_model.tests, src/course_model.tests and
   src/admission_model.tests compare the server's skills, gaps, routes, waivers, blocked courses and
   résumés with plain models.
 - How a condition is read and shown. Also the order of `waived`, `blocked_by` and `unmet`, and that

@@ -2,7 +2,7 @@
 import json
 import server/scenarios { Reply, TestClient, move_clock }
 import ./scenes { load_sample_catalog, logged_in, signed_up, with_server }
-import ./steps { add_posting, confirm, finish }
+import ./steps { add_posting, column, confirm, duty_json, finish, save_entries, save_entry }
 
 with scenarios
 
@@ -13,10 +13,6 @@ fn in_january(scene: fn(TestClient)) {
     load_sample_catalog()
     scene(logged_in("admin"))
   })
-}
-
-fn put_entries(admin: TestClient, entries: [(Str, Str)]) {
-  for (path, body) in entries { expect admin.put("/catalog/{path}", body).status() == 200 }
 }
 
 fn posting_json(from: Str, to: Str) -> Text {
@@ -35,20 +31,14 @@ fn serve(veteran: TestClient, duty: Str, from: Str, to: Str) -> Text {
   posting
 }
 
-fn ids_at(reply: Reply, path: Str) -> Text {
-  List.filled_by(reply.int_at("{path}.size"), i => Text(reply.text_at("{path}.{i}.id"))).join(" ")
-}
-
 fn waived_at(reply: Reply, path: Str) -> Text {
-  List
-    .filled_by(reply.int_at("{path}.size"), i => " -{reply.text_at("{path}.{i}.course")}")
-    .join("")
+  column(reply, path, "course").map(id => " -{id}").join("")
 }
 
 // As in "emt-basic: 150 -cpr", where `cpr` is waived.
 fn route_to(veteran: TestClient, occupation: Str) -> Text {
   reply = veteran.get("/me/occupations/{occupation}")
-  "{ids_at(reply, "route.courses")}: {reply.int_at("route.hours")}"
+  "{column(reply, "route.courses").join(" ")}: {reply.int_at("route.hours")}"
     + waived_at(reply, "route.waived")
 }
 
@@ -56,7 +46,7 @@ fn route_to(veteran: TestClient, occupation: Str) -> Text {
 fn training_for(veteran: TestClient, course: Str) -> Text {
   reply = veteran.get("/me/training/{course}")
   expect reply.json_at("is_open") == "true"
-  "{ids_at(reply, "route")}: {reply.int_at("hours")}" + waived_at(reply, "waived")
+  "{column(reply, "route").join(" ")}: {reply.int_at("hours")}" + waived_at(reply, "waived")
 }
 
 const bridge_is_closed = `{"is_open":false,"blocked_by":[{"course":"emt-bridge",`
@@ -87,7 +77,7 @@ test "overlapping postings don't open a course, and a correction does at once" {
 }
 
 fn add_fuel_hauling(admin: TestClient) {
-  put_entries(admin, [
+  save_entries(admin, [
     ("skills/fuel", `{"name":"Fuel handling"}`),
     ("courses/tanker", `{"name":"Tanker","hours":8,"requires":[{"license":"cdl"}]}`),
     (
@@ -148,7 +138,7 @@ test "a medic skips CPR, and has a waiver to show for it until she's finished it
 
 test "a waiver names the first condition that's met" {
   in_january(admin => {
-    put_entries(admin, [
+    save_entries(admin, [
       ("courses/stock", `{"name":"N","hours":1,"teaches":["inventory"],"prerequisites":["cpr"]}`),
       ("occupations/clerk", `{"name":"N","skills":[{"skill":"inventory"}]}`),
     ])
@@ -164,7 +154,7 @@ test "a waiver names the first condition that's met" {
 // Returns Di, whose work waives `safety` and `fluid-power`.
 fn waive_shop_courses(admin: TestClient) -> TestClient {
   waived = `"waived_by":[{"skill":"diesel","months":12}]}`
-  put_entries(admin, [
+  save_entries(admin, [
     ("courses/safety", `{"name":"Shop Safety","hours":10,` + waived),
     (
       "courses/fluid-power",
@@ -191,8 +181,8 @@ test "a waived course closes no gap, so it's taken in full before what builds on
     expect route_to(di, "equipment-technician") == "fluid-power controls: 50 -safety"
 
     listed = di.get("/me/shortlist")
-    expect ids_at(listed, "courses") == "equipment"
-    expect ids_at(listed, "courses.0.route") == "equipment"
+    expect column(listed, "courses") == ["equipment"]
+    expect column(listed, "courses.0.route") == ["equipment"]
     expect listed.int_at("courses.0.hours") == 60
     expect waived_at(listed, "courses.0.waived") == " -safety"
     expect training_for(di, "controls") == "controls: 10 -fluid-power"
@@ -203,7 +193,7 @@ test "a waived course prepares for no license, and puts no occupation on the sho
   in_january(admin => {
     prep = `{"name":"N","hours":160,"teaches":["driving"],"prepares_for":["cdl"],`
       + `"waived_by":[{"skill":"inventory"}]}`
-    put_entries(admin, [("courses/cdl-prep", prep)])
+    save_entry(admin, "courses/cdl-prep", prep)
     ann = signed_up("ann")
     _ = serve(ann, "property", "2025-01", "2026-12")
     expect ann.get("/me/shortlist").body == `{"occupations":[],"courses":[]}`
@@ -237,7 +227,7 @@ test "a closed course lists all that blocks it, but not what's behind a waiver" 
       body = `{"name":"N","hours":1,`
         + "\"prerequisites\":[{prerequisites}],\"requires\":[{requires}],"
         + "\"waived_by\":[{waived_by}]}"
-      put_entries(admin, [("courses/{id}", body)])
+      save_entry(admin, "courses/{id}", body)
     }
 
     ann = signed_up("ann")
@@ -250,14 +240,10 @@ test "a closed course lists all that blocks it, but not what's behind a waiver" 
 
 test "a question that could open a course is asked before those that it ties with" {
   in_january(admin => {
-    ammo =
-      `{"question":"Q?","statement":"Issued ammunition","specialties":[],"skills":["inventory"]}`
-    put_entries(admin, [("duties/ammo", ammo)])
+    save_entry(admin, "duties/ammo", duty_json("Issued ammunition", ["inventory"]))
     gil = signed_up("gil")
     expect gil.post("/me/postings", posting_json("2022-01", "2024-12")).status() == 201
     _ = serve(gil, "casualties", "2026-01", "2026-12")
-    questions = gil.get("/me/questions")
-    expect List.filled_by(3, i => Text(questions.text_at("items.{i}.duty")))
-      == ["casualties", "ammo", "property"]
+    expect column(gil.get("/me/questions"), "items", "duty") == ["casualties", "ammo", "property"]
   })
 }

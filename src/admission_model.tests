@@ -3,7 +3,7 @@ import json { Json }
 import random
 import server/scenarios { Reply, TestClient }
 import ./scenes { logged_in, signed_up, with_server }
-import ./steps { add_posting, finish }
+import ./steps { add_posting, column, finish, save_entries, save_entry }
 
 with scenarios
 
@@ -83,10 +83,7 @@ fn entry_json(course: Str, field: Str, value: Str) -> Text {
 
 // Checks what's true of every route, and returns its courses. `at` is where its other fields are.
 fn Model.checked_route(self, reply: Reply, at: Str, steps: Str) -> List<Text> {
-  route = List.filled_by(reply.int_at("{at}{steps}.size"), i => {
-    Text(reply.text_at("{at}{steps}.{i}.id"))
-  })
-
+  route = column(reply, "{at}{steps}")
   expect route.all(id => @is_open(id)) and @has_prerequisites(route)
   for place, id in route {
     expect not route[place + 1..].any(later => @builds_on(id, later))
@@ -145,8 +142,7 @@ fn Model.check_shortlist(self, ann: TestClient) {
       json.object().put(if gap == "l" { "license" } else { "skill" }, gap).finish()
     }))
 
-  suggested =
-    List.filled_by(reply.int_at("courses.size"), i => Text(reply.text_at("courses.{i}.id")))
+  suggested = column(reply, "courses")
   expect suggested.sorted()
     == open.filter(id => gaps.count(gap => @any_closes([id], gap)) >= 2).sorted()
   for i, id in suggested {
@@ -154,7 +150,7 @@ fn Model.check_shortlist(self, ann: TestClient) {
   }
 }
 
-data SentCourse is Json {
+data CourseBody is Json {
   name: Text = "N",
   hours: Int,
   teaches: List<Text>,
@@ -173,7 +169,7 @@ fn Model.draw_course(edit self, edit rng: random.Rng, admin: TestClient, place: 
     waived_by: List.filled_by(rng.below(3), _ => rng.below(6)),
   }
 
-  body = json.encode(SentCourse {
+  body = json.encode(CourseBody {
     hours: course.hours,
     teaches: course.closes.filter(gap => gap != "l"),
     prepares_for: course.closes.filter(gap => gap == "l"),
@@ -182,7 +178,7 @@ fn Model.draw_course(edit self, edit rng: random.Rng, admin: TestClient, place: 
     waived_by: json.decode<json.Tree>(conditions_json(course.waived_by)),
   })
 
-  expect admin.put("/catalog/courses/{ids[place]}", body).status() == 200
+  save_entry(admin, "courses/{ids[place]}", body)
   @courses[ids[place]] = course
 }
 
@@ -218,7 +214,7 @@ test "routes, waivers and blocked courses agree with a plain model" (seed: u64) 
   set_time_limit(5m)
   with_server(() => {
     (admin, ann) = (logged_in("admin"), signed_up("ann"))
-    for (path, body) in [
+    save_entries(admin, [
       ("specialties/army-91b", `{"name":"N"}`),
       ("skills/known", `{"name":"N"}`),
       ("skills/a", `{"name":"N"}`),
@@ -232,9 +228,7 @@ test "routes, waivers and blocked courses agree with a plain model" (seed: u64) 
         `{"name":"N","licenses":["l"],`
           + `"skills":[{"skill":"known"},{"skill":"a"},{"skill":"b"},{"skill":"c"}]}`,
       ),
-    ] {
-      expect admin.put("/catalog/{path}", body).status() == 200
-    }
+    ])
 
     var rng = random.new(seed), model = Model {}
     posting = add_posting(ann)

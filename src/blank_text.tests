@@ -5,7 +5,9 @@ import unicode
 import server/scenarios { TestClient, anonymous }
 import ./fixtures { sample_entries }
 import ./scenes { logged_in, with_ann, with_server }
-import ./steps { answer_json, approval_json, engines_statement, mechanic_posting, reword }
+import ./steps {
+  answer_json, approval_json, engines_statement, mechanic_posting, name_json, reword,
+}
 
 with scenarios
 
@@ -13,7 +15,7 @@ with scenarios
 fn replies_to(ann: TestClient, admin: TestClient, text: Str) -> List<(Int, Text)> {
   replies = [
     reword(ann, text),
-    admin.put("/catalog/skills/new", json.object().put("name", text).finish()),
+    admin.put("/catalog/skills/new", name_json(text)),
     ann.post("/me/postings", json.object().put("title", text).put("from", "2020-01").finish()),
   ]
 

@@ -4,7 +4,7 @@ import random
 import server/scenarios { TestClient }
 import ./earlier { save_without_name, with_earlier_version }
 import ./scenes { logged_in, signed_up }
-import ./steps { finish }
+import ./steps { column, finish, save_entries, save_entry }
 
 with scenarios
 
@@ -23,7 +23,7 @@ fn Model.put_course(self, admin: TestClient, course: Int) {
   var body = json.object().put("name", @name(course)).put("hours", @hours[course])
   if ids[course] == "lessons" { body = body.put("teaches", ["taught"]) }
   if ids[course] == "prep" { body = body.put("prepares_for", ["l"]) }
-  expect admin.put("/catalog/courses/{ids[course]}", body.finish()).status() == 200
+  save_entry(admin, "courses/{ids[course]}", body.finish())
 }
 
 // Nobody finishes this course, so it's in every route.
@@ -33,7 +33,7 @@ fn put_final(admin: TestClient, prerequisites: [Text]) {
     .put("hours", 100)
     .put("teaches", ["untaught"])
     .put("prerequisites", prerequisites)
-  expect admin.put("/catalog/courses/final", body.finish()).status() == 200
+  save_entry(admin, "courses/final", body.finish())
 }
 
 fn Model.take_step(edit self, edit rng: random.Rng, ann: TestClient, admin: TestClient) {
@@ -72,10 +72,7 @@ fn Model.take_step(edit self, edit rng: random.Rng, ann: TestClient, admin: Test
 fn Model.check(self, ann: TestClient) {
   left = List.filled_by(3, course => course).filter(course => not @finished.has(@name(course)))
   reply = ann.get("/me/occupations/o")
-  route = List.filled_by(reply.int_at("route.courses.size"), i => {
-    Text(reply.text_at("route.courses.{i}.id"))
-  })
-
+  route = column(reply, "route.courses")
   expect route.sorted() == (left.map(course => Text(ids[course])) + ["final"]).sorted()
   expect reply.int_at("route.hours") == 100 + left.sum(course => @hours[course])
   expect reply.json_at("met_by_training")
@@ -87,7 +84,7 @@ test "a course counts as finished exactly if it's one that the veteran recorded"
   set_time_limit(5m)
   with_earlier_version(() => {
     (admin, ann) = (logged_in("admin"), signed_up("ann"))
-    for (path, body) in [
+    save_entries(admin, [
       ("skills/known", `{"name":"N"}`),
       ("skills/taught", `{"name":"N"}`),
       ("skills/untaught", `{"name":"N"}`),
@@ -98,9 +95,7 @@ test "a course counts as finished exactly if it's one that the veteran recorded"
         `{"name":"N","licenses":["l"],`
           + `"skills":[{"skill":"known"},{"skill":"taught"},{"skill":"untaught"}]}`,
       ),
-    ] {
-      expect admin.put("/catalog/{path}", body).status() == 200
-    }
+    ])
 
     // This puts the occupation on the shortlist.
     finish(ann, "first", "2027-01")

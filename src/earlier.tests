@@ -13,6 +13,7 @@ import ./profile { drop_course_name }
 import ./routes/own { Veteran }
 import ./scenes { admin_settings }
 import ./state { counselor_role, database }
+import ./steps { save_entry }
 import ./wording { Sentence }
 
 // Like `with_server`, but the scene may use the steps below.
@@ -25,7 +26,7 @@ pub fn save_without_name(veteran: TestClient, course: Str) {
 
 // Lists a license, even if a skill's name or a duty's statement mentions it.
 pub fn save_license_unchecked(admin: TestClient, id: Str, body: Str) {
-  on_earlier_version(() => expect admin.put("/catalog/licenses/{id}", body).status() == 200)
+  on_earlier_version(() => save_entry(admin, "licenses/{id}", body))
 }
 
 // That version saves any skill, license, duty, own words or approval that it's sent.

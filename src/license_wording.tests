@@ -1,27 +1,20 @@
 // What the check of wording refuses, as own words, a duty's statement and a skill's name.
-import json
 import server/scenarios { TestClient }
 import ./scenes { logged_in, with_ann }
-import ./steps { approve_own_words, resume_with, reword }
+import ./steps { approve_own_words, duty_json, name_json, resume_with, reword, save_entry }
 
 with scenarios
 
 fn list_license(admin: TestClient, id: Str, name: Str) {
-  body = json.object().put("name", name).finish()
-  expect admin.put("/catalog/licenses/{id}", body).status() == 200
+  save_entry(admin, "licenses/{id}", name_json(name))
 }
 
 // Sends the words in each of the three ways, and returns each reply's status and any error.
 fn verdicts(ann: TestClient, admin: TestClient, words: Str) -> List<Text> {
-  duty = json.object()
-    .put("question", "Did you?")
-    .put("statement", words)
-    .put("specialties", List<Text>())
-    .put("skills", List<Text>())
   replies = [
     reword(ann, words),
-    admin.put("/catalog/duties/tried", duty.finish()),
-    admin.put("/catalog/skills/tried", json.object().put("name", words).finish()),
+    admin.put("/catalog/duties/tried", duty_json(words)),
+    admin.put("/catalog/skills/tried", name_json(words)),
   ]
 
   replies.map(reply => {

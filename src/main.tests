@@ -9,6 +9,7 @@ import ./fixtures { sample_entries }
 import ./scenes { logged_in, signed_up, with_sample_catalog, with_server }
 import ./steps {
   add_posting, approve, approve_own_words, confirm, engines_statement, finish, mechanic_posting,
+  save_entry,
 }
 
 with scenarios
@@ -121,7 +122,7 @@ fn set_up_veteran(name: Str) -> Customer {
 
   // The access test acts as staff too, and may have removed the duties since the last set-up.
   for (path, body) in sample_entries() {
-    if path.starts_with("duties/") { expect admin.put("/catalog/{path}", body).status() == 200 }
+    if path.starts_with("duties/") { save_entry(admin, path, body) }
   }
 
   _ = fill_profile(veteran, name)

@@ -5,8 +5,8 @@ import server/scenarios { TestClient, power_loss, start }
 import ./earlier { on_earlier_version, with_earlier_version }
 import ./scenes { load_sample_catalog, logged_in, signed_up, with_ann }
 import ./steps {
-  add_posting, answer_json, approve, approve_own_words, confirm, draft_of, empty_resume,
-  engines_question, engines_statement, resume_with, reword,
+  add_posting, answer_json, approve, approve_own_words, confirm, draft_of, duty_json, empty_resume,
+  engines_question, engines_statement, resume_with, reword, save_entry,
 }
 
 with scenarios
@@ -31,12 +31,8 @@ fn with_own_words(scene: fn(TestClient, Str)) {
 }
 
 fn change_engines(question: Str = engines_question, statement: Str = engines_statement) {
-  duty = json.object()
-    .put("question", question)
-    .put("statement", statement)
-    .put("specialties", ["army-91b"])
-    .put("skills", ["diesel"])
-  expect logged_in("admin").put("/catalog/duties/engines", duty.finish()).status() == 200
+  duty = duty_json(statement, ["diesel"], question, ["army-91b"])
+  save_entry(logged_in("admin"), "duties/engines", duty)
 }
 
 test "own words take the counselor's place, and reach the résumé once they're approved" {
@@ -201,7 +197,7 @@ test "withheld own words can be read and mended, by their owner alone" {
     (bob, words) = (signed_up("bob"), "Worked as a paramedic")
     _ = confirm(bob, add_posting(bob))
     approve_own_words(ann, words)
-    expect logged_in("admin").put("/catalog/licenses/medic", `{"name":"Paramedic"}`).status() == 200
+    save_entry(logged_in("admin"), "licenses/medic", `{"name":"Paramedic"}`)
     expect ann.get("/me/statements").body == `{"items":[],"withheld":["engines"]}`
     expect ann.get(wording_path).body == `{"words":"Worked as a paramedic"}`
     expect bob.get(wording_path).status() == 404
@@ -232,8 +228,8 @@ test "own words that an earlier version saved are kept, and judged by today's ch
 
       emt = `{"name":"Emergency Medical Technician - Basic (EMT-B)"}`
       ase = `{"name":"Automotive Service Excellence (ASE)"}`
-      expect admin.put("/catalog/licenses/emt", emt).status() == 200
-      expect admin.put("/catalog/licenses/ase", ase).status() == 200
+      save_entry(admin, "licenses/emt", emt)
+      save_entry(admin, "licenses/ase", ase)
     })
 
     for (veteran, words) in saved { expect veteran.get(wording_path).text_at("words") == words }

@@ -3,7 +3,7 @@
 import server/scenarios { TestClient, anonymous, as_user }
 import ./fixtures
 import ./main
-import ./steps { add_posting, confirm }
+import ./steps { add_posting, confirm, save_entry }
 
 pub const admin_settings = ["ADMIN_NAME=admin", "ADMIN_PASSWORD=admin password"]
 
@@ -11,9 +11,7 @@ pub fn with_server(scene: fn()) { scenarios.run(main.main, settings: admin_setti
 
 pub fn load_sample_catalog() {
   admin = logged_in("admin")
-  for (path, body) in fixtures.sample_entries() {
-    expect admin.put("/catalog/{path}", body).status() == 200
-  }
+  for (path, body) in fixtures.sample_entries() { save_entry(admin, path, body) }
 }
 
 pub fn with_sample_catalog(scene: fn()) {

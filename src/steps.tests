@@ -70,3 +70,34 @@ pub fn resume_with(words: Str) -> Text {
     + `}],`
     + `"skills":["Diesel engine repair"],"licenses":[]}`
 }
+
+// Saves an entry at this path under /catalog/.
+pub fn save_entry(counselor: TestClient, path: Str, body: Str) {
+  expect counselor.put("/catalog/{path}", body).status() == 200
+}
+
+pub fn save_entries(counselor: TestClient, entries: [(Str, Str)]) {
+  for (path, body) in entries { save_entry(counselor, path, body) }
+}
+
+// A specialty, a skill or a license.
+pub fn name_json(name: Str) -> Text { json.object().put("name", name).finish() }
+
+pub fn duty_json(
+  statement: Str,
+  skills: [Text] = [],
+  question: Str = "Did you?",
+  specialties: [Text] = [],
+) -> Text {
+  json.object()
+    .put("question", question)
+    .put("statement", statement)
+    .put("specialties", specialties)
+    .put("skills", skills)
+    .finish()
+}
+
+// This field of each item in one of the reply's lists.
+pub fn column(reply: Reply, list: Str, field: Str = "id") -> List<Text> {
+  List.filled_by(reply.int_at("{list}.size"), i => Text(reply.text_at("{list}.{i}.{field}")))
+}

@@ -1,10 +1,13 @@
 // Wording that an earlier version saved, and that the catalog would now refuse.
 import json
 import random
-import server/scenarios { Reply, TestClient, checkpoint }
+import server/scenarios { TestClient, checkpoint }
 import ./earlier { on_earlier_version, save_license_unchecked, with_earlier_version }
 import ./scenes { load_sample_catalog, logged_in, signed_up }
-import ./steps { add_posting, approve, confirm, draft_of, empty_resume, reword }
+import ./steps {
+  add_posting, approve, column, confirm, draft_of, duty_json, empty_resume, name_json, reword,
+  save_entry,
+}
 
 with scenarios
 
@@ -15,22 +18,9 @@ fn with_emt_unlisted(scene: fn(TestClient)) {
   with_earlier_version(() => {
     load_sample_catalog()
     admin = logged_in("admin")
-    expect admin.put("/catalog/licenses/emt", `{"name":"Ambulance Permit"}`).status() == 200
+    save_entry(admin, "licenses/emt", `{"name":"Ambulance Permit"}`)
     scene(admin)
   })
-}
-
-fn duty_json(statement: Str, skills: [Text]) -> Text {
-  json.object()
-    .put("question", "Did you?")
-    .put("statement", statement)
-    .put("specialties", List<Text>())
-    .put("skills", skills)
-    .finish()
-}
-
-fn put_duty(admin: TestClient, id: Str, statement: Str, skills: [Text]) {
-  expect admin.put("/catalog/duties/{id}", duty_json(statement, skills)).status() == 200
 }
 
 const ongoing_posting = `{"title":"Medic","from":"2021-01"}`
@@ -38,7 +28,7 @@ const ongoing_posting = `{"title":"Medic","from":"2021-01"}`
 // Returns Ann, who approved a statement that now names a license.
 fn served_as_an_emt(admin: TestClient) -> TestClient {
   ann = signed_up("ann")
-  put_duty(admin, "casualties", "Served as an EMT", ["trauma"])
+  save_entry(admin, "duties/casualties", duty_json("Served as an EMT", ["trauma"]))
   _ = confirm(ann, add_posting(ann, ongoing_posting), "casualties")
   expect approve(ann, "Served as an EMT", "casualties").status() == 204
   save_license_unchecked(admin, "emt", emt)
@@ -57,7 +47,7 @@ test "a saved statement that names a license is withheld, and its credit stays" 
     expect skills.text_at("items.0.id") == "trauma"
     expect skills.int_at("items.0.experience.0.months") == 36
     aide = `{"name":"N","skills":[{"skill":"trauma","months":36,"within_months":48}]}`
-    expect admin.put("/catalog/occupations/aide", aide).status() == 200
+    save_entry(admin, "occupations/aide", aide)
     expect ann.get("/me/occupations/aide").json_at("met_by_experience") == `["trauma"]`
     expect admin.get("/catalog/duties/casualties").text_at("statement") == "Served as an EMT"
     expect since.was_logged("duties/casualties")
@@ -67,7 +57,7 @@ test "a saved statement that names a license is withheld, and its credit stays" 
 test "a withheld statement that's reworded needs a new approval" {
   with_emt_unlisted(admin => {
     (ann, mended) = (served_as_an_emt(admin), "Assessed and stabilized injured patients")
-    put_duty(admin, "casualties", mended, ["trauma"])
+    save_entry(admin, "duties/casualties", duty_json(mended, ["trauma"]))
     drafts = ann.get("/me/statements")
     expect drafts.json_at("withheld") == "[]" and drafts.int_at("items.size") == 1
     expect drafts.json_at("items.0.is_approved") == "false"
@@ -96,8 +86,8 @@ test "a veteran can put a withheld statement of the counselor's in their own wor
 test "a saved skill that names a license has no name until it's renamed" {
   with_emt_unlisted(admin => {
     (bo, statement) = (signed_up("bo"), "Sorted patients by urgency")
-    expect admin.put("/catalog/skills/triage", `{"name":"EMT care"}`).status() == 200
-    put_duty(admin, "sorting", statement, ["triage", "trauma"])
+    save_entry(admin, "skills/triage", `{"name":"EMT care"}`)
+    save_entry(admin, "duties/sorting", duty_json(statement, ["triage", "trauma"]))
     _ = confirm(bo, add_posting(bo, ongoing_posting), "sorting")
     expect approve(bo, statement, "sorting").status() == 204
     save_license_unchecked(admin, "emt", emt)
@@ -109,7 +99,7 @@ test "a saved skill that names a license has no name until it's renamed" {
     expect skills.json_at("items.0").starts_with(`{"id":"triage","duties":["sorting"],`)
     expect skills.int_at("items.0.experience.0.months") == 36
 
-    expect admin.put("/catalog/skills/triage", `{"name":"Triage"}`).status() == 200
+    save_entry(admin, "skills/triage", `{"name":"Triage"}`)
     expect bo.get("/me/resume").json_at("skills") == `["Triage","Trauma care"]`
     expect bo.get("/me/skills").text_at("items.0.name") == "Triage"
   })
@@ -146,11 +136,7 @@ type Model {
 
 // Returns whether the catalog accepted these words.
 fn send(admin: TestClient, kind: Str, id: Str, words: Str) -> Bool {
-  body = if kind == "duties" {
-    duty_json(words, skills_of(id))
-  } else {
-    json.object().put("name", words).finish()
-  }
+  body = if kind == "duties" { duty_json(words, skills_of(id)) } else { name_json(words) }
 
   reply = admin.put("/catalog/{kind}/{id}", body)
   refusal = if words == phrases.last() { "bad_request" } else { "names_license" }
@@ -182,11 +168,6 @@ fn Model.take_step(edit self, edit rng: random.Rng, ann: TestClient, admin: Test
   }
 }
 
-// Each of a list's items has this field, which is returned for them all.
-fn column(reply: Reply, list: Str, field: Str) -> List<Text> {
-  List.filled_by(reply.int_at("{list}.size"), i => Text(reply.text_at("{list}.{i}.{field}")))
-}
-
 fn Model.check(self, ann: TestClient, admin: TestClient) {
   (drafts, skills, resume) =
     (ann.get("/me/statements"), ann.get("/me/skills"), ann.get("/me/resume"))
@@ -200,7 +181,7 @@ fn Model.check(self, ann: TestClient, admin: TestClient) {
   expect column(drafts, "items", "text") == drafted.map(id => draft_of(@words["duties/{id}"]))
   expect drafts.json_at("withheld") == json.encode(ids.filter(id => not drafted.has(id)).sorted())
 
-  expect column(skills, "items", "id") == ids
+  expect column(skills, "items") == ids
   for at, id in ids {
     expect skills.int_at("items.{at}.experience.0.months") == 36
     expect json.parse(skills.json_at("items.{at}")).at("name").opt_text()
@@ -215,7 +196,7 @@ test "saved wording is shown exactly if the catalog would accept it now" (seed: 
     var rng = random.new(seed), model = Model {}
     on_earlier_version(
       () => for id in ids {
-        expect admin.put("/catalog/licenses/{id}", licenses[rng.below(4)]).status() == 200
+        save_entry(admin, "licenses/{id}", licenses[rng.below(4)])
         for kind in ["skills", "duties"] {
           model.reword(admin, kind, id, phrases[rng.below(phrases.size)])
         }

@@ -1,6 +1,6 @@
 import server/scenarios { TestClient }
 import /src/scenes { logged_in, signed_up, with_sample_catalog }
-import /src/steps { add_posting, confirm, finish }
+import /src/steps { add_posting, column, confirm, finish, save_entry }
 
 with scenarios
 
@@ -54,14 +54,14 @@ test "the shortlist comes with courses that close several of its gaps" {
 fn let_mechanics_train(admin: TestClient) {
   mechanic = `{"name":"Diesel Mechanic","skills":[{"skill":"diesel","months":24,`
     + `"independence":"independent","within_months":120,"accepts_training":true}]}`
-  expect admin.put("/catalog/occupations/diesel-mechanic", mechanic).status() == 200
+  save_entry(admin, "occupations/diesel-mechanic", mechanic)
 }
 
 test "a short course replaces years of work only once a counselor says so" {
   with_sample_catalog(() => {
     (admin, di, path) = (logged_in("admin"), signed_up("di"), "/me/occupations/diesel-mechanic")
     open_day = `{"name":"Open Day","hours":1,"teaches":["diesel"]}`
-    expect admin.put("/catalog/courses/open-day", open_day).status() == 200
+    save_entry(admin, "courses/open-day", open_day)
     expect di.get(path).json_at("route")
       == `{"courses":[],"hours":0,"is_shortest":true,"no_course_for":[{"skill":"diesel"}],`
         + `"waived":[]}`
@@ -80,11 +80,11 @@ test "a new course under a removed one's id isn't finished by those who took the
   with_sample_catalog(() => {
     (admin, ann) = (logged_in("admin"), signed_up("ann"))
     let_mechanics_train(admin)
-    expect admin.put("/catalog/courses/intro", `{"name":"Typing","hours":2}`).status() == 200
+    save_entry(admin, "courses/intro", `{"name":"Typing","hours":2}`)
     finish(ann, "intro", "2026-01")
     expect admin.delete("/catalog/courses/intro").status() == 204
     engines = `{"name":"Engines","hours":200,"teaches":["diesel"]}`
-    expect admin.put("/catalog/courses/intro", engines).status() == 200
+    save_entry(admin, "courses/intro", engines)
 
     reply = ann.get("/me/occupations/diesel-mechanic")
     expect reply.json_at("is_qualified") == "false"
@@ -113,10 +113,8 @@ test "a license that lapsed after its course needs that course again" {
     expect driver.int_at("route.hours") == 160
 
     listed = bob.get("/me/shortlist")
-    expect List.filled_by(
-      listed.int_at("occupations.size"),
-      i => Text(listed.text_at("occupations.{i}.id")),
-    ) == ["equipment-technician", "truck-driver", "diesel-mechanic"]
+    expect column(listed, "occupations")
+      == ["equipment-technician", "truck-driver", "diesel-mechanic"]
     expect listed.int_at("occupations.0.route.hours") == 70
     expect bob.get("/me/courses").json_at("items.0.counts") == "true"
   })
@@ -150,8 +148,7 @@ test "a lapsed record under a license's old name takes no training away" {
   with_sample_catalog(() => {
     bob = bob_trained_in("1995-01")
     expect bob.put("/me/licenses/cdl", `{"expires":"2000-01-31"}`).status() == 204
-    expect logged_in("admin").put("/catalog/licenses/cdl", `{"name":"Truck Permit"}`).status()
-      == 200
+    save_entry(logged_in("admin"), "licenses/cdl", `{"name":"Truck Permit"}`)
     expect bob.get("/me/occupations/truck-driver").int_at("route.hours") == 0
   })
 }

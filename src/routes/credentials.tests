@@ -1,7 +1,7 @@
 import server/scenarios { day, wait }
 import /src/earlier { save_without_name, with_earlier_version }
 import /src/scenes { load_sample_catalog, logged_in, signed_up, with_sample_catalog }
-import /src/steps { finish }
+import /src/steps { finish, save_entry }
 
 with scenarios
 
@@ -22,7 +22,7 @@ test "renaming a license doesn't give its holders the new one" {
   with_sample_catalog(() => {
     ann = signed_up("ann")
     expect ann.put("/me/licenses/emt", `{}`).status() == 204
-    expect logged_in("admin").put("/catalog/licenses/emt", `{"name":"Paramedic"}`).status() == 200
+    save_entry(logged_in("admin"), "licenses/emt", `{"name":"Paramedic"}`)
     expect ann.get("/me/licenses").json_at("items")
       == `[{"id":"emt","name":"Emergency Medical Technician","is_held":false}]`
   })
@@ -33,7 +33,7 @@ test "a veteran can see that a renamed course has to be recorded again" {
     ann = signed_up("ann")
     finish(ann, "cpr", "2027-03")
     renamed = `{"name":"Surgery","hours":6}`
-    expect logged_in("admin").put("/catalog/courses/cpr", renamed).status() == 200
+    save_entry(logged_in("admin"), "courses/cpr", renamed)
     expect ann.get("/me/courses").json_at("items")
       == `[{"id":"cpr","name":"CPR","finished":"2027-03","counts":false}]`
   })
@@ -58,12 +58,12 @@ test "a record with no name doesn't count as the course that has its id now" {
   with_earlier_version(() => {
     load_sample_catalog()
     (admin, ann) = (logged_in("admin"), signed_up("ann"))
-    expect admin.put("/catalog/courses/intro", `{"name":"Typing","hours":2}`).status() == 200
+    save_entry(admin, "courses/intro", `{"name":"Typing","hours":2}`)
     finish(ann, "intro", "2026-01")
     save_without_name(ann, "intro")
     expect admin.delete("/catalog/courses/intro").status() == 204
     basics = `{"name":"Hydraulics Basics","hours":20,"teaches":["hydraulics"]}`
-    expect admin.put("/catalog/courses/intro", basics).status() == 200
+    save_entry(admin, "courses/intro", basics)
     expect ann.get("/me/occupations/equipment-technician").json_at("met_by_training") == "[]"
   })
 }

@@ -1,10 +1,11 @@
-// The whole server against a plain model. The proofs stop at functions, and this checks that the
-// routes give those functions the right data, and report their answers.
+// A veteran's skills, gaps and résumé against a plain model, as their answers and words change. The
+// proofs stop at functions, and this checks that the routes give those functions the right data,
+// and report their answers.
 import json
 import random
 import server/scenarios { TestClient }
 import ./scenes { logged_in, signed_up, with_server }
-import ./steps { add_posting, reword }
+import ./steps { add_posting, column, duty_json, reword, save_entries, save_entry }
 
 with scenarios
 
@@ -43,12 +44,11 @@ fn Model.skill_months(self, skill: Str, level: Int) -> List<Int> {
 }
 
 fn Model.put_duty(self, admin: TestClient, duty: Int) {
-  body = json.object()
-    .put("question", @question(duty))
-    .put("statement", @statements[duty])
-    .put("specialties", List<Text>())
-    .put("skills", duty_skills[duty])
-  expect admin.put("/catalog/duties/{duty}", body.finish()).status() == 200
+  save_entry(
+    admin,
+    "duties/{duty}",
+    duty_json(@statements[duty], duty_skills[duty], @question(duty)),
+  )
 }
 
 fn Model.answer(edit self, ann: TestClient, posting: Int, duty: Int, span: Span?) {
@@ -99,7 +99,7 @@ fn Model.change_wording(edit self, edit rng: random.Rng, ann: TestClient, admin:
     6 | 7 => {
       @lists_divers = not @lists_divers
       body = if @lists_divers { `{"name":"Diver"}` } else { `{"name":"Welder"}` }
-      expect admin.put("/catalog/licenses/other", body).status() == 200
+      save_entry(admin, "licenses/other", body)
     }
     else => @reword(ann, duty, words, is_refused: false)
   }
@@ -137,12 +137,13 @@ fn Model.check_own_words(self, ann: TestClient) {
 
 fn drafts(ann: TestClient) -> Map<Int, Text> {
   reply = ann.get("/me/statements")
-  Map.of_pairs(List.filled_by(reply.int_at("items.size"), i => {
-    (
-      reply.text_at("items.{i}.duty").to_int() else panic("a duty's id is its number"),
-      Text(reply.text_at("items.{i}.text")),
-    )
-  }))
+  texts = column(reply, "items", "text")
+  var by_duty = Map<Int, Text>()
+  for at, id in column(reply, "items", "duty") {
+    by_duty[id.to_int() else panic("a duty's id is its number")] = texts[at]
+  }
+
+  by_duty
 }
 
 fn Model.take_step(edit self, edit rng: random.Rng, ann: TestClient, admin: TestClient) {
@@ -235,10 +236,8 @@ fn Model.check_resume(self, ann: TestClient) {
 
   kept = current.filter((duty, text) => @approved.get(duty) == text)
   reply = ann.get("/me/resume")
-  texts =
-    List.filled_by(reply.int_at("statements.size"), i => Text(reply.text_at("statements.{i}.text")))
-  skills = List.filled_by(reply.int_at("skills.size"), i => Text(reply.text_at("skills.{i}")))
-  expect texts.sorted() == kept.values().sorted()
+  skills = json.decode<List<Text>>(reply.json_at("skills"))
+  expect column(reply, "statements", "text").sorted() == kept.values().sorted()
   expect skills.sorted() == Set.of(kept.keys().flat_map(duty => duty_skills[duty])).keys().sorted()
   expect reply.int_at("licenses.size") == if @is_licensed { 1 } else { 0 }
 }
@@ -247,15 +246,13 @@ test "skills, standing and the résumé agree with a plain model" (seed: u64) {
   set_time_limit(5m)
   with_server(() => {
     (admin, ann) = (logged_in("admin"), signed_up("ann"))
-    for (path, body) in [
+    save_entries(admin, [
       ("specialties/army-91b", `{"name":"N"}`),
       ("skills/a", `{"name":"a"}`),
       ("skills/b", `{"name":"b"}`),
       ("licenses/l", `{"name":"Pilot"}`),
       ("occupations/o", occupation),
-    ] {
-      expect admin.put("/catalog/{path}", body).status() == 200
-    }
+    ])
 
     // The two postings cover the same months.
     var rng = random.new(seed), model = Model { postings: [add_posting(ann), add_posting(ann)] }
