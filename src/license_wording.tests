@@ -106,3 +106,18 @@ test "a license that's spaced out or joined to other words is refused" {
     }
   })
 }
+
+test "a hyphen after a number or before a word still makes two words" {
+  with_ann((ann, _) => {
+    admin = logged_in("admin")
+    list_license(admin, "do", "Doctor of Osteopathy (DO)")
+    list_license(admin, "ase", "Automotive Service Excellence (ASE)")
+    for (hyphenated, joined) in [
+      ("Printed 3-D O-rings", "Printed 3D O-rings"),
+      ("Sent orders as e-mail", "Sent orders as email"),
+    ] {
+      expect verdicts(ann, admin, hyphenated) == refused
+      expect verdicts(ann, admin, joined) == accepted
+    }
+  })
+}

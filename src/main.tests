@@ -14,6 +14,10 @@ import ./steps {
 
 with scenarios
 
+test "the health check needs no token" {
+  with_server(() => expect anonymous().get("/healthz").status() == 200)
+}
+
 fn fill_profile(veteran: TestClient, name: Str) -> Reply {
   _ = confirm(veteran, add_posting(veteran))
   expect approve(veteran, engines_statement).status() == 204

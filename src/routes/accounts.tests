@@ -1,6 +1,7 @@
 import json
 import server/scenarios { anonymous, day, wait }
-import /src/scenes { logged_in, signed_up, with_server }
+import /src/scenes { logged_in, signed_up, with_ann, with_server }
+import /src/steps { approve_own_words, finish }
 
 with scenarios
 
@@ -49,5 +50,22 @@ test "a login by a name of zero-width spaces gets 400" {
     body =
       json.object().put("name", "\u{200b} \u{feff}").put("password", "a long password").finish()
     expect anonymous().post("/login", body).status() == 400
+  })
+}
+
+test "a veteran who leaves is signed out, and whoever takes the name gets nothing of theirs" {
+  with_ann((ann, _) => {
+    approve_own_words(ann, "Kept the trucks running")
+    expect ann.put("/me/licenses/cdl", `{}`).status() == 204
+    finish(ann, "safety")
+    expect ann.delete("/me").status() == 204
+    expect ann.get("/me/postings").status() == 401
+
+    newcomer = signed_up("ann")
+    for list in ["postings", "answers", "licenses", "courses", "statements"] {
+      expect newcomer.get("/me/{list}").json_at("items") == "[]"
+    }
+
+    expect newcomer.get("/me/statements/engines/wording").status() == 404
   })
 }

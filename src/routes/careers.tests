@@ -1,5 +1,5 @@
 import server/scenarios { TestClient }
-import /src/scenes { logged_in, signed_up, with_sample_catalog }
+import /src/scenes { logged_in, signed_up, with_ann, with_sample_catalog }
 import /src/steps { add_posting, column, confirm, finish, save_entry }
 
 with scenarios
@@ -150,5 +150,34 @@ test "a lapsed record under a license's old name takes no training away" {
     expect bob.put("/me/licenses/cdl", `{"expires":"2000-01-31"}`).status() == 204
     save_entry(logged_in("admin"), "licenses/cdl", `{"name":"Truck Permit"}`)
     expect bob.get("/me/occupations/truck-driver").int_at("route.hours") == 0
+  })
+}
+
+test "a course is suggested again once the license that it prepared for has lapsed" {
+  with_ann((ann, _) => {
+    hauler =
+      `{"name":"Hauler","skills":[{"skill":"driving","within_months":12}],"licenses":["cdl"]}`
+    save_entry(logged_in("admin"), "occupations/hauler", hauler)
+    finish(ann, "cdl-prep", "1995-01")
+    expect column(ann.get("/me/shortlist"), "courses") == ["equipment"]
+
+    expect ann.put("/me/licenses/cdl", `{"expires":"2000-01-31"}`).status() == 204
+    listed = ann.get("/me/shortlist")
+    expect column(listed, "courses") == ["cdl-prep", "equipment"]
+    expect listed.json_at("courses.0.closes") == `[{"license":"cdl"},{"skill":"driving"}]`
+    expect listed.json_at("courses.0.occupations") == `["truck-driver","hauler"]`
+    expect listed.int_at("courses.0.hours") == 160
+  })
+}
+
+test "of courses that close the same gaps, the ten shortest are suggested" {
+  with_ann((ann, _) => {
+    admin = logged_in("admin")
+    for hours in 1..=11 {
+      course = `{"name":"N","hours":HOURS,"teaches":["hydraulics","electrical"]}`
+      save_entry(admin, "courses/c{hours}", course.replace("HOURS", "{hours}"))
+    }
+
+    expect column(ann.get("/me/shortlist"), "courses") == List.filled_by(10, i => "c{i + 1}")
   })
 }

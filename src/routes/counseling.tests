@@ -1,5 +1,5 @@
 import server/scenarios { anonymous, kill, start }
-import /src/scenes { logged_in, signed_up, with_sample_catalog, with_server }
+import /src/scenes { logged_in, signed_up, with_ann, with_sample_catalog, with_server }
 
 with scenarios
 
@@ -215,5 +215,41 @@ test "a course that was saved with neither list shows both empty, and its routes
         + `"prerequisites":[],"requires":[],"waived_by":[]}`
     route = ann.get("/me/occupations/equipment-technician")
     expect route.int_at("route.hours") == 70 and route.json_at("route.waived") == "[]"
+  })
+}
+
+test "each kind of entry is saved and deleted by a counselor, and read by any member" {
+  with_ann((ann, _) => {
+    cal = signed_up("cal")
+    expect logged_in("admin").put("/counselors/cal", "").status() == 204
+    for (kind, body) in [
+      ("specialties", `{"name":"Spare"}`),
+      ("skills", `{"name":"Spare"}`),
+      ("licenses", `{"name":"Spare","aliases":["Extra"]}`),
+      (
+        "duties",
+        `{"question":"Q?","statement":"S","specialties":["army-91b"],"skills":["diesel"]}`,
+      ),
+      (
+        "courses",
+        `{"name":"Spare","hours":2,"teaches":["diesel"],"prepares_for":["cdl"],`
+          + `"prerequisites":["cpr"],"requires":[{"license":"cdl"}],"waived_by":[{"license":"emt"}]}`,
+      ),
+      (
+        "occupations",
+        `{"name":"Spare","skills":[{"skill":"diesel","months":2,"independence":"led",`
+          + `"accepts_training":true}],"licenses":["cdl"]}`,
+      ),
+    ] {
+      (list, path) = ("/catalog/{kind}", "/catalog/{kind}/spare")
+      (saved, shown) = (cal.put(path, body), `{"id":"spare",` + body[1..])
+      expect saved.status() == 200 and saved.body == shown
+      expect ann.get(path).body == shown and ann.get(list).json_at("items").contains(shown)
+      expect ann.put(path, body).status() == 403 and ann.delete(path).status() == 403
+      expect [0, 201, 200].map(limit => ann.get("{list}?limit={limit}").status()) == [400, 400, 200]
+
+      expect cal.delete(path).status() == 204
+      expect cal.delete(path).status() == 404 and ann.get(path).status() == 404
+    }
   })
 }

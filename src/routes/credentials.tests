@@ -1,7 +1,7 @@
 import server/scenarios { day, wait }
 import /src/earlier { save_without_name, with_earlier_version }
-import /src/scenes { load_sample_catalog, logged_in, signed_up, with_sample_catalog }
-import /src/steps { finish, save_entry }
+import /src/scenes { load_sample_catalog, logged_in, signed_up, with_ann, with_sample_catalog }
+import /src/steps { column, finish, name_json, save_entry }
 
 with scenarios
 
@@ -85,5 +85,39 @@ test "a record with no name is listed, and counts once it's recorded again" {
     expect cy.get("/me/courses").json_at("items.0.counts") == "true"
     after = cy.get(path)
     expect after.text_at("route.courses.0.id") == "equipment" and after.int_at("route.hours") == 60
+  })
+}
+
+test "a renamed license is held again once it has its old name back" {
+  with_ann((ann, _) => {
+    (admin, driver) = (logged_in("admin"), "/me/occupations/truck-driver")
+    expect ann.put("/me/licenses/cdl", `{}`).status() == 204
+    save_entry(admin, "licenses/cdl", name_json("Truck Permit"))
+    expect ann.get("/me/resume").json_at("licenses") == "[]"
+    expect ann.get(driver).json_at("missing_licenses") == `["cdl"]`
+
+    save_entry(admin, "licenses/cdl", name_json("Commercial Driver's License"))
+    expect column(ann.get("/me/resume"), "licenses") == ["cdl"]
+    expect ann.get(driver).json_at("missing_licenses") == "[]"
+  })
+}
+
+test "at a quota of licenses or courses, one can be recorded again, but a new one needs room" {
+  set_time_limit(2m)
+  (kind, quota, entry, record) = each(
+    ("licenses", 100, `{"name":"Permit"}`, `{}`),
+    ("courses", 500, `{"name":"N","hours":1}`, `{"finished":"2026-12"}`),
+  )
+
+  with_ann((ann, _) => {
+    admin = logged_in("admin")
+    for id in 0..=quota { save_entry(admin, "{kind}/{id}", entry) }
+    for id in 0..quota { expect ann.put("/me/{kind}/{id}", record).status() == 204 }
+
+    refusal = ann.put("/me/{kind}/{quota}", record)
+    expect refusal.status() == 409 and refusal.text_at("error") == "full"
+    expect ann.put("/me/{kind}/0", record).status() == 204
+    expect ann.delete("/me/{kind}/0").status() == 204
+    expect ann.put("/me/{kind}/{quota}", record).status() == 204
   })
 }
