@@ -5,6 +5,7 @@ import error
 import graph
 import json { Json }
 import server/store { Table }
+import ./credential_words { speaks_of_credentials }
 import ./entries {
   Condition, Course, CourseId, Duty, DutyId, License, LicenseId, Occupation, OccupationId, Skill,
   SkillId, Specialty, SpecialtyId,
@@ -12,7 +13,9 @@ import ./entries {
 import ./integrity {
   avoids_license, describes_work, has_no_cycle, names_no_license, saving_adds_no_cycle,
 }
-import ./wording { Title, Words, is_invisible }
+import ./license_titles { Title, mentions, mentions_indexed }
+import ./text_types { is_invisible }
+import ./wording { Words }
 
 const max_entries = 5_000  // of each kind
 
@@ -231,7 +234,7 @@ fn Catalog.check_claims_no_license(self, field: Str, text: Str) {
   claim if succeeds and Words(text) returns read_words { describes_work(@licenses, read_words) }
 
   words = Words(text)
-  if words.speaks_of_credentials()
+  if speaks_of_credentials(words)
       or @licenses.all().any(row => mentions_any(words, titles_of(row.value()))) {
     fail reads_as_license(field)
   }
@@ -247,7 +250,7 @@ pub fn reads_as_license(field: Str) -> error.Error {
 pub fn Catalog.refuses(self, text: Str) -> Bool {
   if is_invisible(text) { return true }
   words = Words(text)
-  words.speaks_of_credentials() or words.mentions_indexed(from => {
+  speaks_of_credentials(words) or mentions_indexed(words, from => {
     for row in @licenses.all_by(it => it.title).from(from) { return row.walk_key() }
     none
   })
@@ -277,7 +280,7 @@ fn titles_of(license: License) -> List<Title> {
 }
 
 fn mentions_any(words: Words, titles: [Title]) -> Bool {
-  titles.any(title => words.mentions(title))
+  titles.any(title => mentions(words, title))
 }
 
 fn put_if_room<K: store.SavedKey, V: Copy + Owned, By: store.Indexes<K, V>>(

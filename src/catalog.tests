@@ -1,6 +1,6 @@
 import random
-import ./fixtures { put_entry, sample_catalog }
-import ./wording { Name, SentName, draw_text }
+import ./fixtures { draw_text, put_entry, sample_catalog }
+import ./text_types { Name, SentName }
 
 test "a course or an occupation can't require what isn't listed" {
   (path, body) = each(

@@ -14,7 +14,7 @@ import ./routes/own { Veteran }
 import ./scenes { admin_settings }
 import ./state { counselor_role, database }
 import ./steps { save_entry }
-import ./wording { Sentence }
+import ./text_types { Sentence }
 
 // Like `with_server`, but the scene may use the steps below.
 pub fn with_earlier_version(scene: fn()) { scenarios.run(main, settings: admin_settings, scene) }

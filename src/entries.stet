@@ -1,6 +1,6 @@
 // The kinds of entry in the catalog, as they're saved and as a counselor sends them.
 import json { Json }
-import ./wording { Name, Sentence, SentName, SentSentence }
+import ./text_types { Name, Sentence, SentName, SentSentence }
 
 // A counselor chooses each entry's id, such as "diesel-repair".
 pub type SpecialtyId = distinct Text where is_id(Str(it)), "isn't an id"

@@ -1,5 +1,6 @@
 // Data that several modules' tests share.
 import json
+import random
 import time
 import ./catalog { Catalog, Entry }
 import ./entries {
@@ -77,4 +78,10 @@ pub fn answer_duty(
 ) {
   question = (catalog.duties.get(duty) else panic("that duty isn't listed")).question
   profile.put_answer(Answer { posting, duty, question, performed }, this_month)
+}
+
+// Few letters and many marks, so that drawn texts often spell each other.
+pub fn draw_text(edit rng: random.Rng, size: Size) -> Text {
+  pieces = ["a", "a", "b", "ab", "s", "é", " ", " ", "+", "&", " and ", "(", "1", "-1", " a-1"]
+  List.filled_by(size, _ => Text(pieces[rng.below(pieces.size)])).join("")
 }

@@ -2,8 +2,11 @@
 // by any route, stops that being so. None of this code runs.
 import server/store { Table }
 import ./catalog { Catalog, LicenseTable }
+import ./credential_words { speaks_of_credentials }
 import ./entries { Condition, CourseId, DutyId, License, LicenseId, OccupationId, SkillId }
-import ./wording { Name, Title, Words }
+import ./license_titles { Title, mentions }
+import ./text_types { Name }
+import ./wording { Words }
 
 pub proof fn new_catalog_obeys_them() {
   claim has_no_missing_reference(Catalog())
@@ -84,7 +87,7 @@ spec fn duties_describe_work(catalog: Catalog) -> Bool {
 }
 
 pub spec fn describes_work(licenses: LicenseTable, words: Words) -> Bool {
-  (if words.speaks_of_credentials() returns does { not does }) and every id: LicenseId {
+  (if speaks_of_credentials(words) returns does { not does }) and every id: LicenseId {
     if licenses.row(id) is some(license) { avoids_license(words, license) }
   }
 }
@@ -95,7 +98,7 @@ pub spec fn avoids_license(words: Words, license: License) -> Bool {
 }
 
 spec fn avoids_title(words: Words, name: Name) -> Bool {
-  if Title(name) returns title and words.mentions(title) returns does { not does }
+  if Title(name) returns title and mentions(words, title) returns does { not does }
 }
 
 // No courses all wait for each other, as those of a cycle would.

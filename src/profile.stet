@@ -6,7 +6,7 @@ import time
 import server/store
 import ./entries { CourseId, DutyId, Independence, LicenseId, SpecialtyId }
 import ./months { Month }
-import ./wording { Name, Sentence }
+import ./text_types { Name, Sentence }
 
 const max_postings = 50
 const max_answers = 1_000

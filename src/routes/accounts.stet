@@ -5,7 +5,7 @@ import server/http { Anyone, NoLimit, Request, Response, SignedIn }
 import server/members
 import server/verbs { HasRole, Verbs }
 import /src/state { admin_role, counselor_role, database, State }
-import /src/wording { is_invisible }
+import /src/text_types { is_invisible }
 
 pub fn add_routes(edit router: http.Router<Text>) {
   router.write("POST /logout", log_out)

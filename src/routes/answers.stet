@@ -8,7 +8,7 @@ import /src/fit { Candidate }
 import /src/interview { open_questions }
 import /src/months { month_of }
 import /src/profile { Answer, PostingId, Profile, Stints }
-import /src/wording { SentSentence }
+import /src/text_types { SentSentence }
 import ./own { Veteran }
 import ./replies { Items, PageSize }
 

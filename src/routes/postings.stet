@@ -8,7 +8,7 @@ import /src/catalog { Catalog, unlisted }
 import /src/entries { SpecialtyId }
 import /src/months { Month, month_of }
 import /src/profile { Posting, PostingId }
-import /src/wording { SentName }
+import /src/text_types { SentName }
 import ./own { Veteran }
 import ./replies { Items, WithId, with_id }
 

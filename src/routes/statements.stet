@@ -10,7 +10,7 @@ import /src/profile { Profile }
 import /src/resume {
   Resume, Statement, draft_statements, is_approved, withheld_duties, write_resume,
 }
-import /src/wording { Sentence, SentSentence }
+import /src/text_types { Sentence, SentSentence }
 import ./own { Veteran }
 
 pub fn add_routes(edit router: http.Router<Text>) {

@@ -1,56 +1,9 @@
 import random
+import ./fixtures { draw_text }
 
-fn speaks_of_credentials(text: Str) -> Bool { Words(text).speaks_of_credentials() }
+fn has_title(text: Str, title: Str) -> Bool { mentions(Words(text), Title(title)) }
 
-test speaks_of_credentials {
-  "LICENSED driver"              => true
-  "Held a licence"               => true
-  "Board-certified welder"       => true
-  "Worked as a registered nurse" => true
-  "Lícensed"                     => true
-  "Recertified as medic"         => true
-  "Was relicensed"               => true
-  "Reaccredited the clinic"      => true
-  "Reregistered as a nurse"      => true
-  "BoardCertified welder"        => true
-  "L.I.C.E.N.S.E.D."             => true
-  "Certi-fied"                   => true
-  "Raised the public ensign"     => false
-  "Military police NCO"          => false
-  "Kept a register of parts"     => false
-  "Drove heavy trucks"           => false
-  ""                             => false
-}
-
-test "nothing that's written around a credential hides it" (before: Text, after: Text) {
-  word = each("licensed", "LICENCE", "Certified", "accredited", "credentials", "registered")
-  expect speaks_of_credentials("{before}{word}{after}")
-}
-
-const credentials = [
-  "license", "licenses", "licensed", "licensing", "licensee", "licensure", "licence", "licenced",
-  "certify", "certifies", "certified", "certifying", "certificate", "certificated",
-  "certifications", "accredited", "accrediting", "accreditation", "credentials", "credentialed",
-  "credentialing", "registered",
-]
-
-test "a credential that's cut anywhere counts, unless the piece after a space is a longer word" {
-  word = each(credentials)
-  for at in 1..word.size {
-    (head, tail) = (word[..at], word[at..])
-    for gap in [" ", ", ", " - ", "\u{a0}"] {
-      expect speaks_of_credentials("Was {head}{gap}{tail} there")
-      expect speaks_of_credentials("Was {head}{gap}{tail}-level")
-      expect speaks_of_credentials("Was {head}{gap}{tail}ward there") == speaks_of_credentials(head)
-    }
-
-    for gap in ["-", ".", "\u{200b}"] { expect speaks_of_credentials("Was {head}{gap}{tail}ward") }
-  }
-}
-
-fn mentions(text: Str, title: Str) -> Bool { Words(text).mentions(Title(title)) }
-
-test mentions {
+test has_title {
   "Worked as an EMT", "emt"                        => true
   "Worked as an E.M.T.", "EMT"                     => true
   "EMT-level care", "E.M.T."                       => true
@@ -95,7 +48,7 @@ test "across a space, a title is found exactly if whole words spell it" (seed: u
       title = letters[first..=last].map(((char, _)) => "{char}").join("")
       is_whole = letters.get(first - 1)?.1 != letters[first].1
         and letters.get(last + 1)?.1 != letters[last].1
-      expect mentions(text, title) == is_whole
+      expect has_title(text, title) == is_whole
     }
   }
 }
@@ -117,8 +70,8 @@ test "a title is found however it's usually listed, and however it's then writte
       "{initials} - {full}",
       "{full} / {initials}",
     ] {
-      for written in in_full + [initials] { expect mentions("Served as {written} abroad", listed) }
-      expect not mentions("Did {first} work at level 2", listed)
+      for written in in_full + [initials] { expect has_title("Served as {written} abroad", listed) }
+      expect not has_title("Did {first} work at level 2", listed)
     }
   }
 }
@@ -152,7 +105,7 @@ test "a part that's set off and the rest are each a title, if it's initials in o
   initials = words.map(word => "{word.char_list()[0]}")
   part = initials.join(["", "", ".", "-"][rng.below(4)]) + ["", "", "-1"][rng.below(3)]
   for name in names_with(part, rest) {
-    expect mentions("Served as {part} abroad", name) and mentions("Was a {rest} once", name)
+    expect has_title("Served as {part} abroad", name) and has_title("Was a {rest} once", name)
   }
 }
 
@@ -168,19 +121,19 @@ test "a part that isn't two or more initials of words in order is no title" {
   )
 
   for name in names_with(part, rest) {
-    expect not mentions("Did {part} work", name) and not mentions("Was a {rest} once", name)
+    expect not has_title("Did {part} work", name) and not has_title("Was a {rest} once", name)
   }
 }
 
 test "initials that have a mark of their own can be set off by another" {
   rest = "Heating, Ventilation, Air Conditioning/Refrigeration"
   name = each("{rest} (HVAC/R)", "HVAC/R - {rest}", "{rest}: HVAC/R")
-  expect mentions("Did HVAC/R work", name) and mentions("Did {rest} work", name)
+  expect has_title("Did HVAC/R work", name) and has_title("Did {rest} work", name)
 }
 
 test "a short form that isn't just initials still counts beside the name that it starts like" {
   name = each("Paramedic (PMD)", "PMD - Paramedic", "Paramedic / PMD", "Paramedic (PMD), Level 2")
-  expect mentions("Was a PMD", name) and mentions("Was a paramedic", name)
+  expect has_title("Was a PMD", name) and has_title("Was a paramedic", name)
 }
 
 test "a title that ends in a plus sign is found exactly if the plus is there too" (seed: u64) {
@@ -196,14 +149,9 @@ test "a title that ends in a plus sign is found exactly if the plus is there too
     (" Plus", true),
   ] {
     text = "{before}{word}{ending}{after}"
-    expect mentions(text, "{word}+") == has_plus
-    expect mentions(text, word)
+    expect has_title(text, "{word}+") == has_plus
+    expect has_title(text, word)
   }
-}
-
-pub fn draw_text(edit rng: random.Rng, size: Size) -> Text {
-  pieces = ["a", "a", "b", "ab", "s", "é", " ", " ", "+", "&", " and ", "(", "1", "-1", " a-1"]
-  List.filled_by(size, _ => Text(pieces[rng.below(pieces.size)])).join("")
 }
 
 test "the index finds a title exactly if comparing them one by one would" (seed: u64) {
@@ -212,7 +160,7 @@ test "the index finds a title exactly if comparing them one by one would" (seed:
   keys = titles.flat_map(title => title.keys()).sorted()
   for _ in 0..50 {
     words = Words(draw_text(edit rng, 20))
-    expect words.mentions_indexed(from => keys.filter(key => key >= from).min())
-      == titles.any(title => words.mentions(title))
+    expect mentions_indexed(words, from => keys.filter(key => key >= from).min())
+      == titles.any(title => mentions(words, title))
   }
 }
