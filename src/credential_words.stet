@@ -15,9 +15,10 @@ const credential_stems: List<(Text, Text)> = [
 // starts its own, as in "L.I.C.E.N.S.E.D.", or else "public ensign" would have one.
 pub fn speaks_of_credentials(words: Words) -> Bool {
   any i in 1..words.breaks.size {
-    (start, end) = (words.breaks[i - 1], words.breaks[i])
+    (start, end) = (words.breaks[i - 1].at, words.breaks[i].at)
     credential_stems.any(((stem, endings)) => {
-      words.letters[start..end].contains(stem) or starts_credential(words, start, stem, endings)
+      words.letters.bytes[start..end].contains(stem)
+        or starts_credential(words, start, stem, endings)
     })
   }
 }
@@ -25,7 +26,7 @@ pub fn speaks_of_credentials(words: Words) -> Bool {
 // Across a space, whole words have to spell the stem or one of its forms. So "certi fied" counts,
 // and "register educational" doesn't.
 fn starts_credential(words: Words, start: Size, stem: Str, endings: Str) -> Bool {
-  after = words.letters[start..].strip_prefix(stem) else return false
+  after = words.letters.bytes[start..].strip_prefix(stem) else return false
   end = start + stem.size
   not words.has_space_in(start, end)
     or words.is_run(start, end)

@@ -136,6 +136,16 @@ test "a short form that isn't just initials still counts beside the name that it
   expect has_title("Was a PMD", name) and has_title("Was a paramedic", name)
 }
 
+test "each kind of short form has names that only its own rule splits" {
+  for name in ["paramedic (pmd)", "flight medic (fm), level 2"] {
+    expect split_at_contractions(name).size == 2 and split_at_initials(name).is_empty()
+  }
+
+  for name in ["texas flight medic (fm)", "fm: flight medic", "air conditioning/cooling (ac/c)"] {
+    expect split_at_contractions(name).is_empty() and not split_at_initials(name).is_empty()
+  }
+}
+
 test "a title that ends in a plus sign is found exactly if the plus is there too" (seed: u64) {
   var rng = random.new(seed)
   words = title_words[..] + ["A", "Security"]

@@ -5,47 +5,72 @@ import unicode
 
 // A text without its case, accents, spaces or punctuation, so that "E.M.T." is the same as "EMT".
 pub type Words {
-  pub readonly letters: List<u8>,
-  pub readonly breaks: List<Size>,  // each place in `letters` where a word starts or ends
-  pub readonly pluses: List<Size>,  // each place where there was a plus sign
-  spaces: List<Size>,  // each place where there was a space
-  joints: List<Size>,  // each break that only joins a lone letter to a number, as in "E-5"
+  pub readonly letters: Text,
+  pub readonly breaks: List<Break>,  // one before each word, and one after the last
+}
+
+// A place in `letters` where a word starts or ends, and the marks that were left out there.
+pub data Break {
+  at: Size,
+  mark_count: Size = 0,
+  has_space: Bool = false,
+  has_plus: Bool = false,
+  has_hyphen: Bool = false,
+}
+
+fn Break.add_mark(edit self, mark: Char) {
+  @mark_count += 1
+  @has_space = @has_space or mark.is_space()
+  @has_plus = @has_plus or mark == '+'
+  @has_hyphen = @has_hyphen or mark == '-'
 }
 
 pub fn Words.new(text: Str) -> Words {
-  var letters = "", breaks: List<Size> = [0]
-  var pluses = List<Size>(), spaces = List<Size>(), joints = List<Size>()
   folded = text_search.fold(text)
-  var unread = folded[..]
-  while unread.next_char() is some(char) {
+  var letters = "", breaks = List<Break>(), latest = Break { at: 0 }
+  letters.reserve(folded.size)
+  for char in folded.chars {
     if is_word_char(char) {
       letters.push_char(char)
-      continue
-    }
+    } else {
+      if latest.at < letters.size {
+        breaks.push(replace(edit latest, Break { at: letters.size }))
+      }
 
-    if char == '+' { pluses.push(letters.size) }
-    if char.is_space() { spaces.push(letters.size) }
-    is_joint = char == '-'
-      and unread.get(0) is some('0'..='9')
-      and breaks.last() != letters.size  // The hyphen is all that comes between.
-      and is_one_letter(letters[(spaces.last() else 0)..])
-    if is_joint { joints.push(letters.size) }
-    breaks.push(letters.size)
+      latest.add_mark(char)
+    }
   }
 
-  breaks.push(letters.size)
-  Words { letters: letters.into_bytes(), breaks, pluses, spaces, joints }
+  breaks.push(latest)
+  if latest.at < letters.size { breaks.push(Break { at: letters.size }) }
+  Words { letters, breaks }
 }
 
 pub fn is_word_char(char: Char) -> Bool { unicode.is_letter(char) or char.is_digit() }
-fn is_one_letter(text: Str) -> Bool { text.char_list() is [char] and unicode.is_letter(char) }
+
+fn Words.break_at(self, at: Size) -> Break? {
+  next = try @breaks.get(@breaks.partition_point(it => it.at < at))
+  if next.at == at { next } else { none }
+}
+
+pub fn Words.has_plus_at(self, at: Size) -> Bool { @break_at(at)?.has_plus == true }
 
 pub fn Words.has_space_in(self, start: Size, end: Size) -> Bool {
-  @spaces.any(at => start < at < end)
+  @breaks.any(it => it.has_space and start < it.at < end)
 }
 
 // Whether the letters from the break at `start` may be read as one, up to `end`. Across a space,
-// only whole words are put together, and "E-5" is one word.
+// only whole words are put together, so "as E-5" doesn't spell "ASE".
 pub fn Words.is_run(self, start: Size, end: Size) -> Bool {
-  @breaks.has(end) and not ((@joints.has(start) or @joints.has(end)) and @has_space_in(start, end))
+  @break_at(end) is not none
+    and not ((@is_inside_word(start) or @is_inside_word(end)) and @has_space_in(start, end))
+}
+
+// A hyphen from a lone letter to a number, as in "E-5", is inside one word. Any other punctuation
+// ends a word, so "3-D" and "e-mail" are each two.
+fn Words.is_inside_word(self, at: Size) -> Bool {
+  if @letters.get(at) is not some('0'..='9') { return false }
+  if @break_at(at) is not some(Break { mark_count: 1, has_hyphen: true, .. }) { return false }
+  last_space = @breaks.last_where(it => it.has_space and it.at < at)?.at else 0
+  @letters[last_space..at].char_list() is [char] and unicode.is_letter(char)
 }
