@@ -1,6 +1,7 @@
-// The kinds of entry in the catalog, as they're saved and as a counselor sends them.
+// The kinds of entry in the catalog, as they're saved. sent_entries.stet has what a counselor
+// sends to save one.
 import json { Json }
-import ./text_types { Name, Sentence, SentName, SentSentence }
+import ./text_types { Name, Sentence }
 
 // A counselor chooses each entry's id, such as "diesel-repair".
 pub type SpecialtyId = distinct Text where is_id(Str(it)), "isn't an id"
@@ -14,7 +15,7 @@ fn is_id(text: Str) -> Bool {
   1 <= text.size <= 64 and text.bytes.all(byte => byte is 'a'..='z' | '0'..='9' | '-')
 }
 
-fn has_no_repeats<T: Equal>(items: [T]) -> Bool {
+pub fn has_no_repeats<T: Equal>(items: [T]) -> Bool {
   every i in 0..items.size { not items[..i].has(items[i]) }
 }
 
@@ -24,22 +25,12 @@ pub data Specialty is Json { name: Name }
 // Something that civilian employers look for.
 pub data Skill is Json { name: Name }
 
-// A specialty or a skill.
-pub data SentNamed is Json { name: SentName }
-
 pub type Aliases = List<Name> where it.size <= 5, "must be at most 5 names"
 
 // A license or a certificate, which only its issuer can give.
 pub data License is Json {
   name: Name,
   aliases: Aliases = [],  // what else it or its holder is called, such as "EMT"
-}
-
-pub type SentAliases = List<SentName> where it.size <= 5, "must be at most 5 names"
-pub data SentLicense is Json { name: SentName, aliases: SentAliases = [] }
-
-pub fn SentLicense.in_force(self) -> License {
-  License { name: @name, aliases: @aliases.map(alias => Name(alias)) }
 }
 
 pub type Specialties = List<SpecialtyId>
@@ -53,17 +44,6 @@ pub data Duty is Json {
   statement: Sentence,       // for a résumé, as in "Diagnosed and repaired diesel engines"
   specialties: Specialties,  // Who is asked about it. If this is empty, everyone is.
   skills: Skills,
-}
-
-pub data SentDuty is Json {
-  question: SentSentence,
-  statement: SentSentence,
-  specialties: Specialties,
-  skills: Skills,
-}
-
-pub fn SentDuty.in_force(self) -> Duty {
-  Duty { question: @question, statement: @statement, specialties: @specialties, skills: @skills }
 }
 
 pub type Licenses = List<LicenseId>
@@ -86,21 +66,6 @@ pub data Course is Json {
 
 pub fn Course.has_condition(self, matches: fn(Condition) -> Bool) -> Bool {
   @requires.any(matches) or @waived_by.any(matches)
-}
-
-pub data SentCourse is Json {
-  name: SentName,
-  hours: Hours,
-  teaches: Skills = [],
-  prepares_for: Licenses = [],
-  prerequisites: Prerequisites = [],
-  requires: Conditions = [],
-  waived_by: Conditions = [],
-}
-
-pub fn SentCourse.in_force(self) -> Course {
-  SentCourse { name, hours, teaches, prepares_for, prerequisites, requires, waived_by } = self
-  Course { name, hours, teaches, prepares_for, prerequisites, requires, waived_by }
 }
 
 // How independently a duty was performed, from least to most.
@@ -133,69 +98,16 @@ pub type Requirements = List<Requirement>
 
 pub data Occupation is Json { name: Name, skills: Requirements, licenses: Licenses = [] }
 
-// A requirement as a counselor sends it. Only `within_months` may be null.
-pub data SentRequirement {
-  skill: SkillId,
-  months: MonthCount = 1,
-  independence: Independence = :assisted,
-  within_months: MonthCount?? = none,
-  accepts_training: Bool? = none,
-}
-
-pub SentRequirement is Json { null_is_none = false }
-
-// Unless the counselor says otherwise, a course only stands in for a month of assisting.
-pub fn SentRequirement.in_force(self) -> Requirement {
-  claim result.skill == @skill and result.months == @months and result.independence == @independence
-  claim result.within_months == (@within_months else none)
-  claim if @accepts_training is some(said) {
-    result.accepts_training == said
-  } else {
-    result.accepts_training == (@months == 1 and @independence is :assisted)
-  }
-
-  Requirement {
-    skill: @skill,
-    months: @months,
-    independence: @independence,
-    within_months: @within_months else none,
-    accepts_training: @accepts_training else (@months == 1 and @independence is :assisted),
-  }
-}
-
-pub type SentRequirements = List<SentRequirement>
-  where 1 <= it.size <= 30 and has_no_repeats(it.map(sent => sent.skill)),
-    "must be 1 to 30 different skills"
-
-pub data SentOccupation is Json {
-  name: SentName,
-  skills: SentRequirements,
-  licenses: Licenses = [],
-}
-
-pub fn SentOccupation.in_force(self) -> Occupation {
-  // No course stands in for longer or more independent work unless the counselor said so.
-  claim every required in result.skills {
-    if required.accepts_training
-        and (required.months > 1 or required.independence.is_at_least(:supervised)) {
-      any sent in @skills {
-        sent.skill == required.skill and sent.accepts_training == true
-      }
-    }
-  }
-
-  Occupation { name: @name, skills: @skills.map(sent => sent.in_force()), licenses: @licenses }
-}
-
 // What a course may ask of a veteran, besides other courses.
-pub type Condition = license(LicenseId) | work(Work)
+pub type Condition = license(LicenseId) | work(WorkRequirement)
 
 pub type Conditions = List<Condition> where it.size <= 20, "must be at most 20 conditions"
 
 // A requirement that only confirmed work meets.
-pub type Work = Requirement where not it.accepts_training
+pub type WorkRequirement = Requirement where not it.accepts_training
 
-// A condition as it's sent, shown and saved. Only `within_months` may be null.
+// A condition has this one shape, whether it's sent, shown or saved.
+// Only `within_months` may be null.
 pub data ConditionFields {
   license: LicenseId? = none,
   skill: SkillId? = none,

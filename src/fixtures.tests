@@ -5,10 +5,11 @@ import time
 import ./catalog { Catalog, Entry }
 import ./entries {
   Condition, Course, CourseId, Duty, DutyId, Independence, License, LicenseId, Occupation,
-  OccupationId, Requirement, SentOccupation, Skill, SkillId, Specialty, SpecialtyId,
+  OccupationId, Requirement, Skill, SkillId, Specialty, SpecialtyId,
 }
 import ./months { Month }
 import ./profile { Answer, Posting, PostingId, Profile, Stint }
+import ./sent_entries { Sendable, SentOccupation }
 
 const sample: [u8] = embed "../sample/catalog.txt"
 
@@ -34,8 +35,11 @@ pub fn put_entry(edit catalog: Catalog, path: Str, body: Str) {
     ["licenses", id] => License.put(edit catalog, LicenseId(id), json.decode<License>(body))
     ["duties", id] => Duty.put(edit catalog, DutyId(id), json.decode<Duty>(body))
     ["courses", id] => Course.put(edit catalog, CourseId(id), json.decode<Course>(body))
-    ["occupations", id] =>
-      Occupation.put(edit catalog, OccupationId(id), json.decode<SentOccupation>(body).in_force())
+    ["occupations", id] => Occupation.put(
+      edit catalog,
+      OccupationId(id),
+      Occupation.from_sent(json.decode<SentOccupation>(body)),
+    )
     else => panic("that isn't an entry's path")
   }
 }

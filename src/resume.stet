@@ -12,7 +12,7 @@ import ./profile { Answer, OwnWords, Profile, Stint }
 pub data Statement is Json { duty: DutyId, text: Text }
 
 // Each confirmed duty's words, with its stints from all the postings that it was performed in.
-type Work = Map<DutyId, (Text, List<Stint>)>
+type ConfirmedWork = Map<DutyId, (Text, List<Stint>)>
 
 // The veteran's own words for a listed duty, or else the counselor's.
 spec fn is_worded(catalog: Catalog, own_words: OwnWords, id: DutyId, words: Text) -> Bool {
@@ -20,7 +20,12 @@ spec fn is_worded(catalog: Catalog, own_words: OwnWords, id: DutyId, words: Text
     and if own_words.get(id) is some(own) { words == own } else { words == duty.statement }
 }
 
-spec fn is_work_of(catalog: Catalog, answers: [Answer], own_words: OwnWords, work: Work) -> Bool {
+spec fn is_work_of(
+  catalog: Catalog,
+  answers: [Answer],
+  own_words: OwnWords,
+  work: ConfirmedWork,
+) -> Bool {
   (every id: DutyId {
     work.has(id) == any answer in answers { confirms_duty(catalog, answer, id) }
   })
@@ -33,10 +38,10 @@ spec fn is_work_of(catalog: Catalog, answers: [Answer], own_words: OwnWords, wor
     }
 }
 
-fn confirmed_work(catalog: Catalog, answers: [Answer], own_words: OwnWords) -> Work {
+fn confirmed_work(catalog: Catalog, answers: [Answer], own_words: OwnWords) -> ConfirmedWork {
   claim is_work_of(catalog, answers, own_words, result)
 
-  var work: Work = Map()
+  var work: ConfirmedWork = Map()
   for at, answer in answers {
     invariant is_work_of(catalog, answers[..at], own_words, work)
 

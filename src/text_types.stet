@@ -11,7 +11,7 @@ fn is_line(text: Str, max_chars: Int) -> Bool {
     and text.chars.all(char => not char.is_unsafe_to_print())
 }
 
-// Text as a request has to send it.
+// Text as a request has to send it. Narrowing the saved types too would stop older data opening.
 pub type SentName = Name where not is_invisible(it), "must be one line of 1 to 120 characters"
 
 pub type SentSentence = Sentence

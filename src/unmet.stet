@@ -3,12 +3,12 @@
 // The interview asks about them for every duty, and a full catalog has 200,000. So this keeps only
 // the easiest, in an order that can be searched.
 import ./admission { meets_condition }
-import ./entries { Independence, SkillId, Work }
+import ./entries { Independence, SkillId, WorkRequirement }
 import ./experience { Tally }
 import ./fit { Candidate, is_enough }
 
 // Each condition in a ladder asks for more months than the last, and lets them be older.
-type Ladder = List<Work>
+type Ladder = List<WorkRequirement>
 
 pub type UnmetWork {
   now: Size,
@@ -35,10 +35,10 @@ pub fn UnmetWork.new(candidate: Candidate) -> UnmetWork {
   UnmetWork { now: candidate.now, ladders }
 }
 
-fn oldest_allowed(work: Work) -> Int { work.within_months else Int.max_value() }
+fn oldest_allowed(work: WorkRequirement) -> Int { work.within_months else Int.max_value() }
 
 // Leaves out each condition that can't be met without meeting one that's kept.
-fn easiest(conditions: [Work]) -> Ladder {
+fn easiest(conditions: [WorkRequirement]) -> Ladder {
   var ladder = Ladder()
   for work in conditions.sorted_by(it => (it.months, -oldest_allowed(it))) {
     if ladder.last() is not some(last) or oldest_allowed(work) > oldest_allowed(last) {

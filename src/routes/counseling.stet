@@ -1,142 +1,47 @@
 // The catalog's routes. Counselors write it, and anyone who's signed in can read it.
 import error
 import server/http { Request, Response, SignedIn, Staff }
-import server/verbs { Verbs }
+import server/verbs { Route, Verbs }
 import /src/catalog { Entry }
-import /src/entries {
-  Course, CourseId, Duty, DutyId, License, LicenseId, Occupation, OccupationId, SentCourse,
-  SentDuty, SentLicense, SentNamed, SentOccupation, Skill, SkillId, Specialty, SpecialtyId,
-}
+import /src/entries { Course, Duty, License, Occupation, Skill, Specialty }
+import /src/sent_entries { Sendable }
 import /src/state { database }
 import ./replies { Items, PageSize, with_id }
 
 type Member = SignedIn<Text>
 type Counselor = Staff<Text>
 
+// Every kind of entry has the same four handlers, but a route's path has to be written out whole.
 pub fn add_routes(edit router: http.Router<Text>) {
-  add_specialty_routes(edit router)
-  add_skill_routes(edit router)
-  add_license_routes(edit router)
-  add_duty_routes(edit router)
-  add_course_routes(edit router)
-  add_occupation_routes(edit router)
-}
+  add_list(edit router, "GET /catalog/specialties", list<Specialty>)
+  add_show(edit router, "GET /catalog/specialties/:id", show<Specialty>)
+  add_put(edit router, "PUT /catalog/specialties/:id", put<Specialty>)
+  add_remove(edit router, "DELETE /catalog/specialties/:id", remove<Specialty>)
 
-fn add_specialty_routes(edit router: http.Router<Text>) {
-  router.read("GET /catalog/specialties", (_: Member, page: Wanted) => list<Specialty>(page))
-  router.read("GET /catalog/specialties/:id", (_: Member, id: SpecialtyId) => show<Specialty>(id))
+  add_list(edit router, "GET /catalog/skills", list<Skill>)
+  add_show(edit router, "GET /catalog/skills/:id", show<Skill>)
+  add_put(edit router, "PUT /catalog/skills/:id", put<Skill>)
+  add_remove(edit router, "DELETE /catalog/skills/:id", remove<Skill>)
 
-  // allow(mass-assignment): a counselor sets every field.
-  router.write(
-    "PUT /catalog/specialties/:id",
-    (by: Counselor, request: Request, id: SpecialtyId, sent: SentNamed) => put(
-      by,
-      request,
-      id,
-      Specialty { name: sent.name },
-    ),
-  )
-  router.write(
-    "DELETE /catalog/specialties/:id",
-    (by: Counselor, request: Request, id: SpecialtyId) => remove<Specialty>(by, request, id),
-  )
-}
+  add_list(edit router, "GET /catalog/licenses", list<License>)
+  add_show(edit router, "GET /catalog/licenses/:id", show<License>)
+  add_put(edit router, "PUT /catalog/licenses/:id", put<License>)
+  add_remove(edit router, "DELETE /catalog/licenses/:id", remove<License>)
 
-fn add_skill_routes(edit router: http.Router<Text>) {
-  router.read("GET /catalog/skills", (_: Member, page: Wanted) => list<Skill>(page))
-  router.read("GET /catalog/skills/:id", (_: Member, id: SkillId) => show<Skill>(id))
+  add_list(edit router, "GET /catalog/duties", list<Duty>)
+  add_show(edit router, "GET /catalog/duties/:id", show<Duty>)
+  add_put(edit router, "PUT /catalog/duties/:id", put<Duty>)
+  add_remove(edit router, "DELETE /catalog/duties/:id", remove<Duty>)
 
-  // allow(mass-assignment): a counselor sets every field.
-  router.write(
-    "PUT /catalog/skills/:id",
-    (by: Counselor, request: Request, id: SkillId, sent: SentNamed) => put(by, request, id, Skill {
-      name: sent.name,
-    }),
-  )
-  router.write(
-    "DELETE /catalog/skills/:id",
-    (by: Counselor, request: Request, id: SkillId) => remove<Skill>(by, request, id),
-  )
-}
+  add_list(edit router, "GET /catalog/courses", list<Course>)
+  add_show(edit router, "GET /catalog/courses/:id", show<Course>)
+  add_put(edit router, "PUT /catalog/courses/:id", put<Course>)
+  add_remove(edit router, "DELETE /catalog/courses/:id", remove<Course>)
 
-fn add_license_routes(edit router: http.Router<Text>) {
-  router.read("GET /catalog/licenses", (_: Member, page: Wanted) => list<License>(page))
-  router.read("GET /catalog/licenses/:id", (_: Member, id: LicenseId) => show<License>(id))
-
-  // allow(mass-assignment): a counselor sets every field.
-  router.write(
-    "PUT /catalog/licenses/:id",
-    (by: Counselor, request: Request, id: LicenseId, sent: SentLicense) => put(
-      by,
-      request,
-      id,
-      sent.in_force(),
-    ),
-  )
-  router.write(
-    "DELETE /catalog/licenses/:id",
-    (by: Counselor, request: Request, id: LicenseId) => remove<License>(by, request, id),
-  )
-}
-
-fn add_duty_routes(edit router: http.Router<Text>) {
-  router.read("GET /catalog/duties", (_: Member, page: Wanted) => list<Duty>(page))
-  router.read("GET /catalog/duties/:id", (_: Member, id: DutyId) => show<Duty>(id))
-
-  // allow(mass-assignment): a counselor sets every field.
-  router.write(
-    "PUT /catalog/duties/:id",
-    (by: Counselor, request: Request, id: DutyId, sent: SentDuty) => put(
-      by,
-      request,
-      id,
-      sent.in_force(),
-    ),
-  )
-  router.write(
-    "DELETE /catalog/duties/:id",
-    (by: Counselor, request: Request, id: DutyId) => remove<Duty>(by, request, id),
-  )
-}
-
-fn add_course_routes(edit router: http.Router<Text>) {
-  router.read("GET /catalog/courses", (_: Member, page: Wanted) => list<Course>(page))
-  router.read("GET /catalog/courses/:id", (_: Member, id: CourseId) => show<Course>(id))
-
-  // allow(mass-assignment): a counselor sets every field.
-  router.write(
-    "PUT /catalog/courses/:id",
-    (by: Counselor, request: Request, id: CourseId, sent: SentCourse) => put(
-      by,
-      request,
-      id,
-      sent.in_force(),
-    ),
-  )
-  router.write(
-    "DELETE /catalog/courses/:id",
-    (by: Counselor, request: Request, id: CourseId) => remove<Course>(by, request, id),
-  )
-}
-
-fn add_occupation_routes(edit router: http.Router<Text>) {
-  router.read("GET /catalog/occupations", (_: Member, page: Wanted) => list<Occupation>(page))
-  router.read("GET /catalog/occupations/:id", (_: Member, id: OccupationId) => show<Occupation>(id))
-
-  // allow(mass-assignment): a counselor sets every field.
-  router.write(
-    "PUT /catalog/occupations/:id",
-    (by: Counselor, request: Request, id: OccupationId, sent: SentOccupation) => put(
-      by,
-      request,
-      id,
-      sent.in_force(),
-    ),
-  )
-  router.write(
-    "DELETE /catalog/occupations/:id",
-    (by: Counselor, request: Request, id: OccupationId) => remove<Occupation>(by, request, id),
-  )
+  add_list(edit router, "GET /catalog/occupations", list<Occupation>)
+  add_show(edit router, "GET /catalog/occupations/:id", show<Occupation>)
+  add_put(edit router, "PUT /catalog/occupations/:id", put<Occupation>)
+  add_remove(edit router, "DELETE /catalog/occupations/:id", remove<Occupation>)
 }
 
 data Wanted is http.Query { from: Text = "", limit: PageSize = 50 }
@@ -153,7 +58,8 @@ fn show<T: Entry>(id: T.Id) -> Response {
   http.json_of(200, with_id(id, entry))
 }
 
-fn put<T: Entry>(by: Counselor, request: Request, id: T.Id, entry: T) -> Response {
+fn put<T: Sendable>(by: Counselor, request: Request, id: T.Id, sent: T.Sent) -> Response {
+  entry = T.from_sent(sent)
   database.write(request, by, (state, _) => {
     T.put(edit state.catalog, id, entry)
     http.json_of(200, with_id(id, entry))
@@ -166,4 +72,50 @@ fn remove<T: Entry>(by: Counselor, request: Request, id: T.Id) -> Response {
     T.remove(edit state.catalog, id)
     http.empty(204)
   })
+}
+
+// The router can't tell a generic handler's inputs, so the rest of this file names them for it.
+data ListInputs { wanted: Wanted }
+data ShowInputs<Id> { id: Id }
+data PutInputs<Id, Sent> { request: Request, id: Id, sent: Sent }
+data RemoveInputs<Id> { request: Request, id: Id }
+
+fn add_list(
+  edit router: http.Router<Text>,
+  route: Route<http.Reads, Text, Member, ListInputs>,
+  handle: exposed fn(Wanted) -> Response fails error.Error,
+) {
+  from handle
+
+  router.read(route, (_: Member, ..given) => handle(given.wanted))
+}
+
+fn add_show<Id: http.Input + Owned>(
+  edit router: http.Router<Text>,
+  route: Route<http.Reads, Text, Member, ShowInputs<Id>>,
+  handle: exposed fn(Id) -> Response fails error.Error,
+) {
+  from handle
+
+  router.read(route, (_: Member, ..given) => handle(given.id))
+}
+
+fn add_put<Id: http.Input + Owned, Sent: http.Input + Owned>(
+  edit router: http.Router<Text>,
+  route: Route<http.Writes, Text, Counselor, PutInputs<Id, Sent>>,
+  handle: concurrent fn(Counselor, Request, Id, Sent) -> Response fails error.Error,
+) {
+  from handle
+
+  router.write(route, (by: Counselor, ..given) => handle(by, given.request, given.id, given.sent))
+}
+
+fn add_remove<Id: http.Input + Owned>(
+  edit router: http.Router<Text>,
+  route: Route<http.Writes, Text, Counselor, RemoveInputs<Id>>,
+  handle: concurrent fn(Counselor, Request, Id) -> Response fails error.Error,
+) {
+  from handle
+
+  router.write(route, (by: Counselor, ..given) => handle(by, given.request, given.id))
 }

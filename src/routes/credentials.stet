@@ -34,13 +34,13 @@ fn list_licenses(caller: Veteran, request: Request) -> Items<LicenseView> {
   })
 }
 
-data SentLicense is Json { expires: time.Date? = none }
+data SentHolding is Json { expires: time.Date? = none }
 
 fn put_license(
   caller: Veteran,
   request: Request,
   license: LicenseId,
-  sent: SentLicense,
+  sent: SentHolding,
 ) -> Response {
   claim before Profile.put_license(_, id, holding) {
     id == license and holding.expires == sent.expires
@@ -75,9 +75,14 @@ fn list_courses(caller: Veteran, request: Request) -> Items<CourseView> {
   })
 }
 
-data SentCourse is Json { finished: Month }
+data SentCompletion is Json { finished: Month }
 
-fn put_course(caller: Veteran, request: Request, course: CourseId, sent: SentCourse) -> Response {
+fn put_course(
+  caller: Veteran,
+  request: Request,
+  course: CourseId,
+  sent: SentCompletion,
+) -> Response {
   own.write(caller, request, (catalog, profile, today) => {
     name = error.found(catalog.courses.get(course)).name
     profile.put_course(course, name, sent.finished, month_of(today))

@@ -29,12 +29,13 @@ fn list(caller: Veteran, request: Request) -> Items<WithId<PostingId, Posting>> 
   })
 }
 
+// A posting, except that its title can't be invisible.
 data SentPosting { title: SentName, specialty: SpecialtyId? = none, from: Month, to: Month? = none }
   where from <= (to else from), "can't end before it starts"
 
 SentPosting is Json
 
-fn SentPosting.in_force(self) -> Posting {
+fn SentPosting.to_saved(self) -> Posting {
   Posting { title: @title, specialty: @specialty, from: @from, to: @to }
 }
 
@@ -42,7 +43,7 @@ fn add(caller: Veteran, request: Request, sent: SentPosting) -> Response {
   id = PostingId("{uuid.v4(Random.bytes(16))}")
   own.write(caller, request, (catalog, profile, today) => {
     check_specialty(catalog, sent)
-    profile.put_posting(id, sent.in_force(), month_of(today))
+    profile.put_posting(id, sent.to_saved(), month_of(today))
     http.json_of(201, with_id(id, sent))
   })
 }
@@ -51,7 +52,7 @@ fn correct(caller: Veteran, request: Request, posting: PostingId, sent: SentPost
   own.write(caller, request, (catalog, profile, today) => {
     if not profile.postings.has(posting) { fail error.not_found() }
     check_specialty(catalog, sent)
-    profile.put_posting(posting, sent.in_force(), month_of(today))
+    profile.put_posting(posting, sent.to_saved(), month_of(today))
     http.json_of(200, with_id(posting, sent))
   })
 }
