@@ -1,4 +1,5 @@
-// Which licenses a veteran holds. Neither experience nor training has any part in that.
+// Which licenses a veteran holds, or has let lapse. Neither experience nor training has any part in
+// that.
 import time
 import ./catalog { Catalog }
 import ./entries { LicenseId }
@@ -16,24 +17,33 @@ pub spec fn is_held(
     and if recorded.expires is some(last_day) { today <= last_day }
 }
 
-// The veteran's record of this license has its current name, and expired in a later month than
-// this.
-pub spec fn has_lapsed_since(
+// The veteran's record of this license has its current name and has expired. Its last day was in a
+// later month than `finished`, in which they finished a course for it.
+pub spec fn is_lapsed_since(
   catalog: Catalog,
   holdings: Map<LicenseId, Holding>,
   id: LicenseId,
-  month: Month,
+  finished: Month,
   today: time.Date,
 ) -> Bool {
   holdings.get(id) is some(recorded)
     and catalog.licenses.row(id)?.name == recorded.name
     and recorded.expires is some(last_day)
     and last_day < today
-    and month.year * 12 + month.month < last_day.year * 12 + last_day.month
+    and finished.year * 12 + finished.month < last_day.year * 12 + last_day.month
 }
 
 // A license that a counselor has renamed has to be recorded again, since the id may now stand for
 // another one.
+fn current_holding(
+  catalog: Catalog,
+  holdings: Map<LicenseId, Holding>,
+  id: LicenseId,
+) -> read Holding? {
+  holding = try holdings.get(id)
+  if catalog.licenses.get(id)?.name == holding.name { holding } else { none }
+}
+
 pub fn holds_license(
   catalog: Catalog,
   holdings: Map<LicenseId, Holding>,
@@ -49,23 +59,19 @@ pub fn holds_license(
     not result
   }
 
-  holding = holdings.get(id) else return false
-  license = catalog.licenses.get(id) else return false
-  license.name == holding.name and today <= (holding.expires else today)
+  holding = current_holding(catalog, holdings, id) else return false
+  today <= (holding.expires else today)
 }
 
-// Whether the veteran held this license until some later month than this, and no longer does.
-pub fn lapsed_after(
+pub fn has_lapsed_since(
   catalog: Catalog,
   holdings: Map<LicenseId, Holding>,
   id: LicenseId,
-  month: Month,
+  finished: Month,
   today: time.Date,
 ) -> Bool {
-  claim result == has_lapsed_since(catalog, holdings, id, month, today)
+  claim result == is_lapsed_since(catalog, holdings, id, finished, today)
 
-  holding = holdings.get(id) else return false
-  license = catalog.licenses.get(id) else return false
-  last_day = holding.expires else return false
-  license.name == holding.name and last_day < today and month < last_day.year_month()
+  last_day = current_holding(catalog, holdings, id)?.expires else return false
+  last_day < today and finished < last_day.year_month()
 }

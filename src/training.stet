@@ -6,8 +6,7 @@ import ./catalog { Catalog }
 import ./cover { Offer, is_closed, shortest_cover, total_hours }
 import ./entries { Course, CourseId, LicenseId, SkillId }
 import ./fit { Candidate, Gaps }
-import ./licensing { has_lapsed_since, lapsed_after }
-import ./schooling { finished_courses, is_finished }
+import ./preparation { is_lapsed_and_untrained, is_prepared_for, licenses_prepared_for }
 import ./sequence { hours_of, route_hours }
 
 const search_budget = 10_000
@@ -76,50 +75,6 @@ pub fn Planner.new(candidate: Candidate) -> Planner {
   }
 
   Planner { catalog, admissions, prepared_for: licenses_prepared_for(candidate), offers, closers }
-}
-
-spec fn is_prepared_for(candidate: Candidate, license: LicenseId) -> Bool {
-  any id: CourseId {
-    is_finished(candidate.catalog, candidate.profile, id) and prepares(candidate, id, license)
-  }
-}
-
-// A finished course counts here even if it's closed, but not if the license has lapsed since.
-spec fn prepares(candidate: Candidate, id: CourseId, license: LicenseId) -> Bool {
-  (catalog, profile) = (candidate.catalog, candidate.profile)
-  closes(catalog, id, :license(license))
-    and profile.courses.get(id) is some(month)
-    and not has_lapsed_since(catalog, profile.licenses, license, month, candidate.today)
-}
-
-// The veteran's license has expired, and they've finished no course for it in or after that month.
-spec fn is_lapsed_and_untrained(candidate: Candidate, license: LicenseId) -> Bool {
-  candidate.profile.licenses.get(license) is some(recorded)
-    and candidate.catalog.licenses.row(license)?.name == recorded.name
-    and recorded.expires is some(last_day)
-    and last_day < candidate.today
-    and every id, finished in candidate.profile.courses {
-      if closes(candidate.catalog, id, :license(license)) { finished < last_day.year_month() }
-    }
-}
-
-fn licenses_prepared_for(candidate: Candidate) -> Set<LicenseId> {
-  claim every license: LicenseId { result.has(license) == is_prepared_for(candidate, license) }
-
-  (catalog, profile) = (candidate.catalog, candidate.profile)
-  finished = finished_courses(catalog, profile)
-  var licenses = Set<LicenseId>()
-  for at, next in finished {
-    invariant every license: LicenseId {
-      licenses.has(license) == any id in finished[..at] { prepares(candidate, id, license) }
-    }
-
-    licenses.extend(catalog.course(next).prepares_for.filter(license => {
-      not lapsed_after(catalog, profile.licenses, license, profile.courses[next], candidate.today)
-    }))
-  }
-
-  licenses
 }
 
 fn add_closer(edit closers: Closers, course: Course, number: Size) {
