@@ -42,8 +42,10 @@ pub fn Candidate.new(catalog: Catalog, profile: Profile, today: time.Date) -> Ca
 
 // The veteran finished a course that teaches this skill, in the month with this number.
 pub spec fn is_trained(catalog: Catalog, profile: Profile, skill: SkillId, number: Int) -> Bool {
-  any id, finished in profile.courses {
-    has_taught(catalog, profile, id, skill) and month_number(finished) == number
+  any id: CourseId {
+    profile.completion(id) is some(recorded)
+      and has_taught(catalog, profile, id, skill)
+      and month_number(recorded.finished) == number
   }
 }
 
@@ -59,25 +61,37 @@ spec fn are_training_months(
   latest: Map<SkillId, Size>,
 ) -> Bool {
   (every skill, number in latest { is_trained(catalog, profile, skill, number) })
-    and every id, finished in profile.courses {
-      every skill: SkillId {
-        if has_taught(catalog, profile, id, skill) {
-          latest.get(skill) is some(last) and month_number(finished) <= last
-        }
-      }
+    and every id: CourseId { is_counted_in(catalog, profile, id, latest) }
+}
+
+// If the veteran finished this course, none of its skills has an earlier month than that.
+spec fn is_counted_in(
+  catalog: Catalog,
+  profile: Profile,
+  id: CourseId,
+  latest: Map<SkillId, Size>,
+) -> Bool {
+  every skill: SkillId {
+    if profile.completion(id) is some(recorded) and has_taught(catalog, profile, id, skill) {
+      latest.get(skill) is some(last) and month_number(recorded.finished) <= last
     }
+  }
 }
 
 // The number of the latest month in which the veteran finished a course in each skill.
 fn training_months(catalog: Catalog, profile: Profile) -> Map<SkillId, Size> {
   claim are_training_months(catalog, profile, result)
 
+  completions = profile.completions()
   var latest = Map<SkillId, Size>()
-  for id, finished in profile.courses {
+  for id, recorded in completions {
     invariant every skill, number in latest { is_trained(catalog, profile, skill, number) }
+    invariant every done: CourseId {
+      _rest.has(done) or is_counted_in(catalog, profile, done, latest)
+    }
 
     if has_finished(catalog, profile, id) {
-      raise_to(edit latest, catalog.course(id).teaches, month_number(finished))
+      raise_to(edit latest, catalog.course(id).teaches, month_number(recorded.finished))
     }
   }
 
@@ -127,9 +141,10 @@ pub spec fn Candidate.has_experience_for(self, required: Requirement) -> Bool {
 }
 
 pub spec fn Candidate.has_training_for(self, required: Requirement) -> Bool {
-  required.accepts_training and any id, finished in @profile.courses {
-    has_taught(@catalog, @profile, id, required.skill)
-      and @is_within(required, month_number(finished))
+  required.accepts_training and any id: CourseId {
+    @profile.completion(id) is some(recorded)
+      and has_taught(@catalog, @profile, id, required.skill)
+      and @is_within(required, month_number(recorded.finished))
   }
 }
 

@@ -3,7 +3,7 @@
 import ./entries { CourseId, LicenseId }
 import ./fit { Candidate }
 import ./licensing { has_lapsed_since, is_lapsed_since }
-import ./schooling { finished_courses, is_finished }
+import ./schooling { has_finished, is_finished }
 
 spec fn is_course_for(candidate: Candidate, id: CourseId, license: LicenseId) -> Bool {
   candidate.catalog.courses.row(id) is some(course) and course.prepares_for.has(license)
@@ -19,8 +19,8 @@ pub spec fn is_prepared_for(candidate: Candidate, license: LicenseId) -> Bool {
 spec fn prepares(candidate: Candidate, id: CourseId, license: LicenseId) -> Bool {
   (catalog, profile) = (candidate.catalog, candidate.profile)
   is_course_for(candidate, id, license)
-    and profile.courses.get(id) is some(month)
-    and not is_lapsed_since(catalog, profile.licenses, license, month, candidate.today)
+    and profile.completion(id) is some(recorded)
+    and not is_lapsed_since(catalog, profile.licenses, license, recorded.finished, candidate.today)
 }
 
 // The veteran's license has expired, and they've finished no course for it in or after that month.
@@ -30,30 +30,30 @@ pub spec fn is_lapsed_and_untrained(candidate: Candidate, license: LicenseId) ->
     and candidate.catalog.licenses.row(license)?.name == recorded.name
     and recorded.expires is some(last_day)
     and last_day < candidate.today
-    and every id, finished in candidate.profile.courses {
-      if is_course_for(candidate, id, license) { finished < last_day.year_month() }
+    and every id: CourseId {
+      if candidate.profile.completion(id) is some(course)
+          and is_course_for(candidate, id, license) {
+        course.finished < last_day.year_month()
+      }
     }
 }
 
 pub fn licenses_prepared_for(candidate: Candidate) -> Set<LicenseId> {
   claim every license: LicenseId { result.has(license) == is_prepared_for(candidate, license) }
 
-  (catalog, profile) = (candidate.catalog, candidate.profile)
-  finished = finished_courses(catalog, profile)
+  (catalog, profile, today) = (candidate.catalog, candidate.profile, candidate.today)
+  completions = profile.completions()
   var licenses = Set<LicenseId>()
-  for at, next in finished {
+  for next, recorded in completions {
     invariant every license: LicenseId {
-      licenses.has(license) == any id in finished[..at] { prepares(candidate, id, license) }
+      licenses.has(license) == any id: CourseId {
+        not _rest.has(id) and is_finished(catalog, profile, id) and prepares(candidate, id, license)
+      }
     }
 
+    if not has_finished(catalog, profile, next) { continue }
     licenses.extend(catalog.course(next).prepares_for.filter(license => {
-      not has_lapsed_since(
-        catalog,
-        profile.licenses,
-        license,
-        profile.courses[next],
-        candidate.today,
-      )
+      not has_lapsed_since(catalog, profile.licenses, license, recorded.finished, today)
     }))
   }
 

@@ -60,6 +60,11 @@ pub data Holding {
   expires: time.Date?,  // its last valid day
 }
 
+pub data Completion {
+  name: Name?,      // as the course was named when the veteran recorded it, if that was saved
+  finished: Month,  // the last time that they took it
+}
+
 // What a veteran has put in place of the counselor's statement, for each duty that they reworded.
 pub type OwnWords = Map<DutyId, Sentence>
 
@@ -75,11 +80,12 @@ pub type Profile {
   pub readonly postings: Map<PostingId, Posting> = Map(),
   pub readonly answers: List<Answer> = [],
   pub readonly licenses: Map<LicenseId, Holding> = Map(),
-  pub readonly courses: Map<CourseId, Month> = Map(),  // when each was last finished
-  pub readonly approved: Map<DutyId, Text> = Map(),    // the résumé statement for each duty
+  pub readonly approved: Map<DutyId, Text> = Map(),  // the résumé statement for each duty
 
-  // What each of those courses was called when it was recorded. Older records don't say.
-  pub readonly course_names: Map<CourseId, Name> = Map(),
+  // A Completion is saved in these two halves, because the first profiles had only the months, and
+  // what's saved has to keep its shape. Only this module sees them apart.
+  courses: Map<CourseId, Month> = Map(),
+  course_names: Map<CourseId, Name> = Map(),
 
   // These are kept even while their duty has no draft.
   pub readonly own_words: OwnWords = Map(),
@@ -186,6 +192,26 @@ pub fn Profile.put_license(edit self, id: LicenseId, holding: Holding) {
 
 pub fn Profile.remove_license(edit self, id: LicenseId) {
   _ = error.found(@licenses.swap_remove(id))
+}
+
+pub fn Profile.completion(self, id: CourseId) -> Completion? {
+  // Other claims read the record through this function, so they'd miss a slip in it.
+  claim result?.finished == @courses.get(id)
+  claim if result is some(recorded) { recorded.name == @course_names.get(id) }
+
+  finished = try @courses.get(id)
+  Completion { name: @course_names.get(id), finished }
+}
+
+pub fn Profile.completions(self) -> Map<CourseId, Completion> {
+  claim every id: CourseId { result.get(id) == @completion(id) }
+
+  var joined = Map<CourseId, Completion>()
+  for id, finished in @courses {
+    joined[id] = Completion { name: @course_names.get(id), finished }
+  }
+
+  joined
 }
 
 pub fn Profile.put_course(edit self, id: CourseId, name: Name, finished: Month, now: Month) {

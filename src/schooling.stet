@@ -5,9 +5,9 @@ import ./profile { Profile }
 
 // The veteran recorded this very course, and not just one that had its id.
 pub spec fn is_finished(catalog: Catalog, profile: Profile, id: CourseId) -> Bool {
-  profile.courses.has(id)
+  profile.completion(id) is some(recorded)
     and catalog.courses.row(id) is some(course)
-    and profile.course_names.get(id) == course.name
+    and recorded.name == course.name
 }
 
 // A course that a counselor has renamed has to be recorded again, since the id may now stand for
@@ -15,12 +15,13 @@ pub spec fn is_finished(catalog: Catalog, profile: Profile, id: CourseId) -> Boo
 pub fn has_finished(catalog: Catalog, profile: Profile, id: CourseId) -> Bool {
   claim result == is_finished(catalog, profile, id)
 
+  recorded = profile.completion(id) else return false
   course = catalog.courses.get(id) else return false
-  profile.courses.has(id) and profile.course_names.get(id) == course.name
+  recorded.name == course.name
 }
 
 pub fn finished_courses(catalog: Catalog, profile: Profile) -> List<CourseId> {
   claim every id: CourseId { result.has(id) == is_finished(catalog, profile, id) }
 
-  profile.courses.keys().filter(id => has_finished(catalog, profile, id))
+  profile.completions().keys().filter(id => has_finished(catalog, profile, id))
 }

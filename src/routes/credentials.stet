@@ -64,10 +64,10 @@ data CourseView is Json { id: CourseId, name: Text?, finished: Month, counts: Bo
 
 fn list_courses(caller: Veteran, request: Request) -> Items<CourseView> {
   own.read(caller, request, (catalog, profile, _) => {
-    items = profile.courses.map((id, finished) => CourseView {
+    items = profile.completions().map((id, recorded) => CourseView {
       id,
-      name: profile.course_names.get(id),
-      finished,
+      name: recorded.name,
+      finished: recorded.finished,
       counts: has_finished(catalog, profile, id),
     })
 
