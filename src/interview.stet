@@ -15,17 +15,31 @@ import ./unmet { UnmetWork }
 // An occupation has at most 40 gaps, and this can be divided by any number up to that.
 const whole_share = 5_342_931_457_063_200
 
-pub data Worth {
-  could_open: Int = 0,  // occupations that would have no gap left
-  share: i128 = 0,  // the part of `whole_share` whose gaps would close, summed over the occupations
-  meets_condition: Bool = false,  // whether a course's condition that's now unmet would be met
-  progress: F64 = 0.0,  // `share` as a sum of fractions, whose rounding can hide a tie
-  related_gaps: Int = 0,  // gaps in one of the duty's skills, whether they'd close or not
+// The fraction of each occupation's gaps that would close, summed over the occupations.
+//
+// The sum is kept twice. `exact` decides, since rounding would hide a tie that a condition should
+// break. But questions were first ordered by `rounded` alone, where 1/10 + 2/10 is more than 3/10,
+// so it still orders the ties that no condition breaks.
+pub data Share {
+  exact: i128 = 0,  // in parts of `whole_share`
+  rounded: F64 = 0.0,
 }
 
-// The lowest is asked first. `progress` keeps the order of ties that no condition breaks.
+fn Share.add(edit self, closed: Int, gap_count: Int) {
+  @exact += whole_share / gap_count * closed
+  @rounded += F64(closed) / F64(gap_count)
+}
+
+pub data Worth {
+  could_open: Int = 0,  // occupations that would have no gap left
+  share: Share = Share {},
+  meets_condition: Bool = false,  // whether a course's condition that's now unmet would be met
+  related_gaps: Int = 0,          // gaps in one of the duty's skills, whether they'd close or not
+}
+
+// The lowest is asked first.
 fn Worth.rank(self) -> (Int, i128, Bool, F64, Int) {
-  (-@could_open, -@share, not @meets_condition, -@progress, -@related_gaps)
+  (-@could_open, -@share.exact, not @meets_condition, -@share.rounded, -@related_gaps)
 }
 
 pub data Question { duty: DutyId, text: Text, postings: List<PostingId>, worth: Worth }
@@ -108,8 +122,7 @@ fn Outlook.worth(self, skills: [SkillId], possible: BitSet) -> Worth {
 
   for occupation, count in closed {
     if count == 0 { continue }
-    worth.share += whole_share / @gap_counts[occupation] * count
-    worth.progress += F64(count) / F64(@gap_counts[occupation])
+    worth.share.add(count, @gap_counts[occupation])
     if count == @gap_counts[occupation] { worth.could_open += 1 }
   }
 

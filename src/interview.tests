@@ -1,7 +1,9 @@
 import random
 import ./admission { meets_condition }
 import ./catalog { Catalog, Entry }
-import ./entries { Condition, Course, CourseId, MonthCount, Occupation, OccupationId, Skill }
+import ./entries {
+  Condition, Course, CourseId, MonthCount, Occupation, OccupationId, Skill, Skills,
+}
 import ./fixtures {
   answer_duty, mechanic, month, posting_of, put_entry, sample_catalog, stint_of, teachable, work_in,
   test_day, this_month,
@@ -115,7 +117,8 @@ test "a question could meet a condition exactly if giving its best answer then d
 
 expect List.filled_by(40, i => i + 1).all(gap_count => whole_share % gap_count == 0)
 
-test "a tenth and two tenths of the gaps tie with three tenths" {
+// The occupation "a" asks for the skills "a0" to "a9", and likewise "b" and "c".
+fn jobs_of_ten_gaps() -> Catalog {
   var catalog = Catalog()
   for id in ["a", "b", "c"] {
     skills = List.filled_by(10, i => SkillId("{id}{i}"))
@@ -124,10 +127,25 @@ test "a tenth and two tenths of the gaps tie with three tenths" {
     Occupation.put(edit catalog, OccupationId(id), job)
   }
 
-  duty = Duty { question: "Q?", statement: "S", specialties: [], skills: ["a0", "b0", "b1"] }
-  Duty.put(edit catalog, "split", duty)
-  Duty.put(edit catalog, "whole", Duty { ..duty, skills: ["c0", "c1", "c2"] })
+  catalog
+}
+
+fn duty_showing(skills: Skills) -> Duty {
+  Duty { question: "Q?", statement: "S", specialties: [], skills }
+}
+
+test "a tenth and two tenths of the gaps tie with three tenths" {
+  var catalog = jobs_of_ten_gaps()
+  Duty.put(edit catalog, "split", duty_showing(["a0", "b0", "b1"]))
+  Duty.put(edit catalog, "whole", duty_showing(["c0", "c1", "c2"]))
   expect duties_asked(catalog, mechanic()) == ["split", "whole"]
   Course.put(edit catalog, "x", Course { name: "N", hours: 1, requires: [work_in("c0")] })
   expect duties_asked(catalog, mechanic()) == ["whole", "split"]
+}
+
+test "of two questions that tie in every other way, the larger rounded share is asked first" {
+  var catalog = jobs_of_ten_gaps()
+  Duty.put(edit catalog, "a-whole", duty_showing(["c0", "c1", "c2"]))
+  Duty.put(edit catalog, "split", duty_showing(["a0", "b0", "b1"]))
+  expect duties_asked(catalog, mechanic()) == ["split", "a-whole"]
 }
