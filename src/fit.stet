@@ -189,7 +189,9 @@ pub fn Candidate.gaps(self, occupation: Occupation) -> Gaps {
       == (occupation.licenses.has(id) and not is_held(@catalog, @profile.licenses, id, @today))
   }
 
-  // Whatever the veteran has done or studied, a license is a gap until they hold it.
+  // Whatever the veteran has done or studied, a license is a gap until they hold it. This is a
+  // second check, which doesn't go through `is_held`. So it fails if that and `holds_license` are
+  // both changed to let work, a course or an expired record stand in for a license.
   claim every license in occupation.licenses {
     result.licenses.has(license)
       or (@profile.licenses.get(license) is some(holding)

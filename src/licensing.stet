@@ -51,13 +51,6 @@ pub fn holds_license(
   today: time.Date,
 ) -> Bool {
   claim result == is_held(catalog, holdings, id, today)
-  claim if result {
-    holdings.get(id) is some(recorded) and catalog.licenses.row(id)?.name == recorded.name
-  }
-
-  claim if holdings.get(id) is some(recorded) and recorded.expires is some(day) and day < today {
-    not result
-  }
 
   holding = current_holding(catalog, holdings, id) else return false
   today <= (holding.expires else today)

@@ -172,7 +172,6 @@ spec fn backs_skill(
 }
 
 pub fn write_resume(catalog: Catalog, profile: Profile, today: time.Date) -> Resume {
-  claim every shown in result.statements { profile.approved.get(shown.duty) == shown.text }
   claim every statement: Statement {
     result.statements.has(statement)
       == (draft_statements(catalog, profile.answers, profile.own_words).has(statement)

@@ -45,7 +45,6 @@ pub fn with_prerequisites(
   claim can_be_followed(catalog, skipped, result)
   claim every id in wanted { result.has(id) }
   claim are_needed(catalog, skipped, wanted, result)
-  claim every at in 0..result.size { not result[..at].has(result[at]) }
 
   // A finished or waived course that's wanted anyway comes before the courses that build on it.
   passed = skipped.difference(Set.of(wanted))

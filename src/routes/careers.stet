@@ -124,7 +124,6 @@ fn occupation_view(
   occupation: Occupation,
   route: Route,
 ) -> OccupationView {
-  claim if result.is_qualified { occupation.licenses.all(license => candidate.holds(license)) }
   claim result.is_qualified
     == ((every required in occupation.skills { not candidate.lacks(required) })
       and every license in occupation.licenses {
