@@ -41,7 +41,8 @@ fn current_holding(
   id: LicenseId,
 ) -> read Holding? {
   holding = try holdings.get(id)
-  if catalog.licenses.get(id)?.name == holding.name { holding } else { none }
+  is_current = try catalog.licenses.read(id, license => license.name == holding.name)
+  if is_current { holding } else { none }
 }
 
 pub fn holds_license(

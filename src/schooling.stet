@@ -16,8 +16,7 @@ pub fn has_finished(catalog: Catalog, profile: Profile, id: CourseId) -> Bool {
   claim result == is_finished(catalog, profile, id)
 
   recorded = profile.completion(id) else return false
-  course = catalog.courses.get(id) else return false
-  recorded.name == course.name
+  catalog.courses.read(id, course => recorded.name == course.name) else false
 }
 
 pub fn finished_courses(catalog: Catalog, profile: Profile) -> List<CourseId> {
